@@ -1,0 +1,79 @@
+// What the crew has written down: every trace, the contacts they marked and the tracks they logged.
+import ./geometry { Track, ticks_per_minute }
+import ./sonar { Bearing, Trace }
+import ./sources { Voice }
+
+// The aid gets this much of a contact's history, counted back from its newest bearing.
+const memory = 40 * ticks_per_minute
+
+// This much is kept when the player drops old bearings.
+const kept_when_dropping = 4 * ticks_per_minute
+
+// A voice that the player marked. Its bearings are collected from the tick `since`. `logged` has
+// each track that was logged for it, of which the last counts.
+pub data Contact { voice: Voice, since: Int, logged: List<Track> = [] }
+
+pub type Logbook {
+  pub readonly traces: List<Trace> = [],
+  // Each voice that's been heard, in the order that they were first heard.
+  pub readonly voices: List<Voice> = [],
+  pub readonly contacts: List<Contact> = [],
+}
+
+pub fn Logbook.new() -> Logbook { Logbook {} }
+
+pub fn Logbook.record(edit self, heard: Trace) {
+  @traces.push(heard)
+  _ = @voices.push_unique(heard.voice)
+}
+
+pub fn Logbook.latest(self, voice: Voice) -> Trace? {
+  @traces.last_where(heard => heard.voice == voice)
+}
+
+pub fn Logbook.contact(self, voice: Voice) -> read Contact? {
+  @contacts.first_where(contact => contact.voice == voice)
+}
+
+// Contacts are lettered in the order that they were marked.
+pub fn Logbook.letter(self, voice: Voice) -> Char? {
+  index = try @contacts.find_where(contact => contact.voice == voice)
+  Char(u8('A' + index))
+}
+
+// Starts collecting a voice's bearings with its latest trace, unless it's unheard or already
+// marked.
+pub fn Logbook.mark(edit self, voice: Voice) {
+  heard = @latest(voice) else return
+  if @contact(voice) is none { @contacts.push(Contact { voice, since: heard.bearing.tick }) }
+}
+
+// Lets go of a contact's older bearings, which mislead once the whale has turned.
+pub fn Logbook.drop_old_bearings(edit self, voice: Voice) {
+  heard = @latest(voice) else return
+  edit contact = @contacts.first_where(marked => marked.voice == voice) else return
+  contact.since = max(contact.since, heard.bearing.tick - kept_when_dropping)
+}
+
+// A track can only be logged for a contact.
+pub fn Logbook.log(edit self, voice: Voice, track: Track) {
+  edit contact = @contacts.first_where(marked => marked.voice == voice) else return
+  contact.logged.push(track)
+}
+
+// Returns the bearings that the aid may use for this voice, oldest first.
+pub fn Logbook.collected(self, voice: Voice) -> List<Bearing> {
+  // Each was really heard from that voice, since the player marked it.
+  claim every bearing in result {
+    @contact(voice) is some(marked)
+      and bearing.tick >= marked.since
+      and any heard in @traces { heard.voice == voice and identical(heard.bearing, bearing) }
+  }
+
+  contact = @contact(voice) else return []
+  newest = @latest(voice) else return []
+  first_tick = max(contact.since, newest.bearing.tick - memory)
+  @traces
+    .filter(heard => heard.voice == voice and heard.bearing.tick >= first_tick)
+    .map(heard => heard.bearing)
+}

@@ -1,0 +1,56 @@
+import ./geometry { Point }
+
+const song = Voice { species: :humpback, pitch: 300 }
+const other_song = Voice { species: :humpback, pitch: 340 }
+
+fn Logbook.hear(edit self, voice: Voice, first_tick: Size, end_tick: Size) {
+  for tick in first_tick..end_tick {
+    bearing = Bearing { tick, from: Point {}, degrees: 0.0, spread: 1.0 }
+    @record(Trace { voice, bearing, strength: 5.0 })
+  }
+}
+
+fn Logbook.ticks(self, voice: Voice) -> List<Int> {
+  @collected(voice).map(bearing => Int(bearing.tick))
+}
+
+test "bearings are collected from the trace that was marked, for that voice alone" {
+  var book = Logbook()
+  book.hear(song, 0, 5)
+  expect book.ticks(song).is_empty()
+
+  book.mark(song)
+  book.hear(other_song, 5, 6)
+  book.hear(song, 6, 8)
+  expect book.ticks(song) == [4, 6, 7] and book.ticks(other_song).is_empty()
+}
+
+test "a voice is marked once, and only if it was heard" {
+  var book = Logbook()
+  book.mark(song)
+  expect book.contacts.is_empty()
+
+  book.hear(song, 0, 1)
+  book.hear(other_song, 0, 1)
+  for voice in [other_song, song, other_song] { book.mark(voice) }
+  expect book.contacts.size == 2 and book.letter(other_song) == 'A' and book.letter(song) == 'B'
+}
+
+test "bearings last forty minutes, unless the player drops them" {
+  var book = Logbook()
+  book.hear(song, 0, 1)
+  book.mark(song)
+  book.hear(song, 1, 301)
+  expect book.ticks(song).first() == 60
+
+  book.drop_old_bearings(song)
+  expect book.ticks(song).first() == 276
+}
+
+test "dropping bearings never brings back any from before the mark" {
+  var book = Logbook()
+  book.hear(song, 0, 100)
+  book.mark(song)
+  book.drop_old_bearings(song)
+  expect book.ticks(song) == [99]
+}
