@@ -1,0 +1,140 @@
+// One expedition, from diving to surfacing. Its public fields are what the crew knows. Where the
+// sources are is private until the trip is over.
+//
+// Everything follows from the site, the seed, the kit and the orders.
+import random { Rng }
+import ./boat { Boat, Helm, propeller_noise }
+import ./geometry { Point, Track }
+import ./kit { Kit }
+import ./logbook { Logbook }
+import ./ocean { Ocean }
+import ./sites { Site }
+import ./sonar { Listener }
+import ./sound { Field }
+import ./sources { Source, Voice, is_disturbing }
+
+// A close recording takes this many ticks of calls, heard while drifting within this many meters.
+pub const recording_ticks = 12
+pub const close_range = 600.0
+
+pub type Order = steer(Helm) | mark(Voice) | drop_old_bearings(Voice) | log(Voice, Track) | surface
+
+// What a source really did. `path` has its place and velocity at each tick.
+pub data Truth { voice: Voice, path: List<Track>, was_disturbed: Bool }
+
+type Subject { source: Source, path: List<Track> }
+
+pub type Trip {
+  pub readonly site: Site,
+  pub readonly kit: Kit,
+  pub readonly ocean: Ocean,
+  pub readonly field: Field,
+  pub readonly tick: Size = 0,
+  pub readonly is_over: Bool = false,
+  pub readonly boat: Boat = Boat {},
+  // Where the boat was at each tick, and how loud its propeller was.
+  pub readonly wake: List<Point> = [Point {}],
+  pub readonly din: List<F64> = [],
+  pub readonly logbook: Logbook = Logbook(),
+  recorded: Map<Voice, Int> = Map(),
+  subjects: List<Subject>,
+  rng: Rng,
+}
+
+pub fn Trip.new(site: Site, seed: Int, kit: Kit) -> Trip {
+  var rng = random.stream(seed, Int(site))
+  ocean = site.ocean(edit rng)
+  subjects = site.sources(edit rng).map(source => Subject { source, path: [source.track(0)] })
+  var trip = Trip { site, kit, field: Field(ocean, Helm {}.depth), ocean, subjects, rng }
+  trip.listen()
+  trip
+}
+
+// Returns the true paths, or none while the boat is still below.
+pub fn Trip.truth(self) -> List<Truth>? {
+  claim (result is not none) == @is_over
+
+  if not @is_over { return none }
+  @subjects.map(subject => Truth {
+    voice: subject.source.voice,
+    path: subject.path,
+    was_disturbed: subject.source.was_disturbed,
+  })
+}
+
+pub fn Trip.propeller(self) -> F64 { propeller_noise(@boat.actual.knots, @kit.quieting()) }
+
+pub fn Trip.noise(self) -> F64 { sound.together(@ocean.sea_noise, @propeller()) }
+
+// Returns how many ticks of a close recording there are of this voice.
+pub fn Trip.recorded_ticks(self, voice: Voice) -> Int { @recorded.get(voice) else 0 }
+
+pub fn Trip.has_recorded(self, voice: Voice) -> Bool { @recorded_ticks(voice) >= recording_ticks }
+
+pub fn Trip.obey(edit self, order: Order) {
+  // Once the truth is out, no guess can be changed.
+  claim if old @is_over { identical(self, old self) }
+
+  if @is_over { return }
+  match order {
+    :steer(helm) => @boat.ordered = helm
+    :mark(voice) => @logbook.mark(voice)
+    :drop_old_bearings(voice) => @logbook.drop_old_bearings(voice)
+    :log(voice, track) => @logbook.log(voice, Track {
+      tick: @tick,
+      position: track.at(@tick),
+      velocity: track.velocity,
+    })
+    :surface => @is_over = true
+  }
+}
+
+// Lets one tick pass.
+pub fn Trip.advance(edit self) {
+  if @is_over { return }
+  @tick += 1
+  @boat.advance()
+  @wake.push(@boat.position)
+  if @field.depth != @boat.actual.depth { @field = Field(@ocean, @boat.actual.depth) }
+
+  propeller = @propeller()
+  for edit subject in @subjects {
+    edit source = subject.source
+    source.advance(@tick)
+    range = @boat.position.distance_to(source.position)
+    loss = @field.loss(range, source.depth)
+    source.notice(
+      @boat.position,
+      is_disturbing(@boat.actual, propeller, separation(@boat, source), loss),
+    )
+    subject.path.push(source.track(@tick))
+  }
+
+  @listen()
+  if @tick >= @kit.trip_ticks() { @is_over = true }
+}
+
+fn Trip.listen(edit self) {
+  @din.push(@propeller())
+  calls = @subjects.filter_map(subject => subject.source.call())
+  listener = Listener { tick: @tick, position: @boat.position, noise: @noise(), blur: @kit.blur() }
+  for heard in sonar.listen(calls, listener, @field, edit @rng) {
+    @logbook.record(heard)
+    if @subjects.any(
+      subject => subject.source.voice == heard.voice and @can_record(subject.source)
+    ) {
+      @recorded.increment(heard.voice)
+    }
+  }
+}
+
+fn Trip.can_record(self, source: Source) -> Bool {
+  @boat.actual.is_drifting()
+    and source.voice.species.is_whale()
+    and not source.was_disturbed
+    and separation(@boat, source) <= close_range
+}
+
+fn separation(boat: Boat, source: Source) -> F64 {
+  boat.position.distance_to(source.position).hypot(source.depth - F64(boat.actual.depth))
+}

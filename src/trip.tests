@@ -1,0 +1,97 @@
+import ./boat { Course, Depth, top_speed }
+import ./geometry { turn_between }
+
+fn Trip.run(edit self, helm: Helm, ticks: Int) {
+  @obey(:steer(helm))
+  for _ in 0..ticks { @advance() }
+}
+
+// Cheats, by steering for where the first whale really is.
+fn Trip.chase(edit self, knots: boat.Knots, depth: Depth) {
+  course = @boat.position.bearing_to(@subjects[0].source.position).to_int_clamped(0, 359)
+  @run(Helm { course, knots, depth }, 1)
+}
+
+fn Trip.gap(self) -> F64 { separation(@boat, @subjects[0].source) }
+
+test "every trace points at a source that's calling, and that this water lets through" (
+  site: Site,
+  seed: u16,
+  legs: [Helm; 2],
+) {
+  var trip = Trip(site, seed, Kit {})
+  for helm in legs {
+    for _ in 0..12 {
+      before = trip.logbook.traces.size
+      trip.run(helm, 1)
+      new_traces = trip.logbook.traces[before..]
+
+      // This is worked out afresh, in case the trip's own field is stale.
+      field = Field(trip.ocean, trip.boat.actual.depth)
+      var audible = 0
+      for subject in trip.subjects {
+        call = subject.source.call() else continue
+        range = trip.boat.position.distance_to(call.position)
+        if call.level - field.loss(range, call.depth) < trip.noise() { continue }
+        audible += 1
+        heard = new_traces.first_where(dot => dot.voice == call.voice) else panic("it was missed")
+        error = turn_between(trip.boat.position.bearing_to(call.position), heard.bearing.degrees)
+        expect error.abs() <= sonar.worst_error * heard.bearing.spread + 1e-6
+      }
+
+      expect new_traces.size == audible
+    }
+  }
+}
+
+test "every whale can be heard in the first hour, from the right depth" {
+  site = each(Site.all)
+  seed = each(0..5)
+  for subject in Trip(site, seed, Kit {}).subjects {
+    var trip = Trip(site, seed, Kit {})
+    depth = (subject.source.depth / 20.0).to_int_clamped(1, 21) * 20
+    trip.run(Helm { knots: 2, depth }, 360)
+    expect trip.logbook.voices.has(subject.source.voice)
+  }
+}
+
+test "the humpbacks vanish under the layer, and at speed, and come back" {
+  var trip = Trip(:nursery_bank, 1, Kit {})
+  for (helm, is_heard) in [
+    (Helm { knots: 2, depth: 240 }, false),
+    (Helm { knots: 2, depth: 60 }, true),
+    (Helm { knots: top_speed, depth: 60 }, false),
+  ] {
+    trip.run(helm, 18)
+    before = trip.logbook.traces.size
+    trip.run(helm, 12)
+    expect (trip.logbook.traces.size > before) == is_heard
+  }
+}
+
+test "charging a whale disturbs it, and it can't be recorded afterward" {
+  var trip = Trip(:nursery_bank, 1, Kit {})
+  for _ in 0..60 { trip.chase(10, 60) }
+  expect trip.subjects[0].source.was_disturbed
+  expect not trip.can_record(trip.subjects[0].source)
+}
+
+test "sprinting under the layer and then drifting in makes a recording" {
+  var trip = Trip(:nursery_bank, 1, Kit {})
+  while trip.gap() > 2800.0 { trip.chase(8, 240) }
+  while trip.gap() > 400.0 and not trip.is_over { trip.chase(4, 60) }
+  voice = trip.subjects[0].source.voice
+  expect trip.recorded_ticks(voice) == 0
+
+  for _ in 0..40 { trip.chase(2, 60) }
+  expect trip.has_recorded(voice) and not trip.subjects[0].source.was_disturbed
+}
+
+test "the truth is out when the battery is flat, and then time stops" {
+  var trip = Trip(:glass_canyon, 1, Kit { battery: 1 })
+  trip.run(Helm {}, 1259)
+  expect trip.truth() is none
+
+  trip.run(Helm {}, 10)
+  expect trip.tick == 1260 and trip.truth()?.size == 3
+}
