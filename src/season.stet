@@ -1,0 +1,100 @@
+// A season: the expeditions that have been paid for, and the equipment that was bought.
+import ./kit { Gear, Grade, Kit, top_grade }
+import ./sites { Site }
+
+// What one expedition paid. The limit is far above what any site's whales are worth.
+pub type Grant = Int where 0 <= it <= 1_000_000
+
+// `grants` has one entry for each finished expedition, in the order of the sites.
+pub type Season {
+  pub readonly seed: u32,
+  pub readonly grants: List<Grant> = [],
+  pub readonly kit: Kit = Kit {},
+}
+  claim @grants.size <= Site.all.size
+  // The crew is never in debt.
+  claim cost_of(@kit) <= @grants.sum()
+
+pub type Refusal = already_best | too_dear
+
+pub fn Season.new(seed: u32) -> Season { Season { seed } }
+
+// Returns none when the season is over.
+pub fn Season.next_site(self) -> Site? { Site.all.get(@grants.size) }
+
+pub fn Season.earned(self) -> Int { @grants.sum() }
+
+pub fn Season.funds(self) -> Int {
+  claim result >= 0
+
+  @earned() - cost_of(@kit)
+}
+
+fn cost_of(bought: Kit) -> Int {
+  cost_up_to(:hydrophones, bought.hydrophones)
+    + cost_up_to(:propeller, bought.propeller)
+    + cost_up_to(:battery, bought.battery)
+}
+
+fn cost_up_to(gear: Gear, grade: Grade) -> Int { gear.price * [0, 1, 3][grade] }
+
+// Returns the price of the next upgrade, or none if there isn't one.
+pub fn Season.price(self, gear: Gear) -> Int? {
+  grade = @kit.grade(gear)
+  if grade < top_grade { gear.price * (grade + 1) } else { none }
+}
+
+pub fn Season.buy(edit self, gear: Gear) {
+  claim succeeds == ((old self).price(gear) is some(asked) and asked <= (old self).funds())
+  claim if fails { self == old self }
+  claim if succeeds {
+    (old self).price(gear) == (old self).funds() - @funds()
+      and @kit.grade(gear) == (old @kit).grade(gear) + 1
+  }
+
+  price = @price(gear) else fail Refusal.already_best
+  if price > @funds() { fail Refusal.too_dear }
+  match gear {
+    :hydrophones => @kit.hydrophones += 1
+    :propeller => @kit.propeller += 1
+    :battery => @kit.battery += 1
+  }
+}
+
+// Takes the pay for the expedition to this site, unless that isn't the one that's due.
+pub fn Season.collect(edit self, site: Site, grant: Grant) {
+  claim @grants == if Int(site) == (old @grants).size { old @grants + [grant] } else { old @grants }
+  claim @kit == old @kit
+
+  if @next_site() == site { @grants.push(grant) }
+}
+
+pub table standing(earned: Int) -> Str {
+  ..=7999         => "Deckhand"
+  8000..=17_999   => "Field assistant"
+  18_000..=29_999 => "Research fellow"
+  30_000..=41_999 => "Chief scientist"
+  else            => "Whale whisperer"
+}
+
+test "each expedition pays once, in order, and the sixth ends the season" {
+  var season = Season(1)
+  season.collect(:ice_edge, 100)
+  for site in Site.all {
+    expect season.next_site() == site
+    season.collect(site, 1000)
+    season.collect(site, 1000)
+  }
+
+  expect season.funds() == 6000 and season.next_site() is none
+}
+
+test "upgrades cost more each time, and spending doesn't lower what was earned" {
+  var season = Season(1)
+  expect season.buy(:battery) fails :too_dear
+  season.collect(:nursery_bank, 6000)
+  season.buy(:battery)
+  season.buy(:battery)
+  expect season.buy(:battery) fails :already_best
+  expect season.funds() == 0 and season.earned() == 6000 and season.kit.battery == 2
+}
