@@ -1,0 +1,87 @@
+// The screen during a trip, and its keys.
+import extra/term_ui as ui
+import extra/tui { Color, Frame }
+import ./paint { Area }
+import ./station { Pace, Station }
+import ./trip { Trip }
+import ./waterfall
+import ./geometry
+
+const keys = [("←→", "steer"), ("↑↓", "depth"), ("w/s", "speed"), ("1-4", "clock"), ("q", "quit")]
+
+pub fn handle_keys(edit station: Station) {
+  if ui.is_pressed(:left) or ui.is_pressed(:char('a')) { station.nudge(:left) }
+  if ui.is_pressed(:right) or ui.is_pressed(:char('d')) { station.nudge(:right) }
+  if ui.is_pressed(:up) { station.nudge(:up) }
+  if ui.is_pressed(:down) { station.nudge(:down) }
+  if ui.is_pressed(:char('w')) { station.nudge(:faster) }
+  if ui.is_pressed(:char('s')) { station.nudge(:slower) }
+  if ui.is_pressed(:char(' ')) { station.toggle_pause() }
+  for index, pace in Pace.all {
+    if ui.is_pressed(:char(Char(u8('1' + index)))) { station.set_pace(pace) }
+  }
+}
+
+pub fn draw(edit frame: Frame, station: Station) {
+  draw_clock(edit frame, station)
+  draw_helm(edit frame, station.trip)
+
+  body = Area { column: 0, row: 2, columns: frame.columns, rows: frame.rows - 4 }
+  paint.within(edit frame, body, (edit panel) => waterfall.draw(edit panel, station))
+  paint.key_row(edit frame, keys)
+}
+
+fn draw_clock(edit frame: Frame, station: Station) {
+  trip = station.trip
+  frame.put(1, 0, trip.site.title, paint.bold(paint.plain))
+  ticks_left = trip.kit.trip_ticks() - trip.tick
+  is_low = ticks_left < 15 * geometry.ticks_per_minute
+  paint.write(edit frame, 19, 0, [
+    ("Battery ", paint.quiet),
+    (paint.hours_and_minutes(ticks_left), if is_low { paint.red } else { paint.plain }),
+  ])
+
+  clock: (Text, Color) = if station.is_paused {
+    ("PAUSED (Space)", paint.amber)
+  } else {
+    ("×{station.pace.rate} {"▸".repeat(Int(station.pace) + 1)}", paint.plain)
+  }
+
+  paint.write(edit frame, 35, 0, [("Clock ", paint.quiet), clock])
+}
+
+fn draw_helm(edit frame: Frame, trip: Trip) {
+  (actual, ordered) = (trip.boat.actual, trip.boat.ordered)
+  gauge(edit frame, 1, "Course", actual.course.zero_pad(3), ordered.course.zero_pad(3), "°")
+  gauge(edit frame, 19, "Speed", "{actual.knots}", "{ordered.knots}", " kn")
+  gauge(edit frame, 35, "Depth", "{actual.depth}", "{ordered.depth}", " m")
+
+  masking = trip.noise() - trip.ocean.sea_noise
+  (word, color): (Str, Color) = if actual.is_drifting() {
+    ("drifting", paint.green)
+  } else if masking < 7.0 {
+    ("quiet", paint.green)
+  } else if masking < 20.0 {
+    ("loud", paint.amber)
+  } else {
+    ("deafening", paint.red)
+  }
+
+  bars = (masking / 4.0).ceil().to_int_clamped(0, 8)
+  paint.write(edit frame, 53, 1, [
+    ("Noise ", paint.quiet),
+    ("■".repeat(bars), color),
+    ("·".repeat(8 - bars), paint.faint),
+    (" {word}", color),
+  ])
+}
+
+// Shows a reading, and what's been ordered if that differs.
+fn gauge(edit frame: Frame, column: Int, name: Str, actual: Str, ordered: Str, unit: Str) {
+  paint.write(edit frame, column, 1, [
+    ("{name} ", paint.quiet),
+    (actual, paint.plain),
+    (if ordered == actual { "" } else { "→{ordered}" }, paint.amber),
+    (unit, paint.quiet),
+  ])
+}
