@@ -4,6 +4,7 @@ import extra/tui { Color, Frame }
 import ./paint { Area }
 import ./station { Pace, Station }
 import ./trip { Trip }
+import ./water_view
 import ./waterfall
 import ./geometry
 
@@ -26,8 +27,18 @@ pub fn draw(edit frame: Frame, station: Station) {
   draw_clock(edit frame, station)
   draw_helm(edit frame, station.trip)
 
-  body = Area { column: 0, row: 2, columns: frame.columns, rows: frame.rows - 4 }
-  paint.within(edit frame, body, (edit panel) => waterfall.draw(edit panel, station))
+  // The panels lie between two rows of readings and two of help.
+  rows = frame.rows - 4
+  half = frame.columns / 2
+  water_rows = rows * 9 / 20
+  listening = Area { column: 0, row: 2, columns: half, rows: rows - water_rows }
+  water = Area { ..listening, row: 2 + listening.rows, rows: water_rows }
+  paint.within(edit frame, listening, (edit panel) => waterfall.draw(edit panel, station))
+  paint.within(
+    edit frame,
+    water,
+    (edit panel) => water_view.draw(edit panel, station.trip, :humpback),
+  )
   paint.key_row(edit frame, keys)
 }
 

@@ -17,7 +17,7 @@ const faintest = Color.rgb(30, 96, 72)
 const roar = Color.rgb(96, 104, 112)
 
 pub fn draw(edit frame: Frame, station: Station) {
-  paint.heading(edit frame, "LISTENING", [("bearing across, minutes down ", paint.quiet)])
+  paint.heading(edit frame, "LISTENING", [("bearing → minutes ↓ ", paint.quiet)])
   var dots = Dots(frame.columns - left, frame.rows - top)
   plot_traces(edit dots, station.trip)
   dots.show(edit frame, left, top, row => paint.mix(paint.night, roar, wash(station.trip, row)))
