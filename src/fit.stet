@@ -24,7 +24,7 @@ const usual_tolerance = 9.0
 
 // The distance counts as found when the farthest plausible one is within this factor of the
 // nearest.
-const firm_ratio = 1.5
+const firm_ratio = 1.6
 
 const max_refinements = 20
 

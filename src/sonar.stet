@@ -51,7 +51,7 @@ pub fn listen(calls: [Call], listener: Listener, field: Field, edit rng: Rng) ->
 
 // A faint sound gives a rougher bearing than a clear one.
 fn take_bearing(listener: Listener, target: Point, strength: F64, edit rng: Rng) -> Bearing {
-  spread = listener.blur * (0.5 + 1.8 * 10.0.pow(-strength / 20.0))
+  spread = listener.blur * (0.25 + 1.1 * 10.0.pow(-strength / 20.0))
   error = spread * rng.normal().clamp(-worst_error, worst_error)
   degrees = (listener.position.bearing_to(target) + error).floor_mod(360.0)
   Bearing { tick: listener.tick, from: listener.position, degrees, spread }

@@ -1,5 +1,7 @@
 // The commander's station during a trip: its controls, and what they do. It doesn't draw anything.
 import ./boat { Nudge }
+import ./fit { Candidate, Fit, Rung }
+import ./sources { Voice }
 import ./trip { Trip }
 import ./geometry
 
@@ -21,18 +23,30 @@ pub type Station {
   pub readonly trip: Trip,
   pub readonly pace: Pace = :steady,
   pub readonly is_paused: Bool = false,
+  pub readonly selected: Voice? = none,
+  // The aid's answer for the selected contact.
+  pub readonly fit: Fit? = none,
+  // The distance that the player chose, or none to follow the aid's suggestion.
+  pub readonly picked: Rung? = none,
   progress: Int = 0,
 }
 
-pub fn Station.new(take trip: Trip) -> Station { Station { trip } }
+pub fn Station.new(take trip: Trip) -> Station {
+  var station = Station { trip }
+  station.refit()
+  station
+}
 
 pub fn Station.on_beat(edit self) {
   if @is_paused { return }
+  heard_before = @trip.logbook.traces.size
   @progress += @pace.rate
   while @progress >= progress_per_tick {
     @progress -= progress_per_tick
     @trip.advance()
   }
+
+  if @trip.logbook.traces.size > heard_before { @refit() }
 }
 
 pub fn Station.set_pace(edit self, pace: Pace) {
@@ -44,4 +58,48 @@ pub fn Station.toggle_pause(edit self) { @is_paused = not @is_paused }
 
 pub fn Station.nudge(edit self, nudge: Nudge) {
   @trip.obey(:steer(@trip.boat.ordered.nudged(nudge)))
+}
+
+fn Station.refit(edit self) {
+  if @selected is none { @selected = @trip.logbook.voices.first() }
+  voice = @selected else return
+  @fit = fit.solve(@trip.logbook.collected(voice))
+}
+
+// Selects the voice that's this many places down the list, going round at its end.
+pub fn Station.select_next(edit self, places: Int) {
+  voices = @trip.logbook.voices
+  index = voices.find(@selected else return) else panic("only a heard voice is selected")
+  @selected = voices[(index + places).floor_mod(voices.size)]
+  @picked = none
+  @refit()
+}
+
+pub fn Station.mark(edit self) {
+  @trip.obey(:mark(@selected else return))
+  @refit()
+}
+
+pub fn Station.drop_old_bearings(edit self) {
+  @trip.obey(:drop_old_bearings(@selected else return))
+  @picked = none
+  @refit()
+}
+
+pub fn Station.guessed_rung(self) -> Rung? { @picked else @fit?.suggestion() }
+
+// Returns the guessed track for the selected contact.
+pub fn Station.guess(self) -> Candidate? { (try @fit).candidates[try @guessed_rung()] }
+
+// Moves the guess nearer or farther, and stops at the ends of the ladder.
+pub fn Station.slide_guess(edit self, rungs: Int) {
+  rung = @guessed_rung() else return
+  @picked = (rung + rungs).clamp(0, fit.rung_count - 1)
+}
+
+pub fn Station.follow_aid(edit self) { @picked = none }
+
+pub fn Station.log_guess(edit self) {
+  guess = @guess() else return
+  @trip.obey(:log(@selected else return, guess.track))
 }

@@ -1,6 +1,7 @@
 // The screen during a trip, and its keys.
 import extra/term_ui as ui
 import extra/tui { Color, Frame }
+import ./contacts_view
 import ./paint { Area }
 import ./station { Pace, Station }
 import ./trip { Trip }
@@ -8,7 +9,17 @@ import ./water_view
 import ./waterfall
 import ./geometry
 
-const keys = [("←→", "steer"), ("↑↓", "depth"), ("w/s", "speed"), ("1-4", "clock"), ("q", "quit")]
+const keys = [
+  ("←→", "steer"),
+  ("↑↓", "depth"),
+  ("w/s", "speed"),
+  ("Tab", "pick"),
+  ("m", "mark"),
+  ("[]", "guess"),
+  ("l", "log"),
+  ("1-4", "clock"),
+  ("q", "quit"),
+]
 
 pub fn handle_keys(edit station: Station) {
   if ui.is_pressed(:left) or ui.is_pressed(:char('a')) { station.nudge(:left) }
@@ -17,6 +28,14 @@ pub fn handle_keys(edit station: Station) {
   if ui.is_pressed(:down) { station.nudge(:down) }
   if ui.is_pressed(:char('w')) { station.nudge(:faster) }
   if ui.is_pressed(:char('s')) { station.nudge(:slower) }
+  if ui.is_pressed(:tab) { station.select_next(1) }
+  if ui.is_pressed(:tab, mods: :shift) { station.select_next(-1) }
+  if ui.is_pressed(:char('m')) { station.mark() }
+  if ui.is_pressed(:char('[')) or ui.is_pressed(:char(',')) { station.slide_guess(-1) }
+  if ui.is_pressed(:char(']')) or ui.is_pressed(:char('.')) { station.slide_guess(1) }
+  if ui.is_pressed(:char('f')) { station.follow_aid() }
+  if ui.is_pressed(:char('x')) { station.drop_old_bearings() }
+  if ui.is_pressed(:char('l')) { station.log_guess() }
   if ui.is_pressed(:char(' ')) { station.toggle_pause() }
   for index, pace in Pace.all {
     if ui.is_pressed(:char(Char(u8('1' + index)))) { station.set_pace(pace) }
@@ -33,12 +52,22 @@ pub fn draw(edit frame: Frame, station: Station) {
   water_rows = rows * 9 / 20
   listening = Area { column: 0, row: 2, columns: half, rows: rows - water_rows }
   water = Area { ..listening, row: 2 + listening.rows, rows: water_rows }
+  contact_rows = contacts_view.height(station)
+  contacts = Area {
+    column: half,
+    row: 2 + rows - contact_rows,
+    columns: frame.columns - half,
+    rows: contact_rows,
+  }
+
+  species = station.selected?.species else :humpback
   paint.within(edit frame, listening, (edit panel) => waterfall.draw(edit panel, station))
   paint.within(
     edit frame,
     water,
-    (edit panel) => water_view.draw(edit panel, station.trip, :humpback),
+    (edit panel) => water_view.draw(edit panel, station.trip, species),
   )
+  paint.within(edit frame, contacts, (edit panel) => contacts_view.draw(edit panel, station))
   paint.key_row(edit frame, keys)
 }
 

@@ -56,3 +56,48 @@ test "a small terminal is told so, and loses no time" {
   player.session.resize((80, 24))
   expect player.screen().contains("Battery 3:00")
 }
+
+// Marks the first voice, and runs across its bearing for a quarter of an hour.
+fn Player.run_first_leg(edit self) -> Text {
+  _ = @press("m4")
+  @wait(30)
+}
+
+// Turns about, and runs back for as long.
+fn Player.run_second_leg(edit self) -> Text {
+  _ = @press(right.repeat(12))
+  @wait(36)
+}
+
+test "nothing is fitted until a voice is marked" {
+  var player = Player()
+  _ = player.press("4")
+  expect player.wait(20).contains("Not marked")
+  expect player.press("l]xm").contains("Collecting bearings: 1 of 6")
+}
+
+test "one leg leaves every distance open, and a turn finds it" {
+  var player = Player()
+  one_leg = player.run_first_leg()
+  expect one_leg.contains("0.1–23+ km  UNCERTAIN") and one_leg.contains("█".repeat(37))
+  expect player.run_second_leg().contains("km  firm")
+}
+
+test "the player can slide the guess off the fit, and back" {
+  var player = Player()
+  _ = player.run_first_leg()
+  _ = player.run_second_leg()
+  slid = player.press("[".repeat(120))
+  expect slid.contains("Yours 0.1 km") and slid.contains("misfit")
+  expect not player.press("f").contains("misfit")
+}
+
+test "each contact has a fit of its own, and a logged one is flagged" {
+  var player = Player()
+  _ = player.run_first_leg()
+  expect player.press("l")
+    .lines()
+    .any(line => line.contains("▸A humpback") and line.contains("log"))
+  expect player.press("\t").contains("Not marked")
+  expect player.press("\x1b[Z").contains("UNCERTAIN")
+}

@@ -39,6 +39,14 @@ pub fn draw(edit frame: Frame, station: Station) {
   for degrees in [45.0, 135.0, 225.0, 315.0] {
     frame.put(column_of(degrees, dots), 1, "·", ink(paint.faint))
   }
+
+  // Each voice is flagged where it was last heard. The selected one goes on top.
+  for voice in station.trip.logbook.voices.sorted_by(voice => station.selected == voice) {
+    heard = station.trip.logbook.latest(voice) else panic("a listed voice has been heard")
+    flag = station.trip.logbook.letter(voice) else '▾'
+    color = if station.selected == voice { paint.amber } else { paint.green }
+    frame.put(column_of(heard.bearing.degrees, dots), 1, "{flag}", paint.bold(color))
+  }
 }
 
 // These are the only dots on the display.

@@ -1,0 +1,138 @@
+// The list of voices, and below it what the fitting aid makes of the selected one.
+import extra/tui { Color, Frame }
+import ./fit { Fit, rung_count }
+import ./geometry { ticks_per_minute }
+import ./paint { ink, kilometers }
+import ./sources { Voice }
+import ./station { Station }
+import ./trip { Trip, recording_ticks }
+
+const aid_rows = 4
+
+// A voice is shown as lost after this long.
+const lost_after = 3 * ticks_per_minute
+
+pub fn height(station: Station) -> Size { 1 + max(station.trip.logbook.voices.size, 2) + aid_rows }
+
+pub fn draw(edit frame: Frame, station: Station) {
+  paint.heading(edit frame, "CONTACTS")
+  for index, voice in station.trip.logbook.voices {
+    draw_voice(edit frame, 1 + index, station.trip, voice, station.selected == voice)
+  }
+
+  voice = station.selected else return frame.put(2, 1, "Nothing heard yet", ink(paint.quiet))
+  top = frame.rows - aid_rows
+  if station.fit is some(found) {
+    draw_aid(edit frame, top, station, found)
+  } else if station.trip.logbook.contact(voice) is none {
+    frame.put(2, top + 1, "Not marked, so no bearings are kept", ink(paint.quiet))
+  } else {
+    count = station.trip.logbook.collected(voice).size
+    frame.put(2, top + 1, "Collecting bearings: {count} of {fit.fewest_bearings}", ink(paint.quiet))
+  }
+}
+
+fn draw_voice(edit frame: Frame, row: Int, trip: Trip, voice: Voice, is_selected: Bool) {
+  heard = trip.logbook.latest(voice) else panic("a listed voice has been heard")
+  age = trip.tick - heard.bearing.tick
+  bars = ["▂", "▂▄", "▂▄▆", "▂▄▆█"][(heard.strength / 7.0).to_int_clamped(0, 3)]
+  signal: (Text, Color) = if age > lost_after {
+    ("{age / ticks_per_minute}min".pad_end(7), paint.quiet)
+  } else {
+    (bars.pad_end(7), paint.green)
+  }
+
+  color = if is_selected { paint.amber } else { paint.plain }
+  paint.write(edit frame, 1, row, [
+    (if is_selected { "▸" } else { " " }, color),
+    ("{trip.logbook.letter(voice) else '·'} {voice.species.title.pad_end(12)} ", color),
+    ("{paint.compass(heard.bearing.degrees)} ", paint.plain),
+    signal,
+    (
+      if trip.logbook.contact(voice)?.logged.is_empty() == false { "log " } else { "    " },
+      paint.green,
+    ),
+    recording_status(trip, voice),
+  ])
+}
+
+fn recording_status(trip: Trip, voice: Voice) -> (Text, Color) {
+  ticks = trip.recorded_ticks(voice)
+  if trip.logbook.traces.any(heard => heard.is_alarm and heard.voice == voice) {
+    ("scared", paint.red)
+  } else if trip.has_recorded(voice) {
+    ("● rec", paint.green)
+  } else if ticks > 0 {
+    ("○ {100 * ticks / recording_ticks}%", paint.amber)
+  } else {
+    ("", paint.plain)
+  }
+}
+
+fn draw_aid(edit frame: Frame, top: Int, station: Station, found: Fit) {
+  (low, high) = found.distance_bounds()
+  (verdict, color): (Str, Color) = if found.is_strained() {
+    ("POOR FIT", paint.red)
+  } else if found.is_firm() {
+    ("firm", paint.green)
+  } else {
+    ("UNCERTAIN", paint.violet)
+  }
+
+  beyond = if found.span().1 == rung_count - 1 { "+" } else { "" }
+  paint.write(edit frame, 2, top, [
+    ("Distance ", paint.quiet),
+    ("{kilometers(low)}–{kilometers(high)}{beyond} km  {verdict}", color),
+  ])
+
+  rung = station.guessed_rung() else panic("a fit has a guess")
+  draw_ladder(edit frame, top + 1, found, rung)
+  guess = found.candidates[rung]
+  paint.write(edit frame, 2, top + 3, [
+    (if station.picked is none { "Guess " } else { "Yours " }, paint.quiet),
+    ("{kilometers(guess.distance)} km, ", paint.amber),
+    (
+      "{paint.compass(guess.track.velocity.direction())} at {guess.track.knots().to_fixed(1)} kn",
+      paint.amber,
+    ),
+    (if found.is_plausible(guess) { "" } else { " misfit" }, paint.red),
+  ])
+}
+
+// A bar for each distance, as tall as that distance fits. Every plausible one is at least half
+// tall.
+fn draw_ladder(edit frame: Frame, row: Int, found: Fit, guessed_rung: Int) {
+  columns = min(frame.columns - 3, rung_count)
+  for column in 0..columns {
+    shown = found.candidates[
+      (column * rung_count).ceil_div(columns)..((column + 1) * rung_count).ceil_div(columns)
+    ]
+    best = shown.min_by(candidate => candidate.misfit) else panic("each column has a rung")
+    excess = (best.misfit - found.best_misfit) / found.tolerance()
+    if found.is_plausible(best) {
+      frame.put(
+        2 + column,
+        row,
+        ["█", "▇", "▆", "▅"][(excess * 4.0).to_int_clamped(0, 3)],
+        ink(paint.violet),
+      )
+    } else {
+      frame.put(2 + column, row, if excess < 3.0 { "▂" } else { "▁" }, ink(paint.faint))
+    }
+  }
+
+  for (meters, label) in [
+    (200.0, ".2"),
+    (500.0, ".5"),
+    (1000.0, "1"),
+    (2000.0, "2"),
+    (5000.0, "5"),
+    (10_000.0, "10"),
+    (20_000.0, "20"),
+  ] {
+    rung = found.candidates.partition_point(candidate => candidate.distance < meters)
+    frame.put(2 + rung * columns / rung_count, row + 1, label, ink(paint.quiet))
+  }
+
+  frame.put(2 + guessed_rung * columns / rung_count, row + 1, "▲", paint.bold(paint.amber))
+}
