@@ -48,6 +48,16 @@ pub fn Track.at(self, tick: Int) -> Point { @position.plus(@velocity.times(F64(t
 
 pub fn Track.knots(self) -> F64 { @velocity.length() / knot }
 
+// Returns how many ticks after this track's own it's closest to the other, and the gap just then.
+// That's 0 ticks if they aren't closing.
+pub fn Track.closest_approach(self, other: Track) -> (F64, F64) {
+  offset = other.at(@tick).minus(@position)
+  motion = other.velocity.minus(@velocity)
+  closing = -offset.dot(motion)
+  ticks = if closing > 0.0 { closing / motion.dot(motion) } else { 0.0 }
+  (ticks, offset.plus(motion.times(ticks)).length())
+}
+
 test "bearings run clockwise from north" {
   direction = each(0.0, 45.0, 90.0, 200.0, 359.0)
   expect Point {}.bearing_to(step(direction, 100.0)).is_near(direction, 1e-9)
@@ -61,4 +71,16 @@ test "a turn takes the short way around" {
 test "a track runs both ways in time" {
   track = Track { tick: 10, position: Point {}, velocity: Point { east: 2.0 } }
   expect track.at(15).east == 10.0 and track.at(0).east == -20.0
+}
+
+test "two tracks are closest abeam, or right now if they aren't closing" {
+  still = Track { tick: 0, position: Point {}, velocity: Point {} }
+  passing = Track {
+    tick: 0,
+    position: Point { east: -40.0, north: 30.0 },
+    velocity: Point { east: 2.0 },
+  }
+
+  expect still.closest_approach(passing) == (20.0, 30.0)
+  expect still.closest_approach(Track { ..passing, velocity: Point {} }) == (0.0, 50.0)
 }

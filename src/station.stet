@@ -28,6 +28,8 @@ pub type Station {
   pub readonly fit: Fit? = none,
   // The distance that the player chose, or none to follow the aid's suggestion.
   pub readonly picked: Rung? = none,
+  // Whether the chart keeps to the boat and the guess, however many other tracks fit.
+  pub is_zoomed: Bool = false,
   progress: Int = 0,
 }
 

@@ -1,6 +1,7 @@
 // The screen during a trip, and its keys.
 import extra/term_ui as ui
 import extra/tui { Color, Frame }
+import ./chart_view
 import ./contacts_view
 import ./paint { Area }
 import ./station { Pace, Station }
@@ -36,6 +37,7 @@ pub fn handle_keys(edit station: Station) {
   if ui.is_pressed(:char('f')) { station.follow_aid() }
   if ui.is_pressed(:char('x')) { station.drop_old_bearings() }
   if ui.is_pressed(:char('l')) { station.log_guess() }
+  if ui.is_pressed(:char('z')) { station.is_zoomed = not station.is_zoomed }
   if ui.is_pressed(:char(' ')) { station.toggle_pause() }
   for index, pace in Pace.all {
     if ui.is_pressed(:char(Char(u8('1' + index)))) { station.set_pace(pace) }
@@ -50,7 +52,7 @@ pub fn draw(edit frame: Frame, station: Station) {
   rows = frame.rows - 4
   half = frame.columns / 2
   water_rows = rows * 9 / 20
-  listening = Area { column: 0, row: 2, columns: half, rows: rows - water_rows }
+  listening = Area { column: 0, row: 2, columns: half - 1, rows: rows - water_rows }
   water = Area { ..listening, row: 2 + listening.rows, rows: water_rows }
   contact_rows = contacts_view.height(station)
   contacts = Area {
@@ -60,6 +62,7 @@ pub fn draw(edit frame: Frame, station: Station) {
     rows: contact_rows,
   }
 
+  chart = Area { ..contacts, row: 2, rows: rows - contact_rows }
   species = station.selected?.species else :humpback
   paint.within(edit frame, listening, (edit panel) => waterfall.draw(edit panel, station))
   paint.within(
@@ -67,6 +70,7 @@ pub fn draw(edit frame: Frame, station: Station) {
     water,
     (edit panel) => water_view.draw(edit panel, station.trip, species),
   )
+  paint.within(edit frame, chart, (edit panel) => chart_view.draw(edit panel, station))
   paint.within(edit frame, contacts, (edit panel) => contacts_view.draw(edit panel, station))
   paint.key_row(edit frame, keys)
 }

@@ -101,3 +101,12 @@ test "each contact has a fit of its own, and a logged one is flagged" {
   expect player.press("\t").contains("Not marked")
   expect player.press("\x1b[Z").contains("UNCERTAIN")
 }
+
+test "the chart is wide while the distance is open, and closes in once it's found" {
+  var player = Player()
+  expect player.run_first_leg().contains("grid 10 km")
+  expect player.press("z").contains("grid 1 km")
+  _ = player.press("z")
+  found = player.run_second_leg()
+  expect found.contains("grid 2 km") and found.contains(" km off in ")
+}

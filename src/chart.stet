@@ -1,0 +1,133 @@
+// A map with north at the top, on which the station and the replay draw.
+import extra/tui { Color, Frame }
+import ./geometry { Point }
+import ./paint { Dots, ink }
+
+// The scales in meters to a dot. There are few, so that the chart seldom jumps.
+const scales = [20.0, 30.0, 50.0, 75.0, 100.0, 150.0, 200.0, 300.0, 400.0, 600.0, 900.0, 1400.0]
+
+// The dots that are kept clear at each edge.
+const margin = 3
+
+type Label { place: Point, text: Text, color: Color }
+
+pub type Chart { dots: Dots, center: Point, scale: F64, labels: List<Label> = [] }
+
+// Makes the closest chart of this many characters that shows all of the places, of which there has
+// to be one.
+pub fn Chart.around(places: [Point], columns: Size, rows: Size) -> Chart {
+  var low = places[0], high = places[0]
+  for place in places {
+    low = Point { east: min(low.east, place.east), north: min(low.north, place.north) }
+    high = Point { east: max(high.east, place.east), north: max(high.north, place.north) }
+  }
+
+  dots = Dots(columns, rows)
+  needed = max(
+    (high.east - low.east) / F64(dots.width - 2 * margin),
+    (high.north - low.north) / F64(dots.height - 2 * margin),
+  )
+  scale = scales.first_where(step => step >= needed) else needed
+
+  // Moving by whole characters keeps the lines from shimmering.
+  middle = low.plus(high).times(0.5)
+  notch = 4.0 * scale
+  center = Point {
+    east: (middle.east / notch).round() * notch,
+    north: (middle.north / notch).round() * notch,
+  }
+
+  var chart = Chart { dots, center, scale }
+  chart.plot_grid()
+  chart
+}
+
+// The meters between the grid's dots.
+fn Chart.grid(self) -> F64 {
+  [500.0, 1000.0, 2000.0, 5000.0].first_where(meters => meters >= 12.0 * @scale) else 10_000.0
+}
+
+fn Chart.plot_grid(edit self) {
+  grid = @grid()
+  reach = (F64(max(@dots.width, @dots.height)) * @scale / grid / 2.0).to_int_clamped() + 1
+  for across in -reach..=reach {
+    for up in -reach..=reach {
+      east = ((@center.east / grid).round() + F64(across)) * grid
+      north = ((@center.north / grid).round() + F64(up)) * grid
+      @plot(Point { east, north }, paint.faint)
+    }
+  }
+}
+
+fn Chart.dot_at(self, place: Point) -> (Int, Int) {
+  offset = place.minus(@center).times(1.0 / @scale)
+  (
+    (F64(@dots.width / 2) + offset.east).floor().to_int_clamped(),
+    (F64(@dots.height / 2) - offset.north).floor().to_int_clamped(),
+  )
+}
+
+pub fn Chart.plot(edit self, place: Point, color: Color) {
+  (x, y) = @dot_at(place)
+  @dots.plot(x, y, color)
+}
+
+// Draws a line with a dot at each `spacing` dots, so that more than 1 makes it dotted.
+pub fn Chart.line(edit self, from: Point, to: Point, color: Color, spacing: F64 = 1.0) {
+  along = geometry.step(from.bearing_to(to), 1.0)
+
+  // Only the stretch that passes the chart is walked, since a wild guess can be very long.
+  nearest = @center.minus(from).dot(along)
+  reach = F64(@dots.width + @dots.height) * @scale / 2.0
+  start = max(nearest - reach, 0.0)
+  length = min(nearest + reach, from.distance_to(to)) - start
+  stride = spacing * @scale
+  for index in 0..=(length / stride).floor().to_int_clamped() {
+    @plot(from.plus(along.times(start + F64(index) * stride)), color)
+  }
+}
+
+// Labels go over every dot, and a later one over an earlier.
+pub fn Chart.label(edit self, place: Point, text: Str, color: Color) {
+  @labels.push(Label { place, text, color })
+}
+
+// Marks the boat with an arrow along its course.
+pub fn Chart.label_boat(edit self, place: Point, course: F64) {
+  eighth = (course / 45.0).round().to_int_clamped() % 8
+  @label(place, ["↑", "↗", "→", "↘", "↓", "↙", "←", "↖"][eighth], paint.plain)
+}
+
+// Fills the frame below its heading.
+pub fn Chart.show(self, edit frame: Frame) {
+  @dots.show(edit frame, 0, 1, _ => paint.night)
+  key = "grid {(@grid() / 1000.0)} km"
+  frame.put(frame.columns - key.size - 1, frame.rows - 1, key, ink(paint.faint))
+  for label in @labels {
+    (x, y) = @dot_at(label.place)
+    if x >= 0 and y >= 0 {
+      frame.put(x / 2, 1 + y / 4, label.text, paint.bold(label.color))
+    }
+  }
+}
+
+test "every place that a chart is made around is on it" (coordinates: [(i16, i16); 3]) {
+  places = coordinates.map(((east, north)) => Point { east: F64(east), north: F64(north) })
+  chart = Chart.around(places, 40, 9)
+  for place in places {
+    (x, y) = chart.dot_at(place)
+    expect 0 <= x < 80 and 0 <= y < 36
+  }
+}
+
+test "north is up, and east is right" {
+  chart = Chart.around([Point {}], 40, 9)
+  expect chart.dot_at(Point { east: 200.0, north: 100.0 }) == (50, 13)
+}
+
+test "a line from far away is drawn where it crosses the chart" {
+  var chart = Chart.around([Point {}], 10, 3), frame = Frame.new((10, 4))
+  chart.line(Point { east: -1e12, north: -10.0 }, Point { east: 1e12, north: -10.0 }, paint.plain)
+  chart.show(edit frame)
+  expect frame.text().lines()[2] == "⠤".repeat(10)
+}

@@ -1,0 +1,111 @@
+// The station's chart: the boat's wake, the bearings of the selected contact, every track that fits
+// them, and the guess.
+import extra/tui { Color, Frame }
+import ./chart { Chart }
+import ./fit { Fit }
+import ./geometry { Point, Track, ticks_per_minute }
+import ./paint
+import ./station { Station }
+import ./trip { Trip, close_range }
+import ./sources
+import ./sound
+
+// How much of a track is drawn before and after the present.
+const trail = 10 * ticks_per_minute
+const lead = 15 * ticks_per_minute
+
+const bearing_lines = 4
+const wake_color = Color.rgb(56, 116, 156)
+const ghost_color = Color.rgb(84, 66, 130)
+const bearing_color = Color.rgb(30, 84, 66)
+
+pub fn draw(edit frame: Frame, station: Station) {
+  trip = station.trip
+  boat = trip.boat
+  paint.heading(edit frame, "CHART", approach_remark(station))
+  var chart = Chart.around(places_to_show(station), frame.columns, frame.rows - 1)
+  if station.selected is some(voice) { draw_bearings(edit chart, trip, voice) }
+  if station.fit is some(found) { draw_plausible(edit chart, found, trip.tick) }
+
+  for place in trip.wake { chart.plot(place, wake_color) }
+  ahead = boat.position.plus(boat.ordered.velocity().times(F64(lead)))
+  chart.line(boat.position, ahead, paint.plain, spacing: 3.0)
+
+  for contact in trip.logbook.contacts {
+    letter = "{trip.logbook.letter(contact.voice) else panic("a contact has a letter")}"
+    if contact.logged.last() is some(logged) {
+      chart.label(logged.at(trip.tick), letter.lower_ascii(), paint.green)
+    }
+
+    if station.selected == contact.voice and station.guess() is some(guess) {
+      now = guess.track.at(trip.tick)
+      chart.line(guess.track.at(trip.tick - trail), now, paint.amber)
+      chart.line(now, guess.track.at(trip.tick + lead), paint.amber, spacing: 3.0)
+      chart.label(now, letter, paint.amber)
+    }
+  }
+
+  chart.label_boat(boat.position, F64(boat.actual.course))
+  chart.show(edit frame)
+}
+
+// The chart takes in every plausible position, so it closes in as the fit gets better.
+fn places_to_show(station: Station) -> List<Point> {
+  trip = station.trip
+  margin = Point { east: close_range, north: close_range }
+  var places = [trip.boat.position.plus(margin), trip.boat.position.minus(margin)]
+    + trip.wake.last_items(trail)
+  if station.fit is some(found) and station.guess() is some(guess) {
+    places.push(guess.track.at(trip.tick))
+    if not station.is_zoomed {
+      (first, last) = found.span()
+      places.push(found.candidates[first].track.position)
+      places.push(found.candidates[last].track.position)
+    }
+  }
+
+  places
+}
+
+fn draw_bearings(edit chart: Chart, trip: Trip, voice: sources.Voice) {
+  bearings = trip.logbook.collected(voice)
+  if bearings.is_empty() { return }
+  for line in 0..bearing_lines {
+    bearing = bearings[line * (bearings.size - 1) / (bearing_lines - 1)]
+    far_end = bearing.from.plus(geometry.step(bearing.degrees, F64(sound.max_range)))
+    chart.line(bearing.from, far_end, bearing_color, spacing: 3.0)
+  }
+}
+
+// Draws where each plausible track is now, and for some of them, how it got there.
+fn draw_plausible(edit chart: Chart, found: Fit, tick: Int) {
+  for rung, candidate in found.candidates {
+    if rung % 4 == 0 and found.is_plausible(candidate) {
+      chart.line(candidate.track.at(tick - trail), candidate.track.at(tick), ghost_color)
+    }
+  }
+
+  for candidate in found.candidates {
+    if found.is_plausible(candidate) { chart.plot(candidate.track.at(tick), paint.violet) }
+  }
+}
+
+// Says how close the ordered course and speed would bring the boat to the guess.
+fn approach_remark(station: Station) -> List<(Text, Color)> {
+  guess = station.guess() else return []
+  trip = station.trip
+  own = Track {
+    tick: trip.tick,
+    position: trip.boat.position,
+    velocity: trip.boat.ordered.velocity(),
+  }
+
+  (ticks, gap) = own.closest_approach(guess.track)
+  if ticks <= 0.0 { return [("guess is drawing away ", paint.quiet)] }
+  minutes = (ticks / F64(ticks_per_minute)).ceil()
+  [
+    ("pass ", paint.quiet),
+    ("{paint.kilometers(gap)} km", if gap <= close_range { paint.green } else { paint.plain }),
+    (" off in {if minutes > 99.0 { "99+" } else { minutes.to_fixed(0) }} min ", paint.quiet),
+  ]
+}
