@@ -36,10 +36,10 @@ const cry_boost = 12.0
 
 const dive_period = 25.0 * F64(ticks_per_minute)
 
-pub fn is_disturbing(helm: Helm, propeller: F64, range: F64, loss: F64) -> Bool {
+pub fn is_disturbing(helm: Helm, propeller: F64, distance: F64, loss: F64) -> Bool {
   claim if helm.knots <= 2 { not result }
 
-  not helm.is_drifting() and (propeller - loss > tolerance or range < personal_space)
+  not helm.is_drifting() and (propeller - loss > tolerance or distance < personal_space)
 }
 
 // One sound that's being made.

@@ -30,9 +30,8 @@ pub fn draw(edit frame: Frame, trip: Trip, species: Species) {
   rows = frame.rows - 2
   draw_profile(edit frame, trip.ocean, rows)
   draw_reach(edit frame, trip, species, rows)
-  for row in 0..rows by 2 {
-    depth = (2 * row + 1) * floor_depth / (2 * rows)
-    frame.put(0, 1 + row, "{(depth + 5) / 10 * 10}".pad_start(3), ink(paint.quiet))
+  for mark in 0..floor_depth by 100 {
+    frame.put(0, 1 + mark * rows / floor_depth, "{mark}".pad_start(3), ink(paint.quiet))
   }
 
   depth = trip.boat.actual.depth
@@ -93,7 +92,8 @@ fn draw_reach(edit frame: Frame, trip: Trip, species: Species, rows: Size) {
 fn color_at(trip: Trip, species: Species, range: F64, depth: F64) -> Color? {
   loss = trip.field.loss(range, depth)
   helm = Helm { ..trip.boat.actual, knots: max(trip.boat.actual.knots, trip.boat.ordered.knots) }
-  if is_disturbing(helm, propeller_noise(helm.knots, trip.kit.quieting()), range, loss) {
+  distance = range.hypot(depth - F64(helm.depth))
+  if is_disturbing(helm, propeller_noise(helm.knots, trip.kit.quieting()), distance, loss) {
     return paint.red
   }
 

@@ -52,3 +52,9 @@ test "the profile is labeled with this ocean's temperatures" {
   draw(edit frame, settled(:nursery_bank, 1, Helm {}), :humpback)
   expect frame.text().contains("9°   24°") and frame.text().contains(" 60 ")
 }
+
+test "a slow boat crowds only what's near its own depth" {
+  trip = settled(:nursery_bank, 1, Helm {})
+  expect color_at(trip, :humpback, 100.0, 60.0) == paint.red
+  expect color_at(trip, :humpback, 100.0, 400.0) != paint.red
+}
