@@ -31,7 +31,7 @@ const personal_space = 150.0
 const patience = 4
 const cry_ticks = 6
 const flight_ticks = 15 * ticks_per_minute
-const flight_knots = 7.0
+pub const flight_knots = 7.0
 const cry_boost = 12.0
 
 const dive_period = 25.0 * F64(ticks_per_minute)

@@ -30,6 +30,8 @@ pub type Station {
   pub readonly picked: Rung? = none,
   // Whether the chart keeps to the boat and the guess, however many other tracks fit.
   pub is_zoomed: Bool = false,
+  // Whether the player is being asked to confirm the end of the trip.
+  pub is_asking: Bool = false,
   progress: Int = 0,
 }
 
@@ -40,7 +42,7 @@ pub fn Station.new(take trip: Trip) -> Station {
 }
 
 pub fn Station.on_beat(edit self) {
-  if @is_paused { return }
+  if @is_paused or @is_asking { return }
   heard_before = @trip.logbook.traces.size
   @progress += @pace.rate
   while @progress >= progress_per_tick {
@@ -105,3 +107,5 @@ pub fn Station.log_guess(edit self) {
   guess = @guess() else return
   @trip.obey(:log(@selected else return, guess.track))
 }
+
+pub fn Station.surface(edit self) { @trip.obey(:surface) }

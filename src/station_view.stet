@@ -22,7 +22,16 @@ const keys = [
   ("q", "quit"),
 ]
 
+const question_keys = [("y", "surface"), ("n", "stay below")]
+
 pub fn handle_keys(edit station: Station) {
+  if station.is_asking {
+    if ui.is_pressed(:char('y')) { station.surface() }
+    if ui.is_pressed(:char('n')) or ui.is_pressed(:escape) { station.is_asking = false }
+    return
+  }
+
+  if ui.is_pressed(:char('e')) { station.is_asking = true }
   if ui.is_pressed(:left) or ui.is_pressed(:char('a')) { station.nudge(:left) }
   if ui.is_pressed(:right) or ui.is_pressed(:char('d')) { station.nudge(:right) }
   if ui.is_pressed(:up) { station.nudge(:up) }
@@ -72,7 +81,11 @@ pub fn draw(edit frame: Frame, station: Station) {
   )
   paint.within(edit frame, chart, (edit panel) => chart_view.draw(edit panel, station))
   paint.within(edit frame, contacts, (edit panel) => contacts_view.draw(edit panel, station))
-  paint.key_row(edit frame, keys)
+  if station.is_asking {
+    frame.put(1, frame.rows - 2, "Surface, and end this expedition?", paint.bold(paint.amber))
+  }
+
+  paint.key_row(edit frame, if station.is_asking { question_keys[..] } else { keys[..] })
 }
 
 fn draw_clock(edit frame: Frame, station: Station) {

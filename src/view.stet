@@ -3,6 +3,7 @@ import extra/term_ui as ui
 import extra/tui { Frame }
 import ./app { App }
 import ./paint
+import ./replay_view
 import ./station
 import ./station_view
 
@@ -20,13 +21,25 @@ pub fn show(edit app: App) {
       )
     }
 
-    station_view.handle_keys(edit app.station)
-    if ui.every("beat", station.beat) { app.station.on_beat() }
+    handle_keys(edit app)
+    if ui.every("beat", station.beat) { app.on_beat() }
     ui.canvas((edit frame) => draw(edit frame, app))
   })
 }
 
+fn handle_keys(edit app: App) {
+  match edit app.scene {
+    :below(current) => station_view.handle_keys(edit current)
+    :surfaced(replay) => replay_view.handle_keys(edit replay)
+  }
+
+  app.surface_if_over()
+}
+
 fn draw(edit frame: Frame, app: App) {
   paint.clear(edit frame)
-  station_view.draw(edit frame, app.station)
+  match app.scene {
+    :below(current) => station_view.draw(edit frame, current)
+    :surfaced(replay) => replay_view.draw(edit frame, replay)
+  }
 }

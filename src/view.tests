@@ -110,3 +110,36 @@ test "the chart is wide while the distance is open, and closes in once it's foun
   found = player.run_second_leg()
   expect found.contains("grid 2 km") and found.contains(" km off in ")
 }
+
+test "ending a trip takes a yes, and the clock waits for it" {
+  var player = Player()
+  _ = player.press("4e")
+  asking = player.wait(10)
+  expect asking.contains("end this expedition?") and asking.contains("Battery 3:00")
+  expect player.press("ny").contains("LISTENING")
+  expect player.press("ey").contains("REPLAY")
+}
+
+test "the replay plays the trip, shows a guess from when it was logged, and reports its pay" {
+  var player = Player()
+  _ = player.run_first_leg()
+  _ = player.run_second_leg()
+  start = player.press("ley")
+  expect start.contains("0:00 of 0:33") and start.contains(" m off") and start.contains("no track")
+  expect not shows_a_guess(start) and not start.contains("Funding earned            $0")
+
+  end = player.wait(40)
+  expect end.contains("0:33 of 0:33") and shows_a_guess(end)
+  expect player.press("\x1b[D").contains("0:28 of 0:33")
+}
+
+// Looks for contact A's small letter on the replay's map.
+fn shows_a_guess(screen: Str) -> Bool {
+  screen.lines()[2..22].any(line => line.char_list().first_items(49).has('a'))
+}
+
+test "a flat battery ends the trip" {
+  var player = Player()
+  _ = player.press("4")
+  expect player.wait(360).contains("0:00 of 3:00")
+}

@@ -1,0 +1,38 @@
+// The playback of a finished trip, with the truth in it.
+import ./geometry { ticks_per_minute }
+import ./trip { Trip, Truth }
+import ./pay
+
+const ticks_per_beat = ticks_per_minute
+
+pub type Replay {
+  pub readonly trip: Trip,
+  pub readonly truths: List<Truth>,
+  pub readonly tick: Size = 0,
+  pub readonly is_playing: Bool = true,
+}
+
+// Returns none if the trip isn't over.
+pub fn Replay.of(finished: Trip) -> Replay? {
+  Replay { trip: finished, truths: try finished.truth() }
+}
+
+pub fn Replay.on_beat(edit self) {
+  if not @is_playing { return }
+  @tick = min(@tick + ticks_per_beat, @trip.tick)
+  @is_playing = @tick < @trip.tick
+}
+
+// Moves forward or back, and stops there.
+pub fn Replay.skip(edit self, minutes: Int) {
+  @tick = (@tick + minutes * ticks_per_minute).clamp(0, @trip.tick)
+  @is_playing = false
+}
+
+// At the end, this plays it again.
+pub fn Replay.toggle(edit self) {
+  if @tick == @trip.tick { @tick = 0 }
+  @is_playing = not @is_playing
+}
+
+pub fn Replay.earnings(self) -> Size { pay.earnings(@trip) else panic("the trip is over") }
