@@ -13,7 +13,7 @@ with Env = FakeEnv.new(),
 test "q quits, and the terminal is put back" {
   // If the q were lost, the program would rightly keep running.
   run_as_written()
-  Stdin.after(1s, "w")
+  Stdin.after(1s, "\r")
   Stdin.after(2s, "q")
   expect main() == 0 and Terminal.mode is :normal
   expect Stdout.out.contains("LISTENING")

@@ -9,7 +9,12 @@ import ./replay { Replay }
 import ./trip { Truth }
 import ./sources
 
-const keys = [("Space", "play or pause"), ("←→", "step"), ("q", "quit")]
+const keys = [
+  ("Space", "play or pause"),
+  ("←→", "step"),
+  ("Enter", "collect and return to port"),
+  ("q", "quit"),
+]
 
 const report_columns = 30
 const old_guess = Color.rgb(130, 100, 50)

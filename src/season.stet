@@ -69,7 +69,9 @@ pub fn Season.collect(edit self, site: Site, grant: Grant) {
   if @next_site() == site { @grants.push(grant) }
 }
 
-pub table standing(earned: Int) -> Str {
+pub fn Season.standing(self) -> Str { standing_for(@earned()) }
+
+table standing_for(earned: Int) -> Str {
   ..=7999         => "Deckhand"
   8000..=17_999   => "Field assistant"
   18_000..=29_999 => "Research fellow"

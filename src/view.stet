@@ -3,6 +3,7 @@ import extra/term_ui as ui
 import extra/tui { Frame }
 import ./app { App }
 import ./paint
+import ./port_view
 import ./replay_view
 import ./station
 import ./station_view
@@ -29,8 +30,12 @@ pub fn show(edit app: App) {
 
 fn handle_keys(edit app: App) {
   match edit app.scene {
+    :in_port(_) => port_view.handle_keys(edit app)
     :below(current) => station_view.handle_keys(edit current)
-    :surfaced(replay) => replay_view.handle_keys(edit replay)
+    :surfaced(replay) => {
+      replay_view.handle_keys(edit replay)
+      if ui.is_pressed(:enter) { app.return_to_port() }
+    }
   }
 
   app.surface_if_over()
@@ -39,6 +44,7 @@ fn handle_keys(edit app: App) {
 fn draw(edit frame: Frame, app: App) {
   paint.clear(edit frame)
   match app.scene {
+    :in_port(notice) => port_view.draw(edit frame, app.season, notice)
     :below(current) => station_view.draw(edit frame, current)
     :surfaced(replay) => replay_view.draw(edit frame, replay)
   }

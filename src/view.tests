@@ -6,8 +6,10 @@ const right = "\x1b[C"
 
 type Player { app: App, session: ui.Session }
 
+// Starts on the first expedition.
 fn Player.new(size: (Int, Int) = (80, 24)) -> Player {
   var player = Player { app: App(1), session: ui.Session.new(size) }
+  player.app.dive()
   _ = player.screen()
   player
 }
@@ -142,4 +144,22 @@ test "a flat battery ends the trip" {
   var player = Player()
   _ = player.press("4")
   expect player.wait(360).contains("0:00 of 3:00")
+}
+
+test "leaving the replay collects the pay, and opens the next expedition" {
+  var player = Player()
+  _ = player.run_first_leg()
+  _ = player.run_second_leg()
+  port = player.press("ley\r")
+  expect port.contains("▸2 Glass Canyon") and player.app.season.grants.size == 1
+  expect player.app.season.funds() > 0 and player.press("2").contains("can't afford")
+}
+
+test "six expeditions end the season, and only then can a new one start" {
+  var player = Player()
+  expect player.press("ey\rn").contains("▸2")
+  over = player.press("\rey\r".repeat(5))
+  expect over.contains("THE SEASON IS OVER") and over.contains("Deckhand")
+  expect player.press("\r1") == over
+  expect player.press("n").contains("▸1 Nursery Bank") and player.app.season.seed == 2
 }

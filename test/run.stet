@@ -28,6 +28,8 @@ fn main() {
   :started(child) = exec.start(program, options) else panic("it didn't start")
   terminal = Exec.stream(child, :input) else panic("it has no terminal")
   var screen = tui.Pane.new(80, 24, 0)
+  wait_for(terminal, edit screen, "BRIEFING")
+  terminal.add("\r".bytes)
   wait_for(terminal, edit screen, "Speed 4 kn")
   terminal.add("w".bytes)
   wait_for(terminal, edit screen, "Speed 6 kn")
