@@ -1,10 +1,11 @@
 // The whole game's state: the season, and which scene the player is in. This module knows nothing
 // about the screen.
+import json { Json }
 import ./kit { Gear }
 import ./replay { Replay }
 import ./season { Season }
 import ./station { Station }
-import ./trip { Trip }
+import ./trip { Journal, Trip }
 
 // In port, `notice` says how the last purchase went.
 pub type Scene = in_port(notice: Text) | below(Station) | surfaced(Replay)
@@ -12,6 +13,42 @@ pub type Scene = in_port(notice: Text) | below(Station) | surfaced(Replay)
 pub type App { pub readonly season: Season, pub scene: Scene = :in_port("") }
 
 pub fn App.new(seed: u32) -> App { App { season: Season(seed) } }
+
+// What's kept between runs. There's a journal from the dive until the pay is collected, so the pay
+// and the end of the trip are always saved together.
+pub data Save { season: Season, journal: Journal? = none }
+
+pub Save is Json { is_saved = true }
+
+pub fn App.save(self) -> Save {
+  claim result.season == @season
+
+  journal: Journal? = match @scene {
+    :in_port(_) => none
+    :below(station) => station.trip.journal()
+    :surfaced(replay) => replay.trip.journal()
+  }
+
+  Save { season: @season, journal }
+}
+
+// A trip that was under way comes back paused.
+pub fn App.resume(save: Save) -> App {
+  var app = App { season: save.season }
+  journal = save.journal else return app
+  var resumed = app.next_trip() else fail NoSuchTrip {}
+  resumed.catch_up(journal)
+  var station = Station(resumed)
+  station.toggle_pause()
+  app.scene = :below(station)
+  app.surface_if_over()
+  app
+}
+
+// A save has a journal, though its season is over.
+pub data NoSuchTrip {}
+
+fn App.next_trip(self) -> Trip? { Trip(try @season.next_site(), @season.seed, @season.kit) }
 
 pub fn App.on_beat(edit self) {
   match edit @scene {
@@ -36,10 +73,7 @@ pub fn App.buy(edit self, gear: Gear) {
   @scene = :in_port("{gear.title} upgraded.")
 }
 
-pub fn App.dive(edit self) {
-  site = @season.next_site() else return
-  @scene = :below(Station(Trip(site, @season.seed, @season.kit)))
-}
+pub fn App.dive(edit self) { @scene = :below(Station(@next_trip() else return)) }
 
 pub fn App.surface_if_over(edit self) {
   if @scene is :below(station) and Replay.of(station.trip) is some(replay) {

@@ -1,44 +1,108 @@
 // whales
 //
-// Runs the game on the terminal until the player quits.
+// Runs the game on the terminal, and keeps the season saved as it changes.
 import cli
 import io
+import json
 import screen_io { ScreenIo }
+import settings
 import terminal
 import extra/term_ui as ui
-import ./app { App }
+import ./app { App, Save }
 import ./view
 
 // Listening for Whales: command a research submarine, and find whales by ear.
 data Options is cli.Cli {
-  seed: u32?,  // makes a new season's oceans and whales repeatable
+  folder: cli.File?,  // keep the season in this folder
+  seed: u32?,         // make a new season's oceans and whales repeatable
 }
+
+const save_interval = 2s
 
 // How long the program has to finish after a signal such as SIGTERM.
 const time_to_stop = 5s
 
+type Failure { message: LogLine }
+
+Failure is Shown {
+  fn text(self) -> LogLine { @message }
+}
+
+// `saved` is what the file holds, and `warning` says why the last save failed.
+type State { app: App, saved: Save, warning: Text = "" }
+
+fn choose_folder(options: Options) -> Path {
+  if options.folder is some(chosen) { return chosen.path() }
+  settings.path("XDG_STATE_HOME/whales")
+    else settings.path("HOME/.local/state/whales")
+    else fail Failure { message: "HOME isn't set, so say where to save with --folder" }
+}
+
+// A file that can't be understood is never replaced by a new season.
+fn load(file: Path, seed: u32?) -> App {
+  contents = io.read(file) catch io.Error { reason: :missing, .. } {
+    return App(seed else u32(Random.below(1 << 32)))
+  }
+
+  App.resume(json.decode_saved<Save>(contents)) catch e {
+    reason: LogLine = match e {
+      json.Error(problem) => "{problem}"
+      app.NoSuchTrip(_) => "it has a trip after the last one"
+    }
+
+    fail Failure { message: "{file.display()} isn't a saved season, and was left alone: {reason}" }
+  }
+}
+
+fn save_changes(file: Path, edit state: State) {
+  current = state.app.save()
+  if current == state.saved { return }
+  io.save(file, json.encode(current))
+  state.saved = current
+}
+
+// Play goes on after a failure, and the save is tried again.
+fn autosave(file: Path, edit state: State) {
+  if not ui.every("save", save_interval) { return }
+  state.warning = ""
+  save_changes(file, edit state) catch e { state.warning = "Not saved: {e}" }
+}
+
 // Takes over the terminal, runs the view until it ends, and then puts the terminal back.
-fn run_on_screen(edit app: App) -> ui.Ending {
+fn run_on_screen(file: Path, edit state: State) -> ui.Ending {
   (ending, received) = terminal.full_screen(time_to_stop, screen => with ScreenIo = screen.io() {
-    ui.run(
-      edit app,
-      ui.Options { uses_mouse: false },
-      (edit draft, edit provider) => with ui.View = edit provider { view.show(edit draft) },
-    )
-  })
+    options = ui.Options { uses_mouse: false }
+    ui.run(edit state, options, (edit draft, edit provider) => with ui.View = edit provider {
+      view.show(edit draft.app, draft.warning)
+      autosave(file, edit draft)
+    })
+  }) catch e {
+    fail Failure { message: "can't use the terminal: {e}" }
+  }
 
   // If a signal stopped the program, it exits by that signal once main has returned.
   if received is some(signal) { Signals.exit_with_signal(signal) }
   ending
 }
 
-fn main() -> u8 {
-  options = cli.read<Options>("whales") catch e { return cli.report(e) }
-  var app = App(options.seed else u32(Random.below(1 << 32)))
-  ending = run_on_screen(edit app) catch e {
-    return io.report(1, "whales: can't use the terminal: {e}")
+fn play(options: Options) -> ui.Ending {
+  folder = choose_folder(options)
+  io.make_folders(folder)
+  _lock = io.lock("{folder}/", 0s) catch io.Error { reason: :busy, .. } {
+    fail Failure { message: "this season is already being played in another terminal" }
   }
 
+  file: Path = "{folder}/season.json"
+  loaded = load(file, options.seed)
+  var state = State { saved: loaded.save(), app: loaded }
+  ending = run_on_screen(file, edit state)
+  save_changes(file, edit state) catch e { fail Failure { message: "can't save the season: {e}" } }
+  ending
+}
+
+fn main() -> u8 {
+  options = cli.read<Options>("whales") catch e { return cli.report(e) }
+  ending = play(options) catch e { return io.report(1, "whales: {e}") }
   match ending {
     :quit => 0
     :interrupted => 130  // as a shell reports Ctrl-C

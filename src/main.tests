@@ -1,38 +1,137 @@
-// These tests run the real main on a fake terminal. Time is simulated, so waiting takes no time.
-import sockets { FakeSignals }
-import system { FakeEnv, FakeLog, FakeStdin, FakeStdout }
-import unix { FakeTerminal }
-
-with Env = FakeEnv.new(),
-  Log = FakeLog.new(),
-  Signals = FakeSignals.new(),
-  Stdin = FakeStdin { input: [], stays_open: true },
-  Stdout, Console = FakeStdout.new(),
-  Terminal = FakeTerminal.new()
-
-test "q quits, and the terminal is put back" {
-  // If the q were lost, the program would rightly keep running.
-  run_as_written()
-  Stdin.after(1s, "\r")
-  Stdin.after(2s, "q")
-  expect main() == 0 and Terminal.mode is :normal
-  expect Stdout.out.contains("LISTENING")
+// These tests run the real main on a simulated machine. Time is simulated too.
+import sim
+import tasks
+import extra/tui
+import server/scenarios {
+  HostProcess, becomes_true, read_file, run_command, start_command, write_file,
 }
 
-test "Ctrl-C isn't a success" {
-  run_as_written()
-  Stdin.after(1s, "\x03")
-  expect main() == 130
+const file = "game/season.json"
+
+fn start() -> HostProcess { start_command("--folder game --seed 1", has_terminal: true) }
+
+fn screen(game: HostProcess) -> Text {
+  var pane = tui.Pane.new(80, 24, 0)
+  _ = pane.push(game.terminal_output().bytes)
+  pane.frame(0).text()
 }
 
-test "the terminal is put back after SIGTERM" {
-  run_as_written()  // If the signal were lost, the program would rightly keep running.
-  Signals.after(1s, :term)
-  _ = main()
-  expect Terminal.mode is :normal and Signals.exit_signal == :term
+// Types the keys, and waits for the screen to show the text.
+fn press(game: HostProcess, keys: Str, expected: Str) {
+  game.type_text(keys)
+  expect becomes_true(1s, () => screen(game).contains(expected))
 }
 
-test "it says so if there's no terminal" {
-  Terminal.attached = false
-  expect main() == 1 and Log.lines.any(line => line.contains("can't use the terminal"))
+fn quit(game: HostProcess) {
+  game.type_text("q")
+  expect game.wait_for_exit(1s) == 0
+}
+
+test "a trip that's quit comes back paused, just as it was" with scenarios {
+  scenarios.run(main, autostart: false, () => {
+    first = start()
+    press(first, "\rmdd4", "×300")
+    _ = tasks.sleep(600ms)
+    press(first, "2 ", "PAUSED")
+    before = screen(first)
+    quit(first)
+
+    second = start()
+    press(second, "", "PAUSED")
+    expect screen(second) == before and before.contains("Guess")
+  })
+}
+
+test "a signal saves the trip, and Ctrl-C isn't a success" with scenarios {
+  scenarios.run(main, autostart: false, () => {
+    first = start()
+    press(first, "\r w", "4→6 kn")
+    first.signal(each(:term, :hup))
+    expect first.wait_for_exit(1s) is not none
+
+    second = start()
+    press(second, "", "4→6 kn")
+    press(second, "w", "4→8 kn")
+    second.type_text("\x03")
+    expect second.wait_for_exit(1s) == 130
+    press(start(), "", "4→8 kn")
+  })
+}
+
+test "a kill during the replay neither loses the trip nor pays it twice" with scenarios {
+  scenarios.run(main, autostart: false, () => {
+    first = start()
+    press(first, "\rey", "REPLAY")
+    _ = tasks.sleep(3s)
+    first.signal(:kill)
+    _ = first.wait_for_exit(1s)
+
+    second = start()
+    press(second, "", "REPLAY")
+    press(second, "\r", "▸2")
+    quit(second)
+    press(start(), "", "▸2")
+  })
+}
+
+test "a second copy can't play the same season" with scenarios {
+  scenarios.run(main, autostart: false, () => {
+    first = start()
+    press(first, "\rey\r", "▸2")
+    second = start()
+    expect second.wait_for_exit(1s) == 1
+      and second.terminal_output().contains("already being played")
+    quit(first)
+    press(start(), "", "▸2")
+  })
+}
+
+test "a file that isn't a fair season is left alone" with scenarios {
+  contents = each(
+    "shopping list",
+    `{"season":{"seed":1,"grants":[100],"kit":{"battery":1}}}`,
+    `{"season":{"seed":1,"grants":[0,0,0,0,0,0,0]}}`,
+    `{"season":{"seed":1,"grants":[0,0,0,0,0,0]},"journal":{"tick":0,"entries":[]}}`,
+  )
+
+  scenarios.run(main, autostart: false, files: [(file, contents)], () => {
+    game = start()
+    expect game.wait_for_exit(1s) == 1 and game.terminal_output().contains("left alone")
+    expect read_file(file) == contents
+  })
+}
+
+test "a full disk is reported, and the save is tried again" with scenarios {
+  scenarios.run(main, autostart: false, () => {
+    game = start()
+    press(game, "", "BRIEFING")
+    scenarios.main_host().edit_disk(disk => disk.free_bytes = 0)
+    press(game, "\rey\r", "▸2")
+    expect becomes_true(3s, () => screen(game).contains("Not saved"))
+
+    scenarios.main_host().edit_disk(disk => disk.free_bytes = 1 << 30)
+    expect becomes_true(3s, () => not screen(game).contains("Not saved"))
+    expect read_file(file) is not none
+  })
+}
+
+test "whatever fails while it's saving, the season is the old one or the new one" with scenarios {
+  old_save = `{"season":{"seed":1,"grants":[5000]}}`
+  scenarios.run(main, autostart: false, files: [(file, old_save)], () => {
+    simulate(() => {
+      game = start()
+      game.type_text("3q")
+      _ = game.wait_for_exit(1m)
+    })
+
+    season = json.decode_saved<Save>(read_file(file) else panic("it's gone")).season
+    expect season.grants == [5000] and (season.funds(), season.kit.battery) is (5000, 0) | (3000, 1)
+  })
+}
+
+test "it says so if there's no terminal" with scenarios {
+  scenarios.run(main, autostart: false, () => {
+    ran = run_command("--folder game")
+    expect ran.exit_code == 1 and ran.stderr.contains("can't use the terminal")
+  })
 }

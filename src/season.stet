@@ -1,4 +1,5 @@
 // A season: the expeditions that have been paid for, and the equipment that was bought.
+import json { Json }
 import ./kit { Gear, Grade, Kit, top_grade }
 import ./sites { Site }
 
@@ -14,6 +15,8 @@ pub type Season {
   claim @grants.size <= Site.all.size
   // The crew is never in debt.
   claim cost_of(@kit) <= @grants.sum()
+
+pub Season is Json
 
 pub type Refusal = already_best | too_dear
 

@@ -19,6 +19,11 @@ pub const close_range = 600.0
 
 pub type Order = steer(Helm) | mark(Voice) | drop_old_bearings(Voice) | log(Voice, Track) | surface
 
+pub data Entry { tick: Size, order: Order }
+
+// All that's needed to bring a trip back to where it was.
+pub data Journal { tick: Size, entries: List<Entry> }
+
 // What a source really did. `path` has its place and velocity at each tick.
 pub data Truth { voice: Voice, path: List<Track>, was_disturbed: Bool }
 
@@ -36,6 +41,7 @@ pub type Trip {
   pub readonly wake: List<Point> = [Point {}],
   pub readonly din: List<F64> = [],
   pub readonly logbook: Logbook = Logbook(),
+  entries: List<Entry> = [],
   recorded: Map<Voice, Int> = Map(),
   subjects: List<Subject>,
   rng: Rng,
@@ -48,6 +54,22 @@ pub fn Trip.new(site: Site, seed: Int, kit: Kit) -> Trip {
   var trip = Trip { site, kit, field: Field(ocean, Helm {}.depth), ocean, subjects, rng }
   trip.listen()
   trip
+}
+
+pub fn Trip.journal(self) -> Journal { Journal { tick: @tick, entries: @entries } }
+
+// Gives a new trip the same orders at the same times as the one that wrote the journal.
+pub fn Trip.catch_up(edit self, journal: Journal) {
+  for entry in journal.entries {
+    @advance_to(entry.tick)
+    @obey(entry.order)
+  }
+
+  @advance_to(journal.tick)
+}
+
+fn Trip.advance_to(edit self, tick: Size) {
+  while @tick < tick and not @is_over { @advance() }
 }
 
 // Returns the true paths, or none while the boat is still below.
@@ -76,6 +98,7 @@ pub fn Trip.obey(edit self, order: Order) {
   claim if old @is_over { identical(self, old self) }
 
   if @is_over { return }
+  @entries.push(Entry { tick: @tick, order })
   match order {
     :steer(helm) => @boat.ordered = helm
     :mark(voice) => @logbook.mark(voice)

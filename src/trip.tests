@@ -95,3 +95,20 @@ test "the truth is out when the battery is flat, and then time stops" {
   trip.run(Helm {}, 10)
   expect trip.tick == 1260 and trip.truth()?.size == 3
 }
+
+test "a trip's journal brings it back exactly" (site: Site, seed: u16, legs: [(Helm, u8); 3]) {
+  var played = Trip(site, seed, Kit {})
+  for (helm, ticks) in legs {
+    played.run(helm, ticks % 16)
+    voice = played.logbook.voices.last() else continue
+    played.obey(:mark(voice))
+    played.obey(:log(voice, Track { tick: 0, position: Point {}, velocity: helm.velocity() }))
+  }
+
+  var resumed = Trip(site, seed, Kit {})
+  resumed.catch_up(played.journal())
+  expect resumed.boat == played.boat and resumed.logbook == played.logbook
+  resumed.obey(:surface)
+  played.obey(:surface)
+  expect resumed.truth() == played.truth() and resumed.recorded == played.recorded
+}

@@ -12,7 +12,8 @@ const min_columns = 80
 const min_rows = 24
 
 // This runs again after every key or timer, so the state changes only inside a handler.
-pub fn show(edit app: App) {
+// A `warning` that isn't empty is shown over any screen.
+pub fn show(edit app: App, warning: Str = "") {
   if ui.is_pressed(:char('q')) { ui.quit() }
   ui.with_size((columns, rows) => {
     // Time stands still while the player can't see.
@@ -24,7 +25,12 @@ pub fn show(edit app: App) {
 
     handle_keys(edit app)
     if ui.every("beat", station.beat) { app.on_beat() }
-    ui.canvas((edit frame) => draw(edit frame, app))
+    ui.canvas((edit frame) => {
+      draw(edit frame, app)
+      if not warning.is_empty() {
+        frame.put(0, frame.rows - 2, " {warning}".pad_end(frame.columns), paint.bold(paint.red))
+      }
+    })
   })
 }
 
