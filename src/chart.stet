@@ -44,7 +44,9 @@ pub fn Chart.around(places: [Point], columns: Size, rows: Size) -> Chart {
 
 // The meters between the grid's dots.
 fn Chart.grid(self) -> F64 {
-  [500.0, 1000.0, 2000.0, 5000.0].first_where(meters => meters >= 12.0 * @scale) else 10_000.0
+  least = 12.0 * @scale
+  [500.0, 1000.0, 2000.0, 5000.0].first_where(meters => meters >= least)
+    else 10.0.pow(least.log10().ceil())
 }
 
 fn Chart.plot_grid(edit self) {
@@ -130,4 +132,8 @@ test "a line from far away is drawn where it crosses the chart" {
   chart.line(Point { east: -1e12, north: -10.0 }, Point { east: 1e12, north: -10.0 }, paint.plain)
   chart.show(edit frame)
   expect frame.text().lines()[2] == "⠤".repeat(10)
+}
+
+test "a wild guess makes a coarse grid, and not an endless one" {
+  expect Chart.around([Point {}, Point { east: 1e12 }], 40, 9).grid() == 1e12
 }
