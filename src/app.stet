@@ -10,7 +10,11 @@ import ./trip { Journal, Trip }
 // In port, `notice` says how the last purchase went.
 pub type Scene = in_port(notice: Text) | below(Station) | surfaced(Replay)
 
-pub type App { pub readonly season: Season, pub scene: Scene = :in_port("") }
+pub type App {
+  pub readonly season: Season,
+  pub scene: Scene = :in_port(""),
+  pub shows_help: Bool = false,
+}
 
 pub fn App.new(seed: u32) -> App { App { season: Season(seed) } }
 

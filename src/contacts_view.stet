@@ -58,7 +58,7 @@ fn draw_voice(edit frame: Frame, row: Int, trip: Trip, voice: Voice, is_selected
 
 fn recording_status(trip: Trip, voice: Voice) -> (Text, Color) {
   ticks = trip.recorded_ticks(voice)
-  if trip.logbook.traces.any(heard => heard.is_alarm and heard.voice == voice) {
+  if trip.logbook.has_cried_out(voice) {
     ("scared", paint.red)
   } else if trip.has_recorded(voice) {
     ("● rec", paint.green)

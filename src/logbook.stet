@@ -31,6 +31,10 @@ pub fn Logbook.latest(self, voice: Voice) -> Trace? {
   @traces.last_where(heard => heard.voice == voice)
 }
 
+pub fn Logbook.has_cried_out(self, voice: Voice) -> Bool {
+  @traces.any(heard => heard.is_alarm and heard.voice == voice)
+}
+
 pub fn Logbook.contact(self, voice: Voice) -> read Contact? {
   @contacts.first_where(contact => contact.voice == voice)
 }

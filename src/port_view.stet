@@ -19,7 +19,7 @@ const whale = [
   `             ''-\_/                  `,
 ]
 
-const keys = [("Enter", "dive"), ("1-3", "buy"), ("q", "quit")]
+const keys = [("Enter", "dive"), ("1-3", "buy"), ("?", "how to play"), ("q", "quit")]
 const final_keys = [("n", "start a new season"), ("q", "quit")]
 
 pub fn handle_keys(edit app: App) {

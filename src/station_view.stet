@@ -1,6 +1,7 @@
 // The screen during a trip, and its keys.
 import extra/term_ui as ui
 import extra/tui { Color, Frame }
+import ./advice
 import ./chart_view
 import ./contacts_view
 import ./paint { Area }
@@ -19,7 +20,7 @@ const keys = [
   ("[]", "guess"),
   ("l", "log"),
   ("1-4", "clock"),
-  ("q", "quit"),
+  ("?", "help"),
 ]
 
 const question_keys = [("y", "surface"), ("n", "stay below")]
@@ -83,9 +84,17 @@ pub fn draw(edit frame: Frame, station: Station) {
   paint.within(edit frame, contacts, (edit panel) => contacts_view.draw(edit panel, station))
   if station.is_asking {
     frame.put(1, frame.rows - 2, "Surface, and end this expedition?", paint.bold(paint.amber))
+    return paint.key_row(edit frame, question_keys)
   }
 
-  paint.key_row(edit frame, if station.is_asking { question_keys[..] } else { keys[..] })
+  tip = advice.for_station(station)
+  frame.put(
+    1,
+    frame.rows - 2,
+    tip.text,
+    paint.ink(if tip.is_urgent { paint.red } else { paint.sea }),
+  )
+  paint.key_row(edit frame, keys)
 }
 
 fn draw_clock(edit frame: Frame, station: Station) {

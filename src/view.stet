@@ -2,6 +2,7 @@
 import extra/term_ui as ui
 import extra/tui { Frame }
 import ./app { App }
+import ./help_view
 import ./paint
 import ./port_view
 import ./replay_view
@@ -23,8 +24,14 @@ pub fn show(edit app: App, warning: Str = "") {
       )
     }
 
-    handle_keys(edit app)
-    if ui.every("beat", station.beat) { app.on_beat() }
+    if ui.is_pressed(:char('?')) { app.shows_help = not app.shows_help }
+    if app.shows_help {
+      if ui.is_pressed(:escape) { app.shows_help = false }
+    } else {
+      handle_keys(edit app)
+      if ui.every("beat", station.beat) { app.on_beat() }
+    }
+
     ui.canvas((edit frame) => {
       draw(edit frame, app)
       if not warning.is_empty() {
@@ -49,6 +56,7 @@ fn handle_keys(edit app: App) {
 
 fn draw(edit frame: Frame, app: App) {
   paint.clear(edit frame)
+  if app.shows_help { return help_view.draw(edit frame) }
   match app.scene {
     :in_port(notice) => port_view.draw(edit frame, app.season, notice)
     :below(current) => station_view.draw(edit frame, current)

@@ -1,5 +1,7 @@
 // A Session runs the view with no terminal.
 
+import ./advice
+
 const up = "\x1b[A"
 const down = "\x1b[B"
 const right = "\x1b[C"
@@ -162,4 +164,37 @@ test "six expeditions end the season, and only then can a new one start" {
   expect over.contains("THE SEASON IS OVER") and over.contains("Deckhand")
   expect player.press("\r1") == over
   expect player.press("n").contains("▸1 Nursery Bank") and player.app.season.seed == 2
+}
+
+test "the advice walks a new player through a first track" {
+  var player = Player()
+  expect player.screen().contains("Press m to mark")
+  expect player.press("m").contains("Hold your course")
+  expect player.run_first_leg().contains("Turn sharply")
+  expect player.run_second_leg().contains("Press l to log")
+  expect player.press("l").contains("Track logged")
+  expect player.wait(7).contains("Get ahead of it")
+  expect player.press("ww").contains("This speed drowns")
+}
+
+test "every line of advice fits on the screen" {
+  expect each(advice.Advice.all).text.size < min_columns
+}
+
+test "the help stops the clock, and takes the keys" {
+  var player = Player()
+  expect player.press("4?w").contains("HOW TO PLAY")
+  _ = player.wait(20)
+  back = player.press("?")
+  expect back.contains("Battery 3:00") and back.contains("Speed 4 kn")
+}
+
+test "no keys or sizes break a screen" (choices: List<u8>, columns: u8, rows: u8) {
+  var player = Player((80 + columns % 100, 24 + rows % 40))
+  _ = player.press("m4")
+  for choice in choices.first_items(40) {
+    events = player.session.active_events()
+    player.session.send_event(events[choice % events.size])
+    expect not player.wait(1).is_blank()
+  }
 }

@@ -1,0 +1,73 @@
+// The line of coaching under the panels. It goes by what the crew knows, so it gives nothing away.
+import ./geometry { ticks_per_minute }
+import ./sources { Voice }
+import ./station { Station }
+import ./trip { Trip, recording_ticks }
+
+pub table Advice | is_urgent: Bool | text: Str {
+  alarm          | true            | "A cry of alarm! You disturbed a whale, and it's fleeing."
+  too_fast       | true            | "This speed drowns faint calls, and disturbs any whale in the red water."
+  logged         | false           | "Track logged. You can log a better one at any time, and the last one counts."
+  recording      | false           | "You've begun a close recording. Keep drifting near the whale to finish it."
+  search         | false           | "Nothing heard. Try other depths: WATER shows where you can hear from each."
+  mark           | false           | "Press m to mark this voice and collect its bearings. Tab picks another."
+  not_whale      | false           | "That's a ship, and nobody pays for those. Tab picks another voice."
+  lost           | false           | "It has faded. Slow down, or try the depth where you heard it best."
+  hold           | false           | "Hold your course for ten minutes, best across the bearing. 3 speeds the clock."
+  turn           | false           | "Many distances fit. Turn sharply, at 4 knots or more, and hold the new course."
+  poor_fit       | false           | "No straight track fits, so it may have turned. x drops the old bearings."
+  log            | false           | "The distance is firm. Press l to log the track, or [ and ] to adjust it first."
+  approach       | false           | "Get ahead of it and near its depth, then drift at 2 knots within 0.6 km."
+  move_on        | false           | "You're done with this one. Tab picks another voice, and e ends the trip."
+}
+
+const news_ticks = 3 * ticks_per_minute
+const leg_ticks = 10 * ticks_per_minute
+const lost_ticks = 5 * ticks_per_minute
+const noisy_knots = 8
+
+pub fn for_station(station: Station) -> Advice {
+  trip = station.trip
+  if trip.logbook.traces.any(
+    heard => heard.is_alarm and trip.tick - heard.bearing.tick < news_ticks
+  ) {
+    return :alarm
+  }
+
+  if trip.boat.ordered.knots >= noisy_knots { return :too_fast }
+  for_voice(station, station.selected else return :search)
+}
+
+fn for_voice(station: Station, voice: Voice) -> Advice {
+  trip = station.trip
+  if not voice.species.is_whale() { return :not_whale }
+  contact = trip.logbook.contact(voice) else return :mark
+  last_logged = contact.logged.last()
+  if last_logged is some(track) and trip.tick - track.tick < news_ticks { return :logged }
+  if trip.boat.actual.is_drifting() and 0 < trip.recorded_ticks(voice) < recording_ticks {
+    return :recording
+  }
+
+  if last_logged is not none and (trip.has_recorded(voice) or trip.logbook.has_cried_out(voice)) {
+    return :move_on
+  }
+
+  if trip.logbook.latest(voice) is some(heard) and trip.tick - heard.bearing.tick > lost_ticks {
+    return :lost
+  }
+
+  found = station.fit else return :hold
+  if found.is_strained() { return :poor_fit }
+  if found.is_firm() {
+    return if last_logged is none { :log } else { :approach }
+  }
+
+  if trip.tick - contact.since < leg_ticks or has_just_turned(trip) { :hold } else { :turn }
+}
+
+// Returns whether the boat is well off the course or speed that it had one leg ago.
+fn has_just_turned(trip: Trip) -> Bool {
+  if trip.tick <= leg_ticks { return false }
+  before = trip.wake[trip.tick - leg_ticks].minus(trip.wake[trip.tick - leg_ticks - 1])
+  before.distance_to(trip.boat.ordered.velocity()) > 3.0 * geometry.knot
+}
