@@ -7,6 +7,7 @@ import ./trip { Trip, recording_ticks }
 pub table Advice | is_urgent: Bool | text: Str {
   alarm          | true            | "A cry of alarm! You disturbed a whale, and it's fleeing."
   too_fast       | true            | "This speed drowns faint calls, and disturbs any whale in the red water."
+  too_close      | true            | "By your guess it's less than a kilometer off. Slow down, or you'll disturb it."
   logged         | false           | "Track logged. You can log a better one at any time, and the last one counts."
   recording      | false           | "You've begun a close recording. Keep drifting near the whale to finish it."
   search         | false           | "Nothing heard. Try other depths: WATER shows where you can hear from each."
@@ -42,6 +43,7 @@ fn for_voice(station: Station, voice: Voice) -> Advice {
   trip = station.trip
   if not voice.species.is_whale() { return :not_whale }
   contact = trip.logbook.contact(voice) else return :mark
+  if is_crowding(station) { return :too_close }
   last_logged = contact.logged.last()
   if last_logged is some(track) and trip.tick - track.tick < news_ticks { return :logged }
   if trip.boat.actual.is_drifting() and 0 < trip.recorded_ticks(voice) < recording_ticks {
@@ -63,6 +65,16 @@ fn for_voice(station: Station, voice: Voice) -> Advice {
   }
 
   if trip.tick - contact.since < leg_ticks or has_just_turned(trip) { :hold } else { :turn }
+}
+
+// Each knot needs more room. The distances leave a margin for the time that it takes to slow down.
+fn is_crowding(station: Station) -> Bool {
+  guess = station.guess() else return false
+  boat = station.trip.boat
+  room = if boat.ordered.knots > 4 { 1000.0 } else { 450.0 }
+  station.fit?.is_firm() == true
+    and not boat.ordered.is_drifting()
+    and boat.position.distance_to(guess.track.at(station.trip.tick)) < room
 }
 
 // Returns whether the boat is well off the course or speed that it had one leg ago.

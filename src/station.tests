@@ -5,6 +5,7 @@ import ./geometry { Track, ticks_per_minute }
 import ./kit { Kit }
 import ./pay
 import ./sites { Site }
+import ./advice
 
 fn Station.hold(edit self, helm: Helm, minutes: Int) {
   @trip.obey(:steer(helm))
@@ -87,4 +88,18 @@ fn played(site: Site, seed: Int) -> List<pay.Mark> {
 test "at every site, fair play can win the whole fee for a whale" {
   set_time_limit(120s)
   expect played(each(Site.all), 1).any(mark => mark.fee() == 3000)
+}
+
+test "the advice warns a boat that closes in under power" {
+  var station = Station(Trip(:nursery_bank, 1, Kit {}))
+  station.hold(Helm { course: 0 }, 15)
+  station.hold(Helm { course: 180 }, 18)
+  while advice.for_station(station) != :too_close and not station.trip.is_over {
+    guess = station.guess() else panic("it has bearings")
+    station.hold(Helm { ..station.intercept(guess.track, 60), knots: 4 }, 1)
+  }
+
+  expect not station.trip.is_over
+  station.nudge(:slower)
+  expect advice.for_station(station) != :too_close
 }
