@@ -4,7 +4,9 @@ import ./geometry { Point }
 import ./paint { Dots, ink }
 
 // The scales in meters to a dot. There are few, so that the chart seldom jumps.
-const scales = [20.0, 30.0, 50.0, 75.0, 100.0, 150.0, 200.0, 300.0, 400.0, 600.0, 900.0, 1400.0]
+const scales = [
+  20.0, 30.0, 50.0, 75.0, 100.0, 130.0, 170.0, 220.0, 280.0, 350.0, 450.0, 600.0, 900.0,
+]
 
 // The dots that are kept clear at each edge.
 const margin = 3

@@ -8,8 +8,8 @@ const steps = [
   ("Fit", "Mark a voice, hold a course for ten minutes, then turn and hold again."),
   ("", "The violet bars are the distances that fit. Turning narrows them."),
   ("Log", "A track within 150 m earns $1,500, and one 1.5 km off earns nothing."),
-  ("Drift", "Two minutes of calls from within 600 m, at 2 knots or less, earn $1,500."),
-  ("Hush", "A disturbed whale flees, can't be recorded, and pays half for its track."),
+  ("Drift", "Two minutes of calls within 600 m, at 2 knots or less, earn $1,500."),
+  ("Hush", "A disturbed whale flees. Its track pays half, and a recording nothing."),
 ]
 
 const boat_keys = [

@@ -59,10 +59,12 @@ pub fn heading(edit frame: Frame, title: Str, remark: [(Text, Color)] = []) {
 
 // Lists pairs of a key and what it does, on the bottom row.
 pub fn key_row(edit frame: Frame, keys: [(Str, Str)]) {
+  tight = keys.sum(((key, action)) => key.char_count() + action.char_count() + 2)
+  gap = if tight + 2 * keys.size <= frame.columns { 3 } else { 1 }
   var at = 1
   for (key, action) in keys {
     write(edit frame, at, frame.rows - 1, [(key, plain), (" {action}", quiet)])
-    at += key.char_count() + action.char_count() + if frame.columns < 100 { 2 } else { 3 }
+    at += key.char_count() + 1 + action.char_count() + gap
   }
 }
 

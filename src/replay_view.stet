@@ -83,7 +83,8 @@ fn draw_truth(edit chart: Chart, replay: Replay, truth: Truth) {
   chart.label(truth.path[replay.tick].position, letter_of(replay, truth), usual)
 }
 
-// A guess appears when it was logged, and runs as far ahead as it's judged.
+// A guess appears when it was logged. It's solid as far ahead as it's judged, and the latest one
+// goes on in dots to show how it would have fared.
 fn draw_guesses(edit chart: Chart, replay: Replay, truth: Truth) {
   contact = replay.trip.logbook.contact(truth.voice) else return
   shown = contact.logged.filter(guess => guess.tick <= replay.tick)
@@ -93,6 +94,8 @@ fn draw_guesses(edit chart: Chart, replay: Replay, truth: Truth) {
   }
 
   latest = shown.last() else return
+  chart.line(latest.position, latest.at(replay.tick), paint.amber, spacing: 3.0)
+  chart.line(latest.position, truth.path[latest.tick].position, paint.quiet, spacing: 2.0)
   chart.label(latest.position, letter_of(replay, truth).lower_ascii(), paint.amber)
 }
 

@@ -23,7 +23,7 @@ pub fn draw(edit frame: Frame, trip: Trip, species: Species) {
   paint.heading(edit frame, "WATER", [
     ("⣿", paint.sea),
     (" {species.sound} heard  ", paint.quiet),
-    ("⣿", paint.red),
+    ("⢕", paint.red),
     (" you disturb ", paint.quiet),
   ])
 
@@ -76,7 +76,10 @@ fn draw_reach(edit frame: Frame, trip: Trip, species: Species, rows: Size) {
   for x in reverse 0..dots.width {
     range = (F64(x) + 0.5) * F64(max_range) / F64(dots.width)
     for y in 0..dots.height {
-      if color_at(trip, species, range, depth_at(y, dots)) is some(color) { dots.plot(x, y, color) }
+      color = color_at(trip, species, range, depth_at(y, dots)) else continue
+
+      // The red is checkered, so that it stands out on a terminal without colors too.
+      if color != paint.red or (x + y) % 2 == 0 { dots.plot(x, y, color) }
     }
   }
 
