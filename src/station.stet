@@ -65,6 +65,9 @@ pub fn Station.nudge(edit self, nudge: Nudge) {
 }
 
 fn Station.refit(edit self) {
+  // The aid is given the collected bearings, and nothing else.
+  claim if @selected is some(voice) { identical(@fit, fit.solve(@trip.logbook.collected(voice))) }
+
   if @selected is none { @selected = @trip.logbook.voices.first() }
   voice = @selected else return
   @fit = fit.solve(@trip.logbook.collected(voice))

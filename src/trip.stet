@@ -114,6 +114,14 @@ pub fn Trip.obey(edit self, order: Order) {
 
 // Lets one tick pass.
 pub fn Trip.advance(edit self) {
+  // No whale is disturbed by a boat that's drifting.
+  claim @subjects.size == (old @subjects).size
+  claim if @boat.actual.knots <= 2 {
+    every index in 0..@subjects.size {
+      @subjects[index].source.was_disturbed == (old @subjects)[index].source.was_disturbed
+    }
+  }
+
   if @is_over { return }
   @tick += 1
   @boat.advance()
