@@ -24,8 +24,10 @@ fn press(game: HostProcess, keys: Str, expected: Str) {
 
 fn quit(game: HostProcess) {
   game.type_text("q")
-  expect game.wait_for_exit(1s) == 0
+  expect game.wait_for_exit(1s) == 0 and has_left_the_screen(game)
 }
+
+fn has_left_the_screen(game: HostProcess) -> Bool { game.terminal_output().contains("\x1b[?1049l") }
 
 test "a trip that's quit comes back paused, just as it was" with scenarios {
   scenarios.run(main, autostart: false, () => {
@@ -47,7 +49,7 @@ test "a signal saves the trip, and Ctrl-C isn't a success" with scenarios {
     first = start()
     press(first, "\r w", "4→6 kn")
     first.signal(each(:term, :hup))
-    expect first.wait_for_exit(1s) is not none
+    expect first.wait_for_exit(1s) is not none and has_left_the_screen(first)
 
     second = start()
     press(second, "", "4→6 kn")
