@@ -1,6 +1,13 @@
 // A Session runs the view with no terminal.
 
 import ./advice
+import ./boat { Helm }
+import ./geometry { ticks_per_minute }
+import ./kit { Kit }
+import ./pay
+import ./sites { Site }
+import ./station { Station }
+import ./trip { Trip }
 
 const up = "\x1b[A"
 const down = "\x1b[B"
@@ -197,4 +204,96 @@ test "no keys or sizes break a screen" (choices: List<u8>, columns: u8, rows: u8
     player.session.send_event(events[choice % events.size])
     expect not player.wait(1).is_blank()
   }
+}
+
+// Marks the first voice at the dive, and gives each order, a course and a speed, at its minute.
+fn voyage(site: Site, seed: Int, orders: [(Int, Int, Int)], minutes: Int) -> Trip {
+  var trip = Trip(site, seed, Kit {})
+  trip.obey(:mark(trip.logbook.voices[0]))
+  for tick in 0..minutes * ticks_per_minute {
+    for (minute, course, knots) in orders {
+      if tick == minute * ticks_per_minute { trip.obey(:steer(Helm { course, knots })) }
+    }
+
+    trip.advance()
+  }
+
+  trip
+}
+
+fn Player.aboard(trip: Trip) -> Player {
+  var player = Player()
+  player.app.scene = :below(Station(trip))
+  player
+}
+
+fn screen_of(trip: Trip) -> Text {
+  var player = Player.aboard(trip)
+  player.screen()
+}
+
+// Reads the aid's range off the screen, in kilometers.
+fn shown_range(screen: Str) -> (F64, F64) {
+  line = screen.cut_text("Distance ").1 else panic("the aid has no answer")
+  (low, some(high)) = line.cut(' ').0.cut_text("–") else panic("it shows no range")
+  (
+    low.to_float() else panic("it's no number"),
+    if high.ends_with("+") { F64.infinity() } else { high.to_float() else panic("it's no number") },
+  )
+}
+
+fn takes_in(screen: Str, kilometers: F64) -> Bool {
+  (low, high) = shown_range(screen)
+  low <= kilometers <= high
+}
+
+test "a whale that was passed close by is still firm a kilometer off" {
+  screen = screen_of(voyage(:nursery_bank, 3, [(0, 270, 4), (37, 120, 2)], 60))
+  expect screen.contains("km  firm") and takes_in(screen, 1.2)
+  expect screen.contains("Press l to log")
+}
+
+test "a straight whale is at no time a poor fit after a close pass" {
+  set_time_limit(120s)
+  var trip = voyage(:nursery_bank, 2, [(0, 300, 4)], 34)
+  trip.obey(:steer(Helm { course: 210, knots: 4 }))
+  while trip.tick <= 70 * ticks_per_minute {
+    station = Station(trip)
+    expect station.fit?.is_strained() == false and advice.for_station(station) != :poor_fit
+    if trip.tick == 50 * ticks_per_minute {
+      expect screen_of(trip).contains("km  firm") and takes_in(screen_of(trip), 2.1)
+    }
+
+    trip.advance()
+  }
+}
+
+test "a whale that was last heard right beside the boat fits from 0.0 km" {
+  screen = screen_of(voyage(:nursery_bank, 4, [(0, 30, 4), (40, 330, 0)], 54))
+  expect screen.contains("Distance 0.0–") and screen.contains("km  firm")
+}
+
+test "the guess for a whale right beside the boat earns the whole fee" {
+  var player = Player.aboard(voyage(:nursery_bank, 4, [(0, 30, 4), (40, 330, 2)], 47))
+  screen = player.screen()
+  expect screen.contains("Distance 0.0–") and screen.contains("km  firm")
+  expect screen.contains("149° at 1.7 kn")
+
+  _ = player.press("ley")
+  :surfaced(replay) = player.app.scene else panic("it surfaced")
+  truths = replay.trip.truth() else panic("it's over")
+  expect truths.any(truth => pay.mark_for(replay.trip, truth).error is some(error) and error <= 150)
+}
+
+test "when every distance fits, the range starts at 0.0 km" {
+  expect screen_of(voyage(:nursery_bank, 3, [(0, 270, 4)], 10)).contains("0.0–23+ km  UNCERTAIN")
+}
+
+test "a whale that really turns is a poor fit" {
+  orders = [(0, 150, 4), (30, 240, 2)]
+  before = screen_of(voyage(:trade_lane, 1, orders, 65))
+  expect before.contains("km  firm") and takes_in(before, 3.5)
+
+  after = screen_of(voyage(:trade_lane, 1, orders, 85))
+  expect after.contains("POOR FIT") and after.contains("x drops the old bearings")
 }
