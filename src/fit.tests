@@ -1,4 +1,5 @@
 import random
+import ./boat { Boat, Helm }
 import ./geometry { knot, turn_between }
 
 // Takes a bearing of the whale every other tick, while the boat runs 12 minutes on each course.
@@ -104,4 +105,105 @@ test "bearings that make no sense still give a finite answer" (directions: [u8; 
 
   expect fit.candidates.all(candidate => candidate.track.knots().is_finite())
   expect fit.is_plausible(fit.candidates[fit.suggestion()])
+}
+
+// Returns a track's misfit, without any of the aid's own arithmetic.
+fn misfit_of(track: Track, bearings: [Bearing]) -> F64 {
+  bearings.sum(bearing => {
+    error = turn_between(bearing.from.bearing_to(track.at(bearing.tick)), bearing.degrees)
+    (error / bearing.spread).powi(2)
+  })
+}
+
+// A boat wanders for up to 40 minutes, and hears a whale on and off. At some time, often the last,
+// the whale is anything from 20 cm to 2,000 km away. The far ones are too fast to be real, but the
+// aid can't know that.
+fn encounter(seed: Int) -> (Track, List<Bearing>) {
+  var rng = random.stream(seed, 2), boat = Boat {}, wake = List<Point>()
+  ticks = rng.between(20, 240)
+  for tick in 0..=ticks {
+    if tick == 0 or rng.chance(2.0 / F64(ticks)) {
+      boat.ordered = Helm { course: 15 * rng.below(24), knots: 2 * rng.below(4) }
+    }
+
+    boat.advance()
+    wake.push(boat.position)
+  }
+
+  meeting = if rng.chance(0.3) { ticks } else { rng.below(ticks) }
+  gap = 0.2 * 1e7.pow(rng.float())
+  knots = (1.0 + 3.0 * rng.float()) * max(gap / 10_000.0, 1.0)
+  whale = Track {
+    tick: meeting,
+    position: wake[meeting].plus(step(360.0 * rng.float(), gap)),
+    velocity: step(360.0 * rng.float(), knots * knot),
+  }
+
+  spread = 0.15 + 1.2 * rng.float().powi(2)
+  var bearings = List<Bearing>(), is_calling = true
+  for tick, from in wake {
+    if tick >= fewest_bearings and rng.chance(0.12) { is_calling = not is_calling }
+    degrees = from.bearing_to(whale.at(tick)) + spread * rng.normal().clamp(-3.0, 3.0)
+    if is_calling or tick == ticks { bearings.push(Bearing { tick, from, degrees, spread }) }
+  }
+
+  (whale, bearings)
+}
+
+test "a whale that holds its course is never a poor fit, however near or far" {
+  set_time_limit(120s)
+  (_, bearings) = encounter(each(0..200))
+  expect not solved(bearings).is_strained()
+}
+
+// Returns the track that's this many times as far from a boat that runs along `run`.
+fn scaled(track: Track, run: Track, factor: F64) -> Track {
+  Track {
+    tick: run.tick,
+    position: run.position.plus(track.at(run.tick).minus(run.position).times(factor)),
+    velocity: run.velocity.plus(track.velocity.minus(run.velocity).times(factor)),
+  }
+}
+
+test "the range takes in every track that fits, however near or far" {
+  set_time_limit(120s)
+  (whale, bearings) = encounter(each(200..400))
+  fit = solved(bearings)
+  (low, high) = fit.distance_bounds()
+
+  // The tracks that fit about as well as the whale's own are nearer and farther copies of it.
+  (oldest, newest) = (bearings[0], bearings[bearings.size - 1])
+  velocity = newest.from.minus(oldest.from).times(1.0 / F64(newest.tick - oldest.tick))
+  run = Track { tick: newest.tick, position: newest.from, velocity }
+  for power in -20..=20 {
+    track = scaled(whale, run, 1.001.powi(power * power * power))
+    if misfit_of(track, bearings) <= fit.best_misfit + fit.tolerance() {
+      expect low <= true_distance(track, bearings) <= high
+    }
+  }
+}
+
+test "a firm guess explains the bearings as well as the whale's own track does" {
+  set_time_limit(120s)
+  var near = 0, far = 0
+  for seed in 400..600 {
+    (whale, bearings) = encounter(seed)
+    fit = solved(bearings)
+    if not fit.is_firm() { continue }
+    guess = fit.candidates[fit.suggestion()]
+    expect misfit_of(guess.track, bearings) <= misfit_of(whale, bearings) + 0.5
+    if true_distance(whale, bearings) < 150.0 { near += 1 } else { far += 1 }
+  }
+
+  expect near >= 10 and far >= 40
+}
+
+test "a track that's pinned down beyond the ladder is the guess" {
+  whale = Track { ..northern, position: Point { north: 30_000.0 } }
+  bearings =
+    observe(whale, [90.0, 270.0], 0.0, 0).map(bearing => Bearing { ..bearing, spread: 0.1 })
+  fit = solved(bearings)
+  guess = fit.candidates[fit.suggestion()]
+  expect not fit.is_strained() and not fit.is_firm()
+  expect (guess.distance / true_distance(whale, bearings) - 1.0).abs() < 0.01
 }
