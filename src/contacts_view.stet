@@ -70,7 +70,6 @@ fn recording_status(trip: Trip, voice: Voice) -> (Text, Color) {
 }
 
 fn draw_aid(edit frame: Frame, top: Int, station: Station, found: Fit) {
-  (low, high) = found.distance_bounds()
   (verdict, color): (Str, Color) = if found.is_strained() {
     ("POOR FIT", paint.red)
   } else if found.is_firm() {
@@ -79,10 +78,9 @@ fn draw_aid(edit frame: Frame, top: Int, station: Station, found: Fit) {
     ("UNCERTAIN", paint.violet)
   }
 
-  beyond = if found.span().1 == rung_count - 1 { "+" } else { "" }
   paint.write(edit frame, 2, top, [
     ("Distance ", paint.quiet),
-    ("{kilometers(low)}–{kilometers(high)}{beyond} km  {verdict}", color),
+    ("{range_text(found.distance_bounds())} km  {verdict}", color),
   ])
 
   rung = station.guessed_rung() else panic("a fit has a guess")
@@ -97,6 +95,18 @@ fn draw_aid(edit frame: Frame, top: Int, station: Station, found: Fit) {
     ),
     (if found.is_plausible(guess) { "" } else { " misfit" }, paint.red),
   ])
+}
+
+// Distances past the ladder's end are all shown by a "+".
+fn range_text(bounds: (F64, F64)) -> Text {
+  (low, high) = bounds
+  end = if high > fit.farthest {
+    "{kilometers(fit.distance_of(rung_count))}+"
+  } else {
+    kilometers(high)
+  }
+
+  "{kilometers(min(low, fit.farthest))}–{end}"
 }
 
 // A bar for each distance, as tall as that distance fits. Every plausible one is at least half

@@ -4,16 +4,30 @@
 // the bearings. Every distance that matches nearly as well as the best is reported as plausible.
 // Until the boat turns or changes speed that's all of them, since a near, slow whale and a far,
 // fast one then give just the same bearings.
-import math { pi, tau }
+//
+// Good bearings can fix a distance far more finely than the ladder's rungs, so that no rung fits.
+// So it also tries distances between the rungs, and past both ends.
 import ./geometry { Point, Track, step }
 import ./sonar { Bearing }
 
 // The ladder's distances, in meters. Each is about 5% more than the one before.
 pub const rung_count = 100
 const nearest = 150.0
-const farthest = 22_000.0
+pub const farthest = 22_000.0
 
 pub type Rung = Int where 0 <= it < rung_count
+
+// Past the ladder's ends the steps are longer. They reach from a centimeter to 360,000 km, and
+// bearings can't tell those from no distance and an endless one.
+const below_ladder = List.filled_by(24, index => nearest / 1.5.powi(24 - index))
+const above_ladder = List.filled_by(7, index => farthest * 4.0.powi(index + 1))
+const first_distances = below_ladder + List.filled_by(rung_count, distance_of) + above_ladder
+
+// The most distances that are tried between those, which keeps the clock's pace.
+const max_insertions = 100
+
+// Each end of the plausible distances is found to within this factor.
+const edge_ratio = 1.03
 
 // A track has four unknowns, so fewer bearings than this say next to nothing.
 pub const fewest_bearings = 6
@@ -28,49 +42,72 @@ const firm_ratio = 1.6
 
 const max_refinements = 20
 
+// A steady bearing could be from a whale that's closing, or drawing away, at any rate. So fresh
+// starts take turns at putting it this many times as far at the oldest bearing as at the newest.
+const start_ratios = [0.002, 0.016, 0.125, 1.0, 8.0, 64.0, 512.0]
+
 // `misfit` is the sum of the squared errors of the bearings, each measured in its own spread.
 pub data Candidate { distance: F64, track: Track, misfit: F64 }
 
-// There's a candidate for each rung, and their distances are from the place of the newest bearing.
+// Distances are from the place of the newest bearing.
 pub type Fit {
+  // The track that each rung offers to the player.
   pub readonly candidates: List<Candidate>,
   pub readonly bearing_count: Size,
   pub readonly best_misfit: F64,
+  // The best track at each distance that was tried, nearest first.
+  tried: List<Candidate>,
 }
 
 // Returns none if there are too few bearings. They have to be in order of time, one to a tick.
 pub fn solve(bearings: [Bearing]) -> Fit? uses nothing {
   if bearings.size < fewest_bearings { return none }
   problem = Problem(bearings)
-
-  // Each rung starts from its neighbor's answer. A search can stick in a poor hollow, so the ladder
-  // is walked both ways.
-  var estimates = List.filled(rung_count, problem.first_estimate())
-  var estimate = estimates[0]
-  for rung in reverse 0..rung_count {
-    estimate = problem.refine(estimate, distance_of(rung))
-    estimates[rung] = estimate
+  var tried = problem.walk()
+  ladder = tried[below_ladder.size..][..rung_count].map(estimate => problem.candidate(estimate))
+  for _ in 0..max_insertions {
+    gap = problem.gap_at_hollow(tried) else problem.gap_at_edge(tried) else break
+    (near, far) = (tried[gap], tried[gap + 1])
+    tried.insert(gap + 1, problem.search(better(near, far), (near.distance * far.distance).sqrt()))
   }
 
-  for rung in 1..rung_count {
-    other = problem.refine(estimates[rung - 1], distance_of(rung))
-    if other.misfit < estimates[rung].misfit { estimates[rung] = other }
+  var fit = Fit {
+    candidates: ladder,
+    bearing_count: bearings.size,
+    best_misfit: least_misfit(tried),
+    tried: tried.map(estimate => problem.candidate(estimate)),
   }
 
-  candidates =
-    List.filled_by(rung_count, rung => problem.candidate(estimates[rung], distance_of(rung)))
-  best = candidates.min_by(candidate => candidate.misfit) else panic("the ladder has rungs")
-  Fit { candidates, bearing_count: bearings.size, best_misfit: best.misfit }
+  fit.offer_what_fits()
+  fit
+}
+
+// A rung stands for all the distances that are closest to it. If its own doesn't fit and another
+// does, it offers the best of those, or the nearest if they're above the ladder.
+fn Fit.offer_what_fits(edit self) {
+  for other in @tried.sorted_by(other => (max(other.distance, farthest), other.misfit)) {
+    rung = rung_of(other.distance)
+    if @is_plausible(other) and not @is_plausible(@candidates[rung]) { @candidates[rung] = other }
+  }
+
+  if @pinned_track() is some(best) { @candidates[rung_of(best.distance)] = best }
 }
 
 pub fn distance_of(rung: Int) -> F64 {
   nearest * (farthest / nearest).pow(F64(rung) / F64(rung_count - 1))
 }
 
-// When even the best track matches badly, the aid is that much less sure of everything.
-pub fn Fit.tolerance(self) -> F64 {
-  usual_tolerance * max(@best_misfit / F64(@bearing_count), 1.0)
+fn rung_of(distance: F64) -> Rung {
+  share = (distance / nearest).ln() / (farthest / nearest).ln()
+  (share * F64(rung_count - 1)).round().to_int_clamped(0, rung_count - 1)
 }
+
+// When even the best track matches badly, the aid is that much less sure of everything.
+fn tolerance_for(best_misfit: F64, bearing_count: Size) -> F64 {
+  usual_tolerance * max(best_misfit / F64(bearing_count), 1.0)
+}
+
+pub fn Fit.tolerance(self) -> F64 { tolerance_for(@best_misfit, @bearing_count) }
 
 pub fn Fit.is_plausible(self, candidate: Candidate) -> Bool {
   candidate.misfit <= @best_misfit + @tolerance()
@@ -83,22 +120,37 @@ pub fn Fit.span(self) -> (Int, Int) {
     if @is_plausible(candidate) { result.0 <= rung <= result.1 }
   }
 
+  @span_of(@candidates)
+}
+
+fn Fit.span_of(self, candidates: [Candidate]) -> (Int, Int) {
+  claim every index, candidate in candidates {
+    if @is_plausible(candidate) { result.0 <= index <= result.1 }
+  }
+
   (
-    @candidates.find_where(candidate => @is_plausible(candidate)) else panic("the best fits"),
-    @candidates.find_last_where(candidate => @is_plausible(candidate)) else panic("the best fits"),
+    candidates.find_where(candidate => @is_plausible(candidate)) else panic("the best fits"),
+    candidates.find_last_where(candidate => @is_plausible(candidate)) else panic("the best fits"),
   )
 }
 
-// Returns the bounds of the plausible distances, which reach halfway to the next rungs.
+// Returns the bounds of the plausible distances. They reach to the next distances that were tried
+// and didn't fit, or to 0 and infinity where there are none.
 pub fn Fit.distance_bounds(self) -> (F64, F64) {
-  (first, last) = @span()
-  half_rung = (distance_of(1) / distance_of(0)).sqrt()
-  (distance_of(first) / half_rung, distance_of(last) * half_rung)
+  (first, last) = @span_of(@tried)
+  (@tried.get(first - 1)?.distance else 0.0, @tried.get(last + 1)?.distance else F64.infinity())
+}
+
+// Returns the best track, if the bearings leave little doubt of its distance.
+fn Fit.pinned_track(self) -> Candidate? {
+  (first, last) = @span_of(@tried)
+  if first == 0 or last == @tried.size - 1 { return none }
+  if @tried[last].distance / @tried[first].distance > firm_ratio { return none }
+  @tried.min_by(candidate => candidate.misfit)
 }
 
 pub fn Fit.is_firm(self) -> Bool {
-  (first, last) = @span()
-  0 < first and last < rung_count - 1 and distance_of(last) / distance_of(first) <= firm_ratio
+  @pinned_track() is not none and @distance_bounds().1 <= farthest
 }
 
 // Returns whether no straight track explains the bearings, as happens after a whale turns.
@@ -107,8 +159,10 @@ pub fn Fit.is_strained(self) -> Bool {
   @best_misfit > count + 4.0 * (2.0 * count).sqrt()
 }
 
-// Returns the middle plausible rung. The very best one would jump about while many fit equally.
+// Returns the best track's rung once that's pinned down. Until then the best would jump about among
+// many that fit equally, so it returns the middle plausible rung.
 pub fn Fit.suggestion(self) -> Rung {
+  if @pinned_track() is some(best) { return rung_of(best.distance) }
   var plausible = List<Rung>()
   for rung, candidate in @candidates {
     if @is_plausible(candidate) { plausible.push(rung) }
@@ -122,11 +176,23 @@ pub fn Fit.suggestion(self) -> Rung {
 // depends on the distance, so with no swerve every rung gets the same misfit.
 type Problem { sights: List<Sight>, newest: Bearing, ticks: F64, drift: Point }
 
-// `time` runs from -1 at the oldest bearing to 0 at the newest, and `angle` is in radians.
-type Sight { time: F64, swerve: Point, angle: F64, weight: F64 }
+// `time` runs from -1 at the oldest bearing to 0 at the newest, and `line` is a unit step along it.
+type Sight { time: F64, swerve: Point, line: Point, weight: F64 }
 
-// The source lies at `angle` at time 0, and moves by `motion` in one unit of time.
-type Estimate { angle: F64, motion: Point, misfit: F64 = F64.infinity() }
+// The source lies at `angle`, in radians, at time 0, and moves by `motion` in one unit of time.
+type Estimate { distance: F64, angle: F64, motion: Point, misfit: F64 = F64.infinity() }
+
+fn Estimate.corrected(self, angle: F64, motion: Point) -> Estimate {
+  Estimate { distance: @distance, angle: @angle + angle, motion: @motion.plus(motion) }
+}
+
+fn better(first: Estimate, second: Estimate) -> Estimate {
+  if second.misfit < first.misfit { second } else { first }
+}
+
+fn least_misfit(estimates: [Estimate]) -> F64 {
+  estimates.min_by(estimate => estimate.misfit)?.misfit else panic("the ladder has rungs")
+}
 
 fn Problem.new(bearings: [Bearing]) -> Problem {
   oldest = bearings[0]
@@ -138,7 +204,7 @@ fn Problem.new(bearings: [Bearing]) -> Problem {
     Sight {
       time,
       swerve: bearing.from.minus(newest.from).minus(drift.times(time)),
-      angle: bearing.degrees.to_radians(),
+      line: step(bearing.degrees, 1.0),
       weight: 1.0 / bearing.spread.to_radians().powi(2),
     }
   })
@@ -146,13 +212,14 @@ fn Problem.new(bearings: [Bearing]) -> Problem {
   Problem { sights, newest, ticks, drift }
 }
 
-// A track that meets the oldest and the newest bearings at the same distance.
-fn Problem.first_estimate(self) -> Estimate {
-  start = step(@sights[0].angle.to_degrees(), 1.0)
-  Estimate { angle: @newest.degrees.to_radians(), motion: step(@newest.degrees, 1.0).minus(start) }
+// A track that meets the newest bearing at this distance, and the oldest at `ratio` times that.
+fn Problem.first_estimate(self, distance: F64, ratio: F64) -> Estimate {
+  motion = step(@newest.degrees, 1.0).minus(@sights[0].line.times(ratio))
+  Estimate { distance, angle: @newest.degrees.to_radians(), motion }
 }
 
-fn Problem.candidate(self, estimate: Estimate, distance: F64) -> Candidate {
+fn Problem.candidate(self, estimate: Estimate) -> Candidate {
+  distance = estimate.distance
   track = Track {
     tick: @newest.tick,
     position: @newest.from.plus(step(estimate.angle.to_degrees(), distance)),
@@ -162,68 +229,171 @@ fn Problem.candidate(self, estimate: Estimate, distance: F64) -> Candidate {
   Candidate { distance, track, misfit: estimate.misfit }
 }
 
+// Tries each of the first distances, starting from its neighbor's answer. A search can stick in a
+// poor hollow, so they're walked both ways, with a fresh start now and then.
+fn Problem.walk(self) -> List<Estimate> {
+  var estimates = List.filled(first_distances.size, @first_estimate(farthest, 1.0))
+  var estimate = estimates[0]
+  for index, distance in reverse first_distances {
+    estimate = @search(estimate, distance)
+    if index % 4 == 0 {
+      ratio = start_ratios[index / 4 % start_ratios.size]
+      estimate = better(estimate, @refine(@first_estimate(distance, ratio)))
+    }
+
+    estimates[index] = estimate
+  }
+
+  for index in 1..estimates.size {
+    other = @refine(Estimate { ..estimates[index - 1], distance: first_distances[index] })
+    estimates[index] = better(estimates[index], other)
+  }
+
+  estimates
+}
+
+fn Problem.worst_plausible(self, tried: [Estimate]) -> F64 {
+  best = least_misfit(tried)
+  best + tolerance_for(best, @sights.size)
+}
+
+// A distance that fits better than both its neighbors may have a better one beside it. Finds the
+// best such hollow whose floor could matter, and returns where its wider gap starts.
+fn Problem.gap_at_hollow(self, tried: [Estimate]) -> Int? {
+  limit = @worst_plausible(tried)
+  var gap: Int? = none, lowest = F64.infinity()
+  for index in 1..tried.size - 1 {
+    (near, hollow, far) = (tried[index - 1], tried[index], tried[index + 1])
+    if hollow.misfit > min(min(near.misfit, far.misfit), lowest) { continue }
+
+    // The floor is no lower than one side's slope would reach, if it ran on across the other gap.
+    near_width = (hollow.distance / near.distance).ln()
+    far_width = (far.distance / hollow.distance).ln()
+    drop = max(
+      (near.misfit - hollow.misfit) * far_width / near_width,
+      (far.misfit - hollow.misfit) * near_width / far_width,
+    )
+
+    // A hollow beside a sheer step never levels out, so there's a limit to how narrow a gap gets.
+    if drop > 0.2 + @slack(hollow.misfit)
+        and hollow.misfit - drop <= limit
+        and max(near_width, far_width) > 1e-6 {
+      gap = if near_width > far_width { index - 1 } else { index }
+      lowest = hollow.misfit
+    }
+  }
+
+  gap
+}
+
+// Returns the start of a wide gap between a distance that fits and one that doesn't.
+fn Problem.gap_at_edge(self, tried: [Estimate]) -> Int? {
+  limit = @worst_plausible(tried)
+  for gap in 0..tried.size - 1 {
+    (near, far) = (tried[gap], tried[gap + 1])
+    is_edge = (near.misfit <= limit) != (far.misfit <= limit)
+    if is_edge and far.distance / near.distance > edge_ratio { return gap }
+  }
+
+  none
+}
+
+// Returns how exactly a misfit has to be found. Time isn't spent on one that's far too large.
+fn Problem.slack(self, misfit: F64) -> F64 { 0.01 * max(misfit - 2.0 * F64(@sights.size), 0.1) }
+
+// Finds the best track at a distance. Small steps can't take a track across the boat's own path,
+// so after a close pass they may leave it on the wrong side, and it takes a leap to get over.
+fn Problem.search(self, start: Estimate, distance: F64) -> Estimate {
+  followed = @refine(Estimate { ..start, distance })
+  better(followed, @refine(@leap(followed)))
+}
+
 // Improves an estimate by the Levenberg-Marquardt method.
-fn Problem.refine(self, start: Estimate, distance: F64) -> Estimate {
-  var equations = @linearize(start, distance), damping = 1e-6
+fn Problem.refine(self, start: Estimate) -> Estimate {
+  var equations = @linearize(start), damping = 1e-9
   var best = Estimate { ..start, misfit: equations.misfit }
   for _ in 0..max_refinements {
-    [angle, east, north] = equations.correction(damping)
-    trial = Estimate { angle: best.angle + angle, motion: best.motion.plus(Point { east, north }) }
-    next = @linearize(trial, distance)
-    gain = best.misfit - next.misfit
-    if gain > 0.0 {
+    [angle, east, north] = equations.correction(best, damping)
+    promised = angle * equations.pull[0] + east * equations.pull[1] + north * equations.pull[2]
+    if promised < @slack(best.misfit) { break }
+    trial = best.corrected(angle, Point { east, north })
+    next = @linearize(trial)
+    if next.misfit < best.misfit {
       best = Estimate { ..trial, misfit: next.misfit }
       equations = next
       damping /= 10.0
     } else {
-      damping *= 100.0
+      damping = max(10.0 * damping, 1e-3)
     }
-
-    if gain.abs() < 0.01 { break }
   }
 
   best
 }
 
-// The normal equations for a change to an estimate's angle and the two parts of its motion.
+// Returns the track that lies closest to the lines of the bearings. That's a linear problem, which
+// has no hollows to stick in. The estimate's ranges only say how much each line counts.
+fn Problem.leap(self, estimate: Estimate) -> Estimate {
+  toward = step(estimate.angle.to_degrees(), 1.0)
+  var equations = Equations {}
+  for sight in @sights {
+    offset = sight.offset(estimate, toward)
+    line = sight.line.times(1.0 / (offset.length() + 1e-6))
+    equations.add(sight, toward, line, line.cross(offset))
+  }
+
+  [across, east, north] = equations.correction(estimate, 0.0)
+  estimate.corrected(across.atan(), Point { east, north })
+}
+
+// Returns the step from the boat to the source. `toward` is a unit step at the estimate's angle.
+fn Sight.offset(self, estimate: Estimate, toward: Point) -> Point {
+  toward.plus(estimate.motion.times(@time)).minus(@swerve.times(1.0 / estimate.distance))
+}
+
+// The normal equations for a change to an estimate's angle and the two parts of its motion. The
+// matrix is symmetric, so only its lower half is filled in.
 type Equations {
   matrix: [[F64; 3]; 3] = [[0.0; 3]; 3],
   pull: [F64; 3] = [0.0; 3],
   misfit: F64 = 0.0,
 }
 
-fn Problem.linearize(self, estimate: Estimate, distance: F64) -> Equations {
+fn Problem.linearize(self, estimate: Estimate) -> Equations {
   toward = step(estimate.angle.to_degrees(), 1.0)
   var equations = Equations {}
   for sight in @sights {
-    offset =
-      toward.plus(estimate.motion.times(sight.time)).minus(sight.swerve.times(1.0 / distance))
-    error = (sight.angle - offset.east.atan2(offset.north) + pi).floor_mod(tau) - pi
+    offset = sight.offset(estimate, toward)
+    error = sight.line.cross(offset).atan2(sight.line.dot(offset))
 
     // The small term keeps this finite for a track that runs right through the boat.
-    scale = 1.0 / (offset.dot(offset) + 1e-12)
-    slopes = [
-      offset.dot(toward) * scale,
-      offset.north * sight.time * scale,
-      -offset.east * sight.time * scale,
-    ]
-    equations.misfit += sight.weight * error * error
-    for row in 0..3 {
-      equations.pull[row] += sight.weight * slopes[row] * error
-      for column in 0..3 {
-        equations.matrix[row][column] += sight.weight * slopes[row] * slopes[column]
-      }
-    }
+    equations.add(sight, toward, offset.times(1.0 / (offset.dot(offset) + 1e-12)), error)
   }
 
   equations
 }
 
+// `line` points at the source, and its length is 1 over the range.
+inline fn Equations.add(edit self, sight: Sight, toward: Point, line: Point, error: F64) {
+  slopes = [line.dot(toward), line.north * sight.time, -line.east * sight.time]
+  @misfit += sight.weight * error * error
+  for row in 0..3 {
+    @pull[row] += sight.weight * slopes[row] * error
+    for column in 0..=row {
+      @matrix[row][column] += sight.weight * slopes[row] * slopes[column]
+    }
+  }
+}
+
 // Solves the equations by elimination. Damping makes the matrix positive definite, so no pivot
-// is 0.
-fn Equations.correction(self, damping: F64) -> [F64; 3] {
+// is 0. The least damping is in scale with the motion, which is huge when the distance is tiny.
+fn Equations.correction(self, estimate: Estimate, damping: F64) -> [F64; 3] {
   var matrix = @matrix, pull = @pull
-  for row in 0..3 { matrix[row][row] += damping * @matrix[row][row] + 1e-3 }
+  least = 1e-3 / (1.0 + estimate.motion.dot(estimate.motion))
+  for row in 0..3 {
+    matrix[row][row] += damping * @matrix[row][row] + least
+    for column in 0..row { matrix[column][row] = @matrix[row][column] }
+  }
+
   for pivot in 0..3 {
     for row in 0..3 {
       if row == pivot { continue }

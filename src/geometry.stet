@@ -24,6 +24,9 @@ pub fn Point.times(self, factor: F64) -> Point {
 
 pub fn Point.dot(self, other: Point) -> F64 { @east * other.east + @north * other.north }
 
+// This is positive if the other is to the left of this one.
+pub fn Point.cross(self, other: Point) -> F64 { @east * other.north - @north * other.east }
+
 pub fn Point.length(self) -> F64 { @dot(self).sqrt() }
 
 pub fn Point.direction(self) -> F64 { @east.atan2(@north).to_degrees().floor_mod(360.0) }

@@ -90,7 +90,7 @@ test "nothing is fitted until a voice is marked" {
 test "one leg leaves every distance open, and a turn finds it" {
   var player = Player()
   one_leg = player.run_first_leg()
-  expect one_leg.contains("0.1–23+ km  UNCERTAIN") and one_leg.contains("█".repeat(37))
+  expect one_leg.contains("0.0–23+ km  UNCERTAIN") and one_leg.contains("█".repeat(37))
   expect player.run_second_leg().contains("km  firm")
 }
 
