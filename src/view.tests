@@ -285,6 +285,12 @@ test "the guess for a whale right beside the boat earns the whole fee" {
   expect truths.any(truth => pay.mark_for(replay.trip, truth).error is some(error) and error <= 150)
 }
 
+test "the range isn't rounded past the whale" {
+  // It's 41 m off, and then 1,218 m.
+  expect takes_in(screen_of(voyage(:nursery_bank, 4, [(0, 30, 4), (40, 330, 2)], 47)), 0.041)
+  expect takes_in(screen_of(voyage(:nursery_bank, 3, [(0, 270, 4), (37, 120, 2)], 60)), 1.218)
+}
+
 test "when every distance fits, the range starts at 0.0 km" {
   expect screen_of(voyage(:nursery_bank, 3, [(0, 270, 4)], 10)).contains("0.0–23+ km  UNCERTAIN")
 }
