@@ -97,16 +97,17 @@ fn draw_aid(edit frame: Frame, top: Int, station: Station, found: Fit) {
   ])
 }
 
-// Distances past the ladder's end are all shown by a "+".
+// Both ends are rounded outward. Distances past the ladder's end are all shown by a "+".
 fn range_text(bounds: (F64, F64)) -> Text {
-  (low, high) = bounds
-  end = if high > fit.farthest {
-    "{kilometers(fit.distance_of(rung_count))}+"
-  } else {
-    kilometers(high)
-  }
+  (low, high) = (min(bounds.0, fit.farthest), bounds.1)
+  start = kilometers((low / last_figure(low)).floor() * last_figure(low))
+  if high > fit.farthest { return "{start}–{kilometers(fit.distance_of(rung_count))}+" }
+  "{start}–{kilometers((high / last_figure(high)).ceil() * last_figure(high))}"
+}
 
-  "{kilometers(min(low, fit.farthest))}–{end}"
+// The meters that the last figure of a printed distance stands for.
+fn last_figure(meters: F64) -> F64 {
+  if meters < 10_000.0 { 100.0 } else { 1000.0 }
 }
 
 // A bar for each distance, as tall as that distance fits. Every plausible one is at least half
