@@ -1,28 +1,37 @@
 # Notes
 
 ## Open questions
-- SPEC.md says that the aid uses "only bearings the player has collected". That's read strictly. A
-  bearing is collected only from the moment its streak is marked, and the aid knows nothing else,
-  not even how fast a whale can swim. So it may offer a track at 30 knots, which the player has to
-  rule out.
+- How well does a track have to match to "explain" the bearings? It's taken to mean that its squared
+  errors, each in its bearing's own spread, add up to within four standard deviations of what noise
+  alone gives. So a very unlucky run of noise can still make a straight whale a POOR FIT, as it did in
+  1 of 24,000 sampled fits. A looser limit would flag real turns later.
 
 ## What must always hold
 1. Every streak on my display comes from something in the water that was making a sound just then.
 2. What I hear agrees with the temperature profile on my screen, and running fast drowns it.
 3. The fitting aid uses only bearings that I collected. Nothing gives away a true path until the
    trip is over.
-4. When several distances fit my bearings equally well, I'm shown all of them.
+4. When several distances fit my bearings equally well, I'm shown all of them, however near the whale
+   is.
 5. A better track never earns less, disturbing a whale never earns more, and drifting never
    disturbs one.
 6. I'm paid once for each expedition, and I can't spend money that I don't have.
 7. Quitting, a crash or a second copy of the game never loses my season.
+8. I'm never told that no straight track fits my bearings when one does, at any distance.
 
 ## Other rules
 - Every source has its own voice, which tells its species. So a marked contact is picked up again
   after any silence, and is never confused with another.
 - The display has no false dots. The boat's own propeller shows as a gray wash behind them.
-- Nothing is heard from 20 km or more. The aid tries distances from 150 m to 22 km, and shows "+" when
-  the farthest still fits.
+- Nothing is heard from 20 km or more.
+- A bearing is collected only from the moment its streak is marked. The aid knows nothing else, not
+  even how fast a whale can swim, so it may offer a track at 30 knots, which the player has to rule out.
+- The aid tries distances from a centimeter up. Its range is rounded outward, starts at 0.0 km when the
+  nearest still fits, and ends in "23+" when 22 km or more does.
+- When the distances that fit are within a factor of 1.6, the guess is the best track, and it's firm if
+  they're all under 22 km. Otherwise the guess is a middle one.
+- The bars, and the keys that move the guess, go from 150 m to 22 km in steps of 5%. A step stands for
+  the distances closest to it, so the first offers a nearer track when that's what fits.
 - The aid needs six bearings, and uses the last 40 minutes of a contact's. So a fit goes uncertain
   again after a long straight run. Dropping old bearings keeps the last four minutes.
 - The aid assumes a straight, steady track. From the fourth site on, each whale may turn once, and a
