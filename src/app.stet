@@ -2,6 +2,7 @@
 // about the screen.
 import json { Json }
 import ./kit { Gear }
+import ./pay
 import ./replay { Replay }
 import ./season { Season }
 import ./station { Station }
@@ -15,6 +16,11 @@ pub type App {
   pub scene: Scene = :in_port(""),
   pub shows_help: Bool = false,
 }
+  // Pay comes only from leaving a replay, and only a purchase changes the equipment.
+  claim every method except [return_to_port, start_next_season] {
+    @season.grants == (old @season).grants
+  }
+  claim every method except [buy, start_next_season] { @season.kit == (old @season).kit }
 
 pub fn App.new(seed: u32) -> App { App { season: Season(seed) } }
 
@@ -87,6 +93,15 @@ pub fn App.surface_if_over(edit self) {
 
 // Leaves the replay, and takes the pay.
 pub fn App.return_to_port(edit self) {
+  // The trip that was due pays all that it earned, and its replay can't be left a second time.
+  claim if old @scene is :surfaced(left) and Int(left.trip.site) == (old @season).grants.size {
+    pay.earnings(left.trip) is some(earned) and @season.grants == (old @season).grants + [earned]
+  } else {
+    @season == old @season
+  }
+
+  claim @scene is not :surfaced(_)
+
   :surfaced(replay) = @scene else return
   @season.collect(replay.trip.site, replay.earnings())
   @scene = :in_port("")
@@ -95,6 +110,7 @@ pub fn App.return_to_port(edit self) {
 // Only a finished season can be replaced.
 pub fn App.start_next_season(edit self) {
   claim if (old @season).grants.size < 6 { @season == old @season }
+  claim if (old @season).grants.size == 6 { @season.grants.is_empty() and @season.funds() == 0 }
 
   if @season.next_site() is none { self = App(@season.seed +% 1) }
 }

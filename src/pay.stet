@@ -23,6 +23,9 @@ pub fn track_fee(error: Size) -> Int {
   claim if error <= 150 { result == 1500 }
   claim if error >= 1500 { result == 0 }
 
+  // In between it falls evenly, and is rounded up to a whole dollar.
+  claim if 150 <= error <= 1500 { 0 <= 1350 * result - 1500 * (1500 - error) < 1350 }
+
   missed = error.clamp(exact_error, useless_error) - exact_error
   track_grant - track_grant * missed / (useless_error - exact_error)
 }
@@ -32,6 +35,11 @@ pub fn Mark.fee(self) -> Fee {
   claim if @voice.species is :freighter or (@error is none and not @is_recorded) { result == 0 }
   claim if @voice.species is not :freighter and @is_recorded and not @was_disturbed {
     result >= 1500
+  }
+
+  claim if @voice.species is not :freighter {
+    track = if @error is some(error) { track_fee(error) } else { 0 }
+    result == if @was_disturbed { track / 2 } else if @is_recorded { track + 1500 } else { track }
   }
 
   if not @voice.species.is_whale() { return 0 }
@@ -71,5 +79,11 @@ pub fn mark_for(finished: Trip, truth: Truth) -> Mark {
 
 // Returns none until the trip is over.
 pub fn earnings(finished: Trip) -> Size? {
+  // Every source's fee is counted, once.
+  claim (result is not none) == finished.is_over
+  claim if finished.truth() is some(truths) {
+    result == truths.sum(truth => Int(mark_for(finished, truth).fee()))
+  }
+
   (try finished.truth()).sum(truth => Int(mark_for(finished, truth).fee()))
 }

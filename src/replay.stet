@@ -35,4 +35,8 @@ pub fn Replay.toggle(edit self) {
   @is_playing = not @is_playing
 }
 
-pub fn Replay.earnings(self) -> Size { pay.earnings(@trip) else panic("the trip is over") }
+pub fn Replay.earnings(self) -> Size {
+  claim result == pay.earnings(@trip)
+
+  pay.earnings(@trip) else panic("the trip is over")
+}

@@ -43,6 +43,8 @@ fn cost_up_to(gear: Gear, grade: Grade) -> Int { gear.price * [0, 1, 3][grade] }
 
 // Returns the price of the next upgrade, or none if there isn't one.
 pub fn Season.price(self, gear: Gear) -> Int? {
+  claim result == [some(gear.price), some(2 * gear.price), none][@kit.grade(gear)]
+
   grade = @kit.grade(gear)
   if grade < top_grade { gear.price * (grade + 1) } else { none }
 }
@@ -54,6 +56,8 @@ pub fn Season.buy(edit self, gear: Gear) {
     (old self).price(gear) == (old self).funds() - @funds()
       and @kit.grade(gear) == (old @kit).grade(gear) + 1
   }
+
+  claim @grants == old @grants
 
   price = @price(gear) else fail Refusal.already_best
   if price > @funds() { fail Refusal.too_dear }

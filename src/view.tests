@@ -164,6 +164,29 @@ test "leaving the replay collects the pay, and opens the next expedition" {
   expect player.app.season.funds() > 0 and player.press("2").contains("can't afford")
 }
 
+// Reads the dollars that follow some words on the screen.
+fn dollars_after(screen: Str, words: Str) -> Int {
+  rest = screen.cut_text(words).1?.cut('$').1 else panic("there's no amount after {words}")
+  rest.words().first()?.replace(",", "").to_int() else panic("it's no number")
+}
+
+test "the port gets the replay's total, which is the sum of its fees" {
+  var player = Player()
+  _ = player.run_first_leg()
+  _ = player.press("\tm\t")
+  _ = player.run_second_leg()
+  _ = player.press(right.repeat(6))
+  _ = player.wait(20)
+  report = player.press("l\tley")
+  fees = ["A humpback", "B humpback"].map(name => dollars_after(report, name))
+  total = dollars_after(report, "Funding earned")
+  expect fees.all(fee => fee > 0) and total == fees.sum()
+
+  port = player.press("\r")
+  expect player.app.season.grants == [total]
+  expect ["SEASON", "Nursery Bank", "EQUIPMENT"].all(words => dollars_after(port, words) == total)
+}
+
 test "six expeditions end the season, and only then can a new one start" {
   var player = Player()
   expect player.press("ey\rn").contains("▸2")
