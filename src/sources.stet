@@ -38,6 +38,7 @@ const dive_period = 25.0 * F64(ticks_per_minute)
 
 pub fn is_disturbing(helm: Helm, propeller: F64, distance: F64, loss: F64) -> Bool {
   claim if helm.knots <= 2 { not result }
+  claim if helm.knots > 2 and distance < 150.0 { result }
 
   not helm.is_drifting() and (propeller - loss > tolerance or distance < personal_space)
 }

@@ -34,7 +34,7 @@ test "a disturbed whale cries out, flees in silence, and then calms down" {
     expect (whale.call() is none) == (tick >= cry_ticks)
   }
 
-  expect whale.position.north > 4000.0
+  expect whale.position.north > 4000.0 and flight_ticks * geometry.seconds_per_tick == 15 * 60
   whale.advance(flight_ticks)
   expect whale.was_disturbed and not whale.is_fleeing()
 }

@@ -91,7 +91,12 @@ pub fn Trip.noise(self) -> F64 { sound.together(@ocean.sea_noise, @propeller()) 
 // Returns how many ticks of a close recording there are of this voice.
 pub fn Trip.recorded_ticks(self, voice: Voice) -> Int { @recorded.get(voice) else 0 }
 
-pub fn Trip.has_recorded(self, voice: Voice) -> Bool { @recorded_ticks(voice) >= recording_ticks }
+pub fn Trip.has_recorded(self, voice: Voice) -> Bool {
+  // It takes two minutes.
+  claim result == (@recorded_ticks(voice) * geometry.seconds_per_tick >= 120)
+
+  @recorded_ticks(voice) >= recording_ticks
+}
 
 pub fn Trip.obey(edit self, order: Order) {
   // Once the truth is out, no guess can be changed.
@@ -160,6 +165,12 @@ fn Trip.listen(edit self) {
 }
 
 fn Trip.can_record(self, source: Source) -> Bool {
+  claim result
+    == (@boat.actual.knots <= 2
+      and source.voice.species is not :freighter
+      and not source.was_disturbed
+      and separation(@boat, source) <= 600.0)
+
   @boat.actual.is_drifting()
     and source.voice.species.is_whale()
     and not source.was_disturbed

@@ -1,5 +1,6 @@
 import ./boat { Course, Depth, top_speed }
 import ./geometry { turn_between }
+import ./sources { Plan, Species }
 
 fn Trip.run(edit self, helm: Helm, ticks: Int) {
   @obey(:steer(helm))
@@ -111,4 +112,63 @@ test "a trip's journal brings it back exactly" (site: Site, seed: u16, legs: [(H
   resumed.obey(:surface)
   played.obey(:surface)
   expect resumed.truth() == played.truth() and resumed.recorded == played.recorded
+}
+
+// A boat that's already at this helm, with just one source, which keeps it company on course 000.
+fn beside(species: Species, east: F64, depth: F64, helm: Helm, kit: Kit = Kit {}) -> Trip {
+  var trip = Trip(:nursery_bank, 1, kit)
+  trip.run(helm, 42)
+  voice = Voice { species, pitch: 1 }
+  position = trip.boat.position.plus(Point { east })
+  source = Source(Plan { voice, position, course: 0.0, usual_depth: depth }, 1)
+  trip.subjects = [Subject { source, path: [] }]
+  trip
+}
+
+fn Trip.companion(self) -> Voice { @subjects[0].source.voice }
+
+test "a recording is made while drifting within 600 m of a whale, counting depth" {
+  // A humpback rises and sinks by 15 m.
+  (species, east, depth, knots, ticks) = each<(Species, F64, F64, boat.Knots, Int)>(
+    (:humpback, 595.0, 60.0, 2, 3),
+    (:humpback, 595.0, 60.0, 0, 3),
+    (:humpback, 605.0, 60.0, 2, 0),
+    (:humpback, 480.0, 390.0, 2, 3),
+    (:humpback, 480.0, 440.0, 2, 0),
+    (:humpback, 500.0, 60.0, 3, 0),
+    (:freighter, 300.0, 8.0, 2, 0),
+  )
+  var trip = beside(species, east, depth, Helm { knots })
+  for _ in 0..3 { trip.advance() }
+  expect trip.logbook.latest(trip.companion())?.bearing.tick == trip.tick
+  expect trip.recorded_ticks(trip.companion()) == ticks
+}
+
+test "a recording takes two minutes of calls, and the silences between them don't count" {
+  var trip = beside(:fin, 300.0, 60.0, Helm { knots: 2 }), seconds = 0
+  for _ in 0..36 {
+    trip.advance()
+    if trip.subjects[0].source.call() is not none { seconds += 10 }
+    expect trip.has_recorded(trip.companion()) == (seconds >= 120)
+  }
+
+  expect 120 < seconds < 300
+}
+
+test "a whale that was disturbed can't be recorded, even while it cries beside a drifting boat" {
+  var trip = beside(:humpback, 100.0, 60.0, Helm { knots: 3 })
+  while not trip.subjects[0].source.was_disturbed { trip.advance() }
+  trip.run(Helm { knots: 2 }, 3)
+  expect trip.gap() < 600.0 and trip.logbook.latest(trip.companion())?.bearing.tick == trip.tick
+  expect trip.recorded_ticks(trip.companion()) == 0
+}
+
+test "a whale stands a boat under power within 150 m for less than 40 seconds" {
+  (east, is_crowded) = each((140.0, true), (155.0, false))
+  var trip = beside(:humpback, east, 60.0, Helm { knots: 3 }, Kit { propeller: 2 })
+  for seconds in 10..=60 by 10 {
+    trip.advance()
+    expect trip.subjects[0].source.was_disturbed == (is_crowded and seconds >= 40)
+    expect trip.logbook.has_cried_out(trip.companion()) == (is_crowded and seconds >= 40)
+  }
 }
