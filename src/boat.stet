@@ -64,6 +64,12 @@ pub fn propeller_noise(knots: Knots, quieting: Int) -> F64 {
   48.0 + 4.0 * F64(knots) - F64(quieting)
 }
 
+pub proof fn running_faster_is_louder(slower: Knots, faster: Knots, quieting: u8) {
+  require slower < faster
+
+  claim propeller_noise(slower, quieting) < propeller_noise(faster, quieting)
+}
+
 test "the boat turns the short way, a little at a time" {
   var boat = Boat { ordered: Helm { course: 315 } }
   boat.advance()

@@ -1,4 +1,5 @@
 // The equipment that funding buys, and what it does for the boat.
+import ./boat { Knots, propeller_noise }
 import ./geometry { ticks_per_minute }
 
 pub const top_grade = 2
@@ -25,5 +26,14 @@ pub fn Kit.grade(self, gear: Gear) -> Grade {
 pub fn Kit.blur(self) -> F64 { 0.75.powi(@hydrophones) }
 
 pub fn Kit.quieting(self) -> Int { 4 * @propeller }
+
+pub proof fn each_propeller_is_4_db_quieter(kit: Kit, better: Kit, knots: Knots) {
+  require better.propeller == kit.propeller + 1
+
+  claim {
+    saved = propeller_noise(knots, kit.quieting()) - propeller_noise(knots, better.quieting())
+    (saved - 4.0).abs() <= 1e-9
+  }
+}
 
 pub fn Kit.trip_ticks(self) -> Size { (180 + 30 * @battery) * ticks_per_minute }

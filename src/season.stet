@@ -58,6 +58,9 @@ pub fn Season.buy(edit self, gear: Gear) {
   }
 
   claim @grants == old @grants
+  claim every other in Gear.all {
+    if other != gear { @kit.grade(other) == (old @kit).grade(other) }
+  }
 
   price = @price(gear) else fail Refusal.already_best
   if price > @funds() { fail Refusal.too_dear }
@@ -106,4 +109,14 @@ test "upgrades cost more each time, and spending doesn't lower what was earned" 
   season.buy(:battery)
   expect season.buy(:battery) fails :already_best
   expect season.funds() == 0 and season.earned() == 6000 and season.kit.battery == 2
+}
+
+test "each purchase raises the grade of what was asked for" {
+  var season = Season(1)
+  season.collect(:nursery_bank, 11_500)
+  season.buy(:hydrophones)
+  expect season.kit == Kit { hydrophones: 1 } and season.funds() == 9000
+  season.buy(:propeller)
+  season.buy(:propeller)
+  expect season.kit == Kit { hydrophones: 1, propeller: 2 } and season.funds() == 0
 }

@@ -172,3 +172,50 @@ test "a whale stands a boat under power within 150 m for less than 40 seconds" {
     expect trip.logbook.has_cried_out(trip.companion()) == (is_crowded and seconds >= 40)
   }
 }
+
+fn cruise(kit: Kit, knots: boat.Knots) -> Trip {
+  var trip = Trip(:nursery_bank, 1, kit)
+  trip.run(Helm { knots }, 40)
+  trip
+}
+
+test "each grade of hydrophones takes a quarter off every bearing's error, and its spread" {
+  (hydrophones, share) = each<(kit.Grade, F64)>((1, 0.75), (2, 0.5625))
+  (plain, better) = (cruise(Kit {}, 4), cruise(Kit { hydrophones }, 4))
+  expect better.logbook.traces.size == plain.logbook.traces.size > 40
+  for index, heard in plain.logbook.traces {
+    (rough, sharp) = (heard.bearing, better.logbook.traces[index].bearing)
+    expect (sharp.spread / rough.spread).is_near(share, 1e-9)
+    expect plain.error_of(heard.voice, rough).abs() > 0.0
+    expect (better.error_of(heard.voice, sharp) / plain.error_of(heard.voice, rough)).is_near(
+      share,
+      1e-6,
+    )
+  }
+}
+
+fn Trip.error_of(self, voice: Voice, bearing: sonar.Bearing) -> F64 {
+  subject = @subjects.first_where(other => other.source.voice == voice) else panic("it's there")
+  turn_between(bearing.from.bearing_to(subject.path[bearing.tick].position), bearing.degrees)
+}
+
+test "each grade of propeller lets the boat go a knot faster for the same noise" {
+  propeller = each<kit.Grade>(1, 2)
+  plain = cruise(Kit {}, 6)
+  expect cruise(Kit { propeller }, 6 + propeller).noise() == plain.noise()
+  expect cruise(Kit { propeller }, 6).noise() < plain.noise() - 2.0
+}
+
+test "a better propeller spares a whale that the plain one disturbs" {
+  (propeller, is_disturbed) = each<(kit.Grade, Bool)>((0, true), (2, false))
+  var trip = beside(:humpback, 400.0, 60.0, Helm { knots: 6 }, Kit { propeller })
+  for _ in 0..6 { trip.advance() }
+  expect trip.subjects[0].source.was_disturbed == is_disturbed
+}
+
+test "a trip lasts three hours, and half an hour more for each grade of battery" {
+  (battery, minutes) = each<(kit.Grade, Int)>((0, 180), (1, 210), (2, 240))
+  var trip = Trip(:nursery_bank, 1, Kit { battery })
+  while not trip.is_over { trip.advance() }
+  expect trip.tick * geometry.seconds_per_tick == minutes * 60
+}
