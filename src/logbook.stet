@@ -23,11 +23,22 @@ pub type Logbook {
 pub fn Logbook.new() -> Logbook { Logbook {} }
 
 pub fn Logbook.record(edit self, heard: Trace) {
+  claim identical(@traces, old @traces + [heard]) and identical(@contacts, old @contacts)
+
   @traces.push(heard)
   _ = @voices.push_unique(heard.voice)
 }
 
 pub fn Logbook.latest(self, voice: Voice) -> Trace? {
+  claim (result is none) == every heard in @traces { heard.voice != voice }
+  claim if result is some(newest) {
+    any index, heard in @traces {
+      identical(heard, newest)
+        and heard.voice == voice
+        and every later in @traces[index + 1..] { later.voice != voice }
+    }
+  }
+
   @traces.last_where(heard => heard.voice == voice)
 }
 
@@ -48,12 +59,23 @@ pub fn Logbook.letter(self, voice: Voice) -> Char? {
 // Starts collecting a voice's bearings with its latest trace, unless it's unheard or already
 // marked.
 pub fn Logbook.mark(edit self, voice: Voice) {
+  claim if (old self).contact(voice) is none and @latest(voice) is some(newest) {
+    @contact(voice)?.since == newest.bearing.tick
+  } else {
+    identical(self, old self)
+  }
+
   heard = @latest(voice) else return
   if @contact(voice) is none { @contacts.push(Contact { voice, since: heard.bearing.tick }) }
 }
 
 // Lets go of a contact's older bearings, which mislead once the whale has turned.
 pub fn Logbook.drop_old_bearings(edit self, voice: Voice) {
+  // It keeps the last four minutes, and brings back nothing that was left out before.
+  claim if (old self).contact(voice) is some(marked) and @latest(voice) is some(newest) {
+    @contact(voice)?.since == max(marked.since, newest.bearing.tick - 24)
+  }
+
   heard = @latest(voice) else return
   edit contact = @contacts.first_where(marked => marked.voice == voice) else return
   contact.since = max(contact.since, heard.bearing.tick - kept_when_dropping)
@@ -72,6 +94,16 @@ pub fn Logbook.collected(self, voice: Voice) -> List<Bearing> {
     @contact(voice) is some(marked)
       and bearing.tick >= marked.since
       and any heard in @traces { heard.voice == voice and identical(heard.bearing, bearing) }
+  }
+
+  // None from the last 40 minutes is left out, repeated or out of its order.
+  claim if @contact(voice) is some(marked) and @latest(voice) is some(newest) {
+    due = @traces.filter(
+      heard => heard.voice == voice
+        and heard.bearing.tick >= marked.since
+        and (newest.bearing.tick - heard.bearing.tick) * geometry.seconds_per_tick <= 40 * 60
+    )
+    identical(result, due.map(heard => heard.bearing))
   }
 
   contact = @contact(voice) else return []

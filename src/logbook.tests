@@ -54,3 +54,38 @@ test "dropping bearings never brings back any from before the mark" {
   book.drop_old_bearings(song)
   expect book.ticks(song) == [99]
 }
+
+type Singer = first | second
+type Step = hear(Singer, ticks_later: u8) | mark(Singer) | drop(Singer) | log(Singer)
+
+test "the collected bearings are those that a clerk would have kept" (steps: List<Step>) {
+  voices = [song, other_song]
+  var book = Logbook(), tick = 0
+  var last_heard: [Int?; 2] = [none, none], kept: [List<Int>; 2] = [[], []]
+  for step in steps {
+    match step {
+      :hear(singer, ticks_later) => {
+        tick += 1 + Int(ticks_later)
+        book.hear(voices[Int(singer)], tick, tick + 1)
+        last_heard[Int(singer)] = tick
+        edit page = kept[Int(singer)]
+        if not page.is_empty() { page.push(tick) }
+        page.retain(earlier => tick - earlier <= 240)
+      }
+      :mark(singer) => {
+        book.mark(voices[Int(singer)])
+        if last_heard[Int(singer)] is some(newest) { _ = kept[Int(singer)].push_unique(newest) }
+      }
+      :drop(singer) => {
+        book.drop_old_bearings(voices[Int(singer)])
+        newest = last_heard[Int(singer)] else 0
+        kept[Int(singer)].retain(earlier => newest - earlier <= 24)
+      }
+      :log(singer) => {
+        book.log(voices[Int(singer)], Track { tick, position: Point {}, velocity: Point {} })
+      }
+    }
+
+    expect book.ticks(song) == kept[0] and book.ticks(other_song) == kept[1]
+  }
+}
