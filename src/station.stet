@@ -1,6 +1,7 @@
 // The commander's station during a trip: its controls, and what they do. It doesn't draw anything.
 import ./boat { Nudge }
 import ./fit { Candidate, Fit, Rung }
+import ./logbook { Logbook }
 import ./sources { Voice }
 import ./trip { Trip }
 import ./geometry
@@ -34,12 +35,19 @@ pub type Station {
   pub is_asking: Bool = false,
   progress: Int = 0,
 }
+  // The aid's answer is from the selected contact's collected bearings alone, and is never stale.
+  claim if @selected is some(voice) {
+    identical(@fit, fit.solve(@trip.logbook.collected(voice)))
+  } else {
+    @fit is none
+  }
 
 pub fn Station.new(take trip: Trip) -> Station {
-  var station = Station { trip }
-  station.refit()
-  station
+  selected = trip.logbook.voices.first()
+  Station { fit: fit_for(trip.logbook, selected), selected, trip }
 }
+
+fn fit_for(logbook: Logbook, voice: Voice?) -> Fit? { fit.solve(logbook.collected(try voice)) }
 
 pub fn Station.on_beat(edit self) {
   if @is_paused or @is_asking { return }
@@ -50,7 +58,9 @@ pub fn Station.on_beat(edit self) {
     @trip.advance()
   }
 
-  if @trip.logbook.traces.size > heard_before { @refit() }
+  if @trip.logbook.traces.size == heard_before { return }
+  if @selected is none { @selected = @trip.logbook.voices.first() }
+  @fit = fit_for(@trip.logbook, @selected)
 }
 
 pub fn Station.set_pace(edit self, pace: Pace) {
@@ -64,33 +74,24 @@ pub fn Station.nudge(edit self, nudge: Nudge) {
   @trip.obey(:steer(@trip.boat.ordered.nudged(nudge)))
 }
 
-fn Station.refit(edit self) {
-  // The aid is given the collected bearings, and nothing else.
-  claim if @selected is some(voice) { identical(@fit, fit.solve(@trip.logbook.collected(voice))) }
-
-  if @selected is none { @selected = @trip.logbook.voices.first() }
-  voice = @selected else return
-  @fit = fit.solve(@trip.logbook.collected(voice))
-}
-
 // Selects the voice that's this many places down the list, going round at its end.
 pub fn Station.select_next(edit self, places: Int) {
   voices = @trip.logbook.voices
   index = voices.find(@selected else return) else panic("only a heard voice is selected")
   @selected = voices[(index + places).floor_mod(voices.size)]
   @picked = none
-  @refit()
+  @fit = fit_for(@trip.logbook, @selected)
 }
 
 pub fn Station.mark(edit self) {
   @trip.obey(:mark(@selected else return))
-  @refit()
+  @fit = fit_for(@trip.logbook, @selected)
 }
 
 pub fn Station.drop_old_bearings(edit self) {
   @trip.obey(:drop_old_bearings(@selected else return))
   @picked = none
-  @refit()
+  @fit = fit_for(@trip.logbook, @selected)
 }
 
 pub fn Station.guessed_rung(self) -> Rung? { @picked else @fit?.suggestion() }

@@ -16,7 +16,8 @@ fn Station.hold(edit self, helm: Helm, minutes: Int) {
     }
   }
 
-  @refit()
+  if @selected is none { @selected = @trip.logbook.voices.first() }
+  @fit = fit_for(@trip.logbook, @selected)
 }
 
 // Tries the depths, and returns the one at which each voice was loudest.
@@ -102,4 +103,43 @@ test "the advice warns a boat that closes in under power" {
   expect not station.trip.is_over
   station.nudge(:slower)
   expect advice.for_station(station) != :too_close
+}
+
+test "after every beat, the aid has used the newest bearing" {
+  var station = Station(Trip(:nursery_bank, 1, Kit {}))
+  voice = station.selected else panic("a humpback is heard at the dive")
+  station.mark()
+  station.set_pace(each(:fast, :fastest))
+  for _ in 0..40 {
+    station.on_beat()
+    heard = station.trip.logbook.traces.filter(dot => dot.voice == voice)
+    if heard.size < 6 {
+      expect station.fit is none
+    } else {
+      expect station.fit?.bearing_count == heard.size
+      expect station.guess()?.track.tick == heard.last()?.bearing.tick
+    }
+  }
+}
+
+test "after a silent dive, the first voice that's heard is picked" {
+  var station = Station(Trip(:glass_canyon, 1, Kit {}))
+  expect station.selected is none
+  for _ in 0..12 { station.nudge(:down) }
+  while station.trip.logbook.voices.is_empty() and not station.trip.is_over { station.on_beat() }
+  expect station.selected == station.trip.logbook.voices[0]
+}
+
+test "the track that's logged is the guess, carried on to the present" {
+  var station = Station(Trip(:nursery_bank, 1, Kit {}))
+  station.hold(Helm {}, 5)
+  station.hold(Helm { depth: 240 }, 6)
+  station.slide_guess(each(0, -20))
+  guess = (station.guess() else panic("it has bearings")).track
+  station.log_guess()
+
+  now = station.trip.tick
+  expect guess.tick < now
+  expect station.trip.logbook.contacts[0].logged
+    == [Track { tick: now, position: guess.at(now), velocity: guess.velocity }]
 }

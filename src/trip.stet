@@ -127,6 +127,9 @@ pub fn Trip.advance(edit self) {
     }
   }
 
+  // The logbook changes only when something is heard.
+  claim @logbook.traces.size > (old @logbook).traces.size or identical(@logbook, old @logbook)
+
   if @is_over { return }
   @tick += 1
   @boat.advance()
