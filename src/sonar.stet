@@ -27,8 +27,14 @@ pub fn listen(calls: [Call], listener: Listener, field: Field, edit rng: Rng) ->
   // Nothing is made up, and nothing that's loud enough is missed.
   claim every heard in result {
     any call in calls {
-      call.voice == heard.voice and strength_of(call, listener, field) >= 0.0
+      call.voice == heard.voice
+        and call.is_alarm == heard.is_alarm
+        and strength_of(call, listener, field) >= 0.0
     }
+  }
+
+  claim every heard in result {
+    heard.bearing.tick == listener.tick and identical(heard.bearing.from, listener.position)
   }
 
   claim every call in calls {

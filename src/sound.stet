@@ -35,12 +35,15 @@ const deepest_shadow = 26.0
 // `energy` has a column for each range. A cell holds the angle of the fan, in radians, whose sound
 // passes through it.
 pub type Field { pub readonly depth: Int, energy: List<F64> }
+  claim @energy.size == columns * rows
 
 // `slope` is in meters down for each meter out.
 type Ray { depth: F64, slope: F64, energy: F64 = 1.0 }
 
 // Traces the sound paths of a listener at this depth.
 pub fn Field.new(ocean: Ocean, depth: Int) -> Field {
+  claim result.depth == depth
+
   bends = List.filled_by(floor_depth, meter => bend_at(ocean, F64(meter)))
   var energy = List.filled(columns * rows, 0.0)
   for index in -rays_each_way..=rays_each_way {
@@ -84,6 +87,8 @@ fn Ray.bounce(edit self, wall: F64, echo: F64) {
 
 // Returns the decibels that are lost between the listener and a place at this range and depth.
 pub fn Field.loss(self, range: F64, depth: F64) -> F64 {
+  claim never panics
+
   if range >= F64(max_range) { return F64.infinity() }
 
   distance = max(range.hypot(depth - F64(@depth)), 1.0)

@@ -98,7 +98,9 @@ pub fn Source.track(self, tick: Size) -> Track {
 
 // Returns the sound that it's making, or none if it's silent.
 pub fn Source.call(self) -> Call? {
-  claim if result is some(call) { call.voice == @voice and identical(call.position, @position) }
+  claim if result is some(call) {
+    call.voice == @voice and identical(call.position, @position) and identical(call.depth, @depth)
+  }
 
   is_alarm = @flight_left > flight_ticks - cry_ticks
   if not is_alarm and (@is_fleeing() or not @is_calling) { return none }

@@ -9,7 +9,7 @@ import ./kit { Kit }
 import ./logbook { Logbook }
 import ./ocean { Ocean }
 import ./sites { Site }
-import ./sonar { Listener }
+import ./sonar { Listener, Trace }
 import ./sound { Field }
 import ./sources { Source, Voice, is_disturbing }
 
@@ -46,6 +46,9 @@ pub type Trip {
   subjects: List<Subject>,
   rng: Rng,
 }
+  // The sound paths are always those of this water, from the depth that the boat is really at.
+  claim @field.depth == @boat.actual.depth and identical(@field, Field(@ocean, @field.depth))
+  claim every method { identical(@ocean, (old self).ocean) }
 
 pub fn Trip.new(site: Site, seed: Int, kit: Kit) -> Trip {
   var rng = random.stream(seed, Int(site))
@@ -101,6 +104,8 @@ pub fn Trip.has_recorded(self, voice: Voice) -> Bool {
 pub fn Trip.obey(edit self, order: Order) {
   // Once the truth is out, no guess can be changed.
   claim if old @is_over { identical(self, old self) }
+  claim identical(@logbook.traces, (old @logbook).traces)
+  claim identical(@subjects, old @subjects) and identical(@recorded, old @recorded)
 
   if @is_over { return }
   @entries.push(Entry { tick: @tick, order })
@@ -125,6 +130,12 @@ pub fn Trip.advance(edit self) {
     every index in 0..@subjects.size {
       @subjects[index].source.was_disturbed == (old @subjects)[index].source.was_disturbed
     }
+  }
+
+  claim if old @is_over {
+    identical(self, old self)
+  } else {
+    logs_what_is_audible(old @logbook, self)
   }
 
   // The logbook changes only when something is heard.
@@ -153,11 +164,68 @@ pub fn Trip.advance(edit self) {
   if @tick >= @kit.trip_ticks() { @is_over = true }
 }
 
+// The old traces are kept, and the new ones are just what's audible.
+spec fn logs_what_is_audible(before: Logbook, trip: Trip) -> Bool {
+  traces = trip.logbook.traces
+  traces.size >= before.traces.size
+    and identical(traces[..before.traces.size], before.traces)
+    and trip.hears_just(traces[before.traces.size..])
+}
+
+// Each trace was taken here and now, from a source that's audible, and no such source is missed.
+spec fn Trip.hears_just(self, traces: [Trace]) -> Bool {
+  every heard in traces {
+    heard.bearing.tick == @tick
+      and identical(heard.bearing.from, @boat.position)
+      and any subject in @subjects {
+        subject.source.voice == heard.voice and @can_hear(subject.source)
+      }
+  }
+    and every subject in @subjects {
+      if @can_hear(subject.source) {
+        any heard in traces { heard.voice == subject.source.voice }
+      }
+    }
+}
+
+// It's calling, and what's left of the call after crossing this water is at or above the noise.
+spec fn Trip.can_hear(self, source: Source) -> Bool {
+  source.call() is some(call)
+    and call.level - @field.loss(@boat.position.distance_to(call.position), call.depth) - @noise()
+      >= 0.0
+}
+
 fn Trip.listen(edit self) {
+  claim logs_what_is_audible(old @logbook, self)
+  claim @logbook.traces.size > (old @logbook).traces.size or identical(@logbook, old @logbook)
+
   @din.push(@propeller())
   calls = @subjects.filter_map(subject => subject.source.call())
   listener = Listener { tick: @tick, position: @boat.position, noise: @noise(), blur: @kit.blur() }
-  for heard in sonar.listen(calls, listener, @field, edit @rng) {
+  new_traces = sonar.listen(calls, listener, @field, edit @rng)
+  prove every call in calls {
+    any subject in @subjects { identical(subject.source.call(), some(call)) }
+  }
+
+  prove every subject in @subjects {
+    if subject.source.call() is some(made) {
+      any call in calls { identical(call, made) }
+    }
+  }
+
+  prove every call in calls {
+    if sonar.strength_of(call, listener, @field) >= 0.0 {
+      any subject in @subjects {
+        subject.source.voice == call.voice and @can_hear(subject.source)
+      }
+    }
+  }
+
+  prove @hears_just(new_traces)
+  for index, heard in new_traces {
+    invariant @hears_just(new_traces)
+    invariant identical(@logbook.traces, (old @logbook).traces + new_traces[..index])
+
     @logbook.record(heard)
     if @subjects.any(
       subject => subject.source.voice == heard.voice and @can_record(subject.source)
