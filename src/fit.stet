@@ -61,6 +61,9 @@ pub type Fit {
 
 // Returns none if there are too few bearings. They have to be in order of time, one to a tick.
 pub fn solve(bearings: [Bearing]) -> Fit? uses nothing {
+  claim (result is not none) == (bearings.size >= 6)
+  claim if result is some(found) { found.bearing_count == bearings.size }
+
   if bearings.size < fewest_bearings { return none }
   problem = Problem(bearings)
   var tried = problem.walk()
@@ -155,6 +158,13 @@ pub fn Fit.is_firm(self) -> Bool {
 
 // Returns whether no straight track explains the bearings, as happens after a whale turns.
 pub fn Fit.is_strained(self) -> Bool {
+  // Noise alone gives a misfit of n for n bearings, with a variance of 2n. The limit is four
+  // standard deviations above that.
+  claim if 1 <= @bearing_count <= 1_000_000 and 0.0 <= @best_misfit <= 1e12 {
+    deviations = (@best_misfit - F64(@bearing_count)) / (2.0 * F64(@bearing_count)).sqrt()
+    if result { deviations > 3.999 } else { deviations < 4.001 }
+  }
+
   count = F64(@bearing_count)
   @best_misfit > count + 4.0 * (2.0 * count).sqrt()
 }

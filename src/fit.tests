@@ -97,6 +97,22 @@ test "bearings of a whale that turned are called strained" {
   expect solved(before[..54] + after[54..]).is_strained()
 }
 
+test "a fit turns poor at four standard deviations above what noise gives" {
+  (deviations, is_poor) = each((3.9, false), (4.1, true))
+  exact = observe(northern, [90.0, 270.0, 90.0], 0.0, 0)[..each(50, 72, 108)]
+  spread = each(0.3, 1.2)
+
+  // No track can follow errors that change sides at every bearing, so nearly all of them are left.
+  count = F64(exact.size)
+  error = spread * (1.0 + deviations * (2.0 / count).sqrt()).sqrt()
+  jittered = List.filled_by(exact.size, index => {
+    degrees = exact[index].degrees + if index % 2 == 0 { error } else { -error }
+    Bearing { ..exact[index], degrees, spread }
+  })
+
+  expect solved(jittered).is_strained() == is_poor
+}
+
 test "bearings that make no sense still give a finite answer" (directions: [u8; 8], runs: [i8; 8]) {
   fit = solved(List.filled_by(8, tick => {
     from = Point { east: F64(runs[tick]) }
