@@ -58,6 +58,10 @@ pub type Fit {
   // The best track at each distance that was tried, nearest first.
   tried: List<Candidate>,
 }
+  claim @candidates.size == rung_count
+  claim every near in 0..@tried.size {
+    every far in near..@tried.size { 0.0 <= @tried[near].distance <= @tried[far].distance }
+  }
 
 // Returns none if there are too few bearings. They have to be in order of time, one to a tick.
 pub fn solve(bearings: [Bearing]) -> Fit? uses nothing {
@@ -67,11 +71,14 @@ pub fn solve(bearings: [Bearing]) -> Fit? uses nothing {
   if bearings.size < fewest_bearings { return none }
   problem = Problem(bearings)
   var tried = problem.walk()
+  proof first_distances_rise()
   ladder = tried[below_ladder.size..][..rung_count].map(estimate => problem.candidate(estimate))
   for _ in 0..max_insertions {
+    invariant is_nearest_first(tried)
+
     gap = problem.gap_at_hollow(tried) else problem.gap_at_edge(tried) else break
     (near, far) = (tried[gap], tried[gap + 1])
-    tried.insert(gap + 1, problem.search(better(near, far), (near.distance * far.distance).sqrt()))
+    tried.insert(gap + 1, problem.search(better(near, far), midway(near.distance, far.distance)))
   }
 
   var fit = Fit {
@@ -83,6 +90,27 @@ pub fn solve(bearings: [Bearing]) -> Fit? uses nothing {
 
   fit.offer_what_fits()
   fit
+}
+
+spec fn is_nearest_first(tried: [Estimate]) -> Bool {
+  every near in 0..tried.size {
+    every far in near..tried.size { 0.001 <= tried[near].distance <= tried[far].distance <= 1e9 }
+  }
+}
+
+proof fn first_distances_rise() {
+  claim every near in 0..first_distances.size {
+    every far in near..first_distances.size {
+      0.001 <= first_distances[near] <= first_distances[far] <= 1e9
+    }
+  }
+}
+
+// Returns the geometric mean. The clamp makes it plain that rounding can't take that past an end.
+fn midway(near: F64, far: F64) -> F64 {
+  claim if 0.001 <= near <= far <= 1e9 { near <= result <= far }
+
+  (near * far).sqrt().clamp(near, far)
 }
 
 // A rung stands for all the distances that are closest to it. If its own doesn't fit and another
@@ -113,14 +141,28 @@ fn tolerance_for(best_misfit: F64, bearing_count: Size) -> F64 {
 pub fn Fit.tolerance(self) -> F64 { tolerance_for(@best_misfit, @bearing_count) }
 
 pub fn Fit.is_plausible(self, candidate: Candidate) -> Bool {
+  claim result == @fits(candidate)
+
+  // Whatever the tolerance, a track that matches as well as the best is never ruled out.
+  claim if @bearing_count > 0 and candidate.misfit <= @best_misfit and 0.0 <= @best_misfit <= 1e12 {
+    result
+  }
+
   candidate.misfit <= @best_misfit + @tolerance()
+}
+
+// Its misfit is within three standard deviations of the best. If the best track's errors are larger
+// than the bearings' spreads, a standard deviation is taken from those errors.
+pub spec fn Fit.fits(self, candidate: Candidate) -> Bool {
+  variance = max(@best_misfit / F64(@bearing_count), 1.0)
+  candidate.misfit <= @best_misfit + 9.0 * variance
 }
 
 // Returns the nearest and the farthest plausible rungs.
 pub fn Fit.span(self) -> (Int, Int) {
   // No distance that fits is left out.
   claim every rung, candidate in @candidates {
-    if @is_plausible(candidate) { result.0 <= rung <= result.1 }
+    if @fits(candidate) { result.0 <= rung <= result.1 }
   }
 
   @span_of(@candidates)
@@ -128,8 +170,12 @@ pub fn Fit.span(self) -> (Int, Int) {
 
 fn Fit.span_of(self, candidates: [Candidate]) -> (Int, Int) {
   claim every index, candidate in candidates {
-    if @is_plausible(candidate) { result.0 <= index <= result.1 }
+    if @fits(candidate) { result.0 <= index <= result.1 }
   }
+
+  claim 0 <= result.0 <= result.1 < candidates.size
+    and @fits(candidates[result.0])
+    and @fits(candidates[result.1])
 
   (
     candidates.find_where(candidate => @is_plausible(candidate)) else panic("the best fits"),
@@ -140,6 +186,22 @@ fn Fit.span_of(self, candidates: [Candidate]) -> (Int, Int) {
 // Returns the bounds of the plausible distances. They reach to the next distances that were tried
 // and didn't fit, or to 0 and infinity where there are none.
 pub fn Fit.distance_bounds(self) -> (F64, F64) {
+  // No distance that was tried and fits is left out.
+  claim every candidate in @tried {
+    if @fits(candidate) { result.0 <= candidate.distance <= result.1 }
+  }
+
+  // They don't reach past a distance if nothing fits there or beyond it.
+  claim every index, edge in @tried {
+    if every nearer in 0..=index { not @fits(@tried[nearer]) } { edge.distance <= result.0 }
+  }
+
+  claim every index, edge in @tried {
+    if every farther in index..@tried.size { not @fits(@tried[farther]) } {
+      result.1 <= edge.distance
+    }
+  }
+
   (first, last) = @span_of(@tried)
   (@tried.get(first - 1)?.distance else 0.0, @tried.get(last + 1)?.distance else F64.infinity())
 }
@@ -153,6 +215,19 @@ fn Fit.pinned_track(self) -> Candidate? {
 }
 
 pub fn Fit.is_firm(self) -> Bool {
+  // It's never firm while a distance beyond 22 km fits.
+  claim if result {
+    every candidate in @tried {
+      if @fits(candidate) { candidate.distance <= 22_000.0 }
+    }
+  }
+
+  // Nor while the farthest distance that fits is more than 1.6 times the nearest.
+  claim if result {
+    (first, last) = @span_of(@tried)
+    not (@tried[last].distance / @tried[first].distance > 1.6)
+  }
+
   @pinned_track() is not none and @distance_bounds().1 <= farthest
 }
 
@@ -242,9 +317,16 @@ fn Problem.candidate(self, estimate: Estimate) -> Candidate {
 // Tries each of the first distances, starting from its neighbor's answer. A search can stick in a
 // poor hollow, so they're walked both ways, with a fresh start now and then.
 fn Problem.walk(self) -> List<Estimate> {
+  claim result.size == first_distances.size
+  claim every index, estimate in result { identical(estimate.distance, first_distances[index]) }
+
   var estimates = List.filled(first_distances.size, @first_estimate(farthest, 1.0))
   var estimate = estimates[0]
   for index, distance in reverse first_distances {
+    invariant every done in index..estimates.size {
+      identical(estimates[done].distance, first_distances[done])
+    }
+
     estimate = @search(estimate, distance)
     if index % 4 == 0 {
       ratio = start_ratios[index / 4 % start_ratios.size]
@@ -314,12 +396,16 @@ fn Problem.slack(self, misfit: F64) -> F64 { 0.01 * max(misfit - 2.0 * F64(@sigh
 // Finds the best track at a distance. Small steps can't take a track across the boat's own path,
 // so after a close pass they may leave it on the wrong side, and it takes a leap to get over.
 fn Problem.search(self, start: Estimate, distance: F64) -> Estimate {
+  claim identical(result.distance, distance)
+
   followed = @refine(Estimate { ..start, distance })
   better(followed, @refine(@leap(followed)))
 }
 
 // Improves an estimate by the Levenberg-Marquardt method.
 fn Problem.refine(self, start: Estimate) -> Estimate {
+  claim identical(result.distance, start.distance)
+
   var equations = @linearize(start), damping = 1e-9
   var best = Estimate { ..start, misfit: equations.misfit }
   for _ in 0..max_refinements {
