@@ -1,6 +1,7 @@
 import random
 import ./geometry { Point }
 import ./kit { Kit }
+import ./readback
 import ./sites { Site }
 import ./sonar
 
@@ -57,4 +58,91 @@ test "a slow boat crowds only what's near its own depth" {
   trip = settled(:nursery_bank, 1, Helm {})
   expect color_at(trip, :humpback, 100.0, 60.0) == paint.red
   expect color_at(trip, :humpback, 100.0, 400.0) != paint.red
+}
+
+fn drawn(trip: Trip, species: Species, size: (Int, Int)) -> Frame {
+  var frame = Frame.new(size)
+  draw(edit frame, trip, species)
+  frame
+}
+
+test "the curve is at each depth's temperature, on the scale that's printed under it" {
+  trip = Trip(each(Site.all), each(1, 2), Kit {})
+  rows = each(7, 18)
+  frame = drawn(trip, :humpback, (40, rows + 2))
+  temperatures = trip.ocean.readings.map(reading => reading.celsius).sorted_by(celsius => celsius)
+  (coldest, warmest) = (temperatures[0], temperatures[temperatures.size - 1])
+  scale = frame.text().lines()[rows + 1].words().list()
+  expect scale[1] == "{coldest.to_fixed(0)}°" and scale[2] == "{warmest.to_fixed(0)}°"
+
+  // The scale is 16 dots wide. Each row of dots joins its own temperature to the one above.
+  dots = readback.dots(frame, 4, 1)
+  var above: Int? = none
+  for y in 0..4 * rows {
+    celsius = trip.ocean.celsius_at(480.0 * (F64(y) + 0.5) / F64(4 * rows))
+    here = (16.0 * (celsius - coldest) / (warmest - coldest)).to_int_clamped(0, 15)
+    from = above else here
+    for x in 0..16 {
+      expect dots.has((x, y)) == (min(from, here) <= x <= max(from, here))
+    }
+
+    above = here
+  }
+}
+
+test "each dot of the picture is lit just when a call from its range and depth is heard" {
+  (species, helm, columns, rows) = each<(Species, Helm, Int, Int)>(
+    (:humpback, Helm { knots: 2, depth: 60 }, 39, 7),
+    (:beaked, Helm { knots: 0, depth: 320 }, 64, 12),
+    (:blue, Helm { knots: 8, depth: 220 }, 55, 9),
+  )
+  trip = settled(each(Site.all), 1, helm)
+  frame = drawn(trip, species, (columns, rows + 2))
+  (dots, cells) = (readback.dots(frame, 13, 1), readback.cells(frame))
+  listener = sonar.Listener { tick: 0, position: Point {}, noise: trip.noise(), blur: 1.0 }
+  voice = sources.Voice { species, pitch: 1 }
+
+  // The picture is 20 km across and 480 m down.
+  (width, height) = (2 * (columns - 14), 4 * rows)
+  var disturbed = Map<(Int, Int), Int>()
+  for x in 0..width {
+    for y in 0..height {
+      range = 20_000.0 * (F64(x) + 0.5) / F64(width)
+      depth = 480.0 * (F64(y) + 0.5) / F64(height)
+      distance = range.hypot(depth - F64(helm.depth))
+      if is_disturbing(helm, trip.propeller(), distance, trip.field.loss(range, depth)) {
+        expect dots.has((x, y)) == ((x + y) % 2 == 0)
+        disturbed.increment((x / 2, y / 4))
+      } else {
+        position = Point { east: range }
+        call = sources.Call { voice, position, depth, level: species.level, is_alarm: false }
+        expect dots.has((x, y)) == (sonar.strength_of(call, listener, trip.field) >= 0.0)
+      }
+    }
+  }
+
+  // A character has only one color, so one that lies across the edge of the red may have either.
+  for row in 0..rows {
+    for column in 0..width / 2 {
+      count = disturbed.get((column, row)) else 0
+      if count is 0 | 8 {
+        expect (cells[1 + row][13 + column].color == paint.red) == (count == 8)
+      }
+    }
+  }
+}
+
+test "the depths, the ranges and the boat are marked where they are in the picture" {
+  // This makes each character 20 m tall and 500 m wide.
+  depth = each<boat.Depth>(20, 250, 420)
+  lines = drawn(settled(:two_waters, 1, Helm { depth }), :humpback, (54, 26))
+    .text()
+    .lines()
+    .map(line => line.char_list())
+  for meters in [0, 100, 200, 300, 400, Int(depth)] {
+    expect lines[1 + meters / 20][..3] == "{meters}".pad_start(3).char_list()
+  }
+
+  expect lines[1 + depth / 20][12] == '►'
+  expect lines[25][13..] == "0         5         10        15 km".char_list()
 }

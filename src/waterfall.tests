@@ -1,23 +1,7 @@
 import ./kit { Kit }
 import ./sites { Site }
 import ./boat
-
-// Reads the dots back from the characters on the display.
-fn dots_on(frame: Frame) -> Set<(Int, Int)> {
-  var found = Set<(Int, Int)>()
-  for row, line in frame.text().lines() {
-    for column, char in line.char_list() {
-      if char is not '⠁'..='⣿' { continue }
-      for bit, (x, y) in [(0, 0), (0, 1), (0, 2), (1, 0), (1, 1), (1, 2), (0, 3), (1, 3)] {
-        if ((Int(char) >> bit) & 1) == 1 {
-          found.add(((column - left) * 2 + x, (row - top) * 4 + y))
-        }
-      }
-    }
-  }
-
-  found
-}
+import ./readback
 
 test "the display has a dot for each trace, and no others" (
   site: Site,
@@ -37,5 +21,5 @@ test "the display has a dot for each trace, and no others" (
     (from_south / 2, 50 - heard.bearing.tick / 3)
   })
 
-  expect dots_on(frame) == Set.of(expected)
+  expect readback.dots(frame, left, top) == Set.of(expected)
 }

@@ -1,0 +1,31 @@
+// Helpers that read a drawn frame back, as a player sees it.
+import extra/tui { Color, Frame }
+
+pub data Cell { char: Char, color: Color }
+
+// Returns the characters, a row at a time.
+pub fn cells(frame: Frame) -> List<List<Cell>> {
+  frame.runs().map(runs => {
+    var row =
+      runs.flat_map(run => run.text.char_list().map(char => Cell { char, color: run.style.color }))
+    row.grow_to(frame.columns, Cell { char: ' ', color: :usual })
+    row
+  })
+}
+
+// Returns the Braille dots, counted across and down from the character at `left` and `top`.
+pub fn dots(frame: Frame, left: Int, top: Int) -> Set<(Int, Int)> {
+  var found = Set<(Int, Int)>()
+  for row, line in frame.text().lines() {
+    for column, char in line.char_list() {
+      if char is not '⠁'..='⣿' { continue }
+      for bit, (x, y) in [(0, 0), (0, 1), (0, 2), (1, 0), (1, 1), (1, 2), (0, 3), (1, 3)] {
+        if ((Int(char) >> bit) & 1) == 1 {
+          found.add(((column - left) * 2 + x, (row - top) * 4 + y))
+        }
+      }
+    }
+  }
+
+  found
+}
