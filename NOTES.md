@@ -32,6 +32,8 @@
   they're all under 22 km. Otherwise the guess is a middle one.
 - The bars, and the keys that move the guess, go from 150 m to 22 km in steps of 5%. A step stands for
   the distances closest to it, so the first offers a nearer track when that's what fits.
+- Unless it's zoomed, the chart takes in where each step's track would be by now, if that track fits.
+  So it can widen while a contact is silent.
 - The aid needs six bearings, and uses the last 40 minutes of a contact's. So a fit goes uncertain
   again after a long straight run. Dropping old bearings keeps the last four minutes.
 - The aid assumes a straight, steady track. From the fourth site on, each whale may turn once, and a

@@ -51,17 +51,19 @@ pub fn draw(edit frame: Frame, station: Station) {
 
 // The chart takes in every plausible position, so it closes in as the fit gets better.
 fn places_to_show(station: Station) -> List<Point> {
+  claim if station.fit is some(found) and not station.is_zoomed {
+    every position in found.positions_at(station.trip.tick) {
+      any place in result { identical(place, position) }
+    }
+  }
+
   trip = station.trip
   margin = Point { east: close_range, north: close_range }
   var places = [trip.boat.position.plus(margin), trip.boat.position.minus(margin)]
     + trip.wake.last_items(trail)
   if station.fit is some(found) and station.guess() is some(guess) {
     places.push(guess.track.at(trip.tick))
-    if not station.is_zoomed {
-      (first, last) = found.span()
-      places.push(found.candidates[first].track.position)
-      places.push(found.candidates[last].track.position)
-    }
+    if not station.is_zoomed { places += found.positions_at(trip.tick) }
   }
 
   places
@@ -78,16 +80,14 @@ fn draw_bearings(edit chart: Chart, trip: Trip, voice: sources.Voice) {
 }
 
 // Draws where each plausible track is now, and for some of them, how it got there.
-fn draw_plausible(edit chart: Chart, found: Fit, tick: Int) {
+fn draw_plausible(edit chart: Chart, found: Fit, tick: Size) {
   for rung, candidate in found.candidates {
     if rung % 4 == 0 and found.is_plausible(candidate) {
       chart.line(candidate.track.at(tick - trail), candidate.track.at(tick), ghost_color)
     }
   }
 
-  for candidate in found.candidates {
-    if found.is_plausible(candidate) { chart.plot(candidate.track.at(tick), paint.violet) }
-  }
+  for position in found.positions_at(tick) { chart.plot(position, paint.violet) }
 }
 
 // Says how close the ordered course and speed would bring the boat to the guess.

@@ -158,16 +158,27 @@ pub spec fn Fit.fits(self, candidate: Candidate) -> Bool {
   candidate.misfit <= @best_misfit + 9.0 * variance
 }
 
-// Returns the nearest and the farthest plausible rungs.
-pub fn Fit.span(self) -> (Int, Int) {
-  // No distance that fits is left out.
-  claim every rung, candidate in @candidates {
-    if @fits(candidate) { result.0 <= rung <= result.1 }
+// Returns where each plausible rung's track is at this tick.
+pub fn Fit.positions_at(self, tick: Size) -> List<Point> {
+  // No track that fits is left out, and no other is let in.
+  claim every candidate in @candidates {
+    if @fits(candidate) {
+      any position in result { identical(position, candidate.track.at(tick)) }
+    }
   }
 
-  @span_of(@candidates)
+  claim every position in result {
+    any candidate in @candidates {
+      @fits(candidate) and identical(position, candidate.track.at(tick))
+    }
+  }
+
+  @candidates
+    .filter(candidate => @is_plausible(candidate))
+    .map(candidate => candidate.track.at(tick))
 }
 
+// Returns the indexes of the first and the last that are plausible.
 fn Fit.span_of(self, candidates: [Candidate]) -> (Int, Int) {
   claim every index, candidate in candidates {
     if @fits(candidate) { result.0 <= index <= result.1 }

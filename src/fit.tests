@@ -50,7 +50,7 @@ test "a boat that lies still learns nothing of distance, even from one steady be
     spread: 1.0,
   }))
 
-  expect fit.span() == (0, rung_count - 1)
+  expect fit.candidates.count(candidate => fit.is_plausible(candidate)) == rung_count
 }
 
 test "a turn finds the distance, the course and the speed" {
