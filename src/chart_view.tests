@@ -1,18 +1,6 @@
 import ./boat { Helm }
-import ./kit { Kit }
 import ./readback
-
-// Marks the first humpback at the dive, and holds each helm for its minutes.
-fn after(seed: Int, legs: [(Helm, Int)]) -> Station {
-  var trip = Trip(:nursery_bank, seed, Kit {})
-  trip.obey(:mark(trip.logbook.voices[0]))
-  for (helm, minutes) in legs {
-    trip.obey(:steer(helm))
-    for _ in 0..minutes * ticks_per_minute { trip.advance() }
-  }
-
-  Station(trip)
-}
+import ./voyages { after, stages }
 
 // Returns the column and the row of a place, or none if it's off the chart.
 fn cell_of(place: Point, take chart: Chart, size: (Int, Int)) -> (Int, Int)? {
@@ -51,12 +39,7 @@ fn expect_all_that_fits(station: Station, size: (Int, Int)) {
 }
 
 test "the chart shows every position that fits, and no other" {
-  legs = each<List<(Helm, Int)>>(
-    [(Helm {}, 12)],
-    [(Helm {}, 12), (Helm { course: 60 }, 4)],
-    [(Helm {}, 15), (Helm { course: 180 }, 18)],
-  )
-  expect_all_that_fits(after(each(1..7), legs), each((40, 13), (80, 38)))
+  expect_all_that_fits(after(each(1..7), each(stages)), each((40, 13), (80, 38)))
 }
 
 test "the chart still shows every position that fits after the contact has faded" {

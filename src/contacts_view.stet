@@ -1,6 +1,6 @@
 // The list of voices, and below it what the fitting aid makes of the selected one.
 import extra/tui { Color, Frame }
-import ./fit { Fit, rung_count }
+import ./fit { Candidate, Fit, rung_count }
 import ./geometry { ticks_per_minute }
 import ./paint { ink, kilometers }
 import ./sources { Voice }
@@ -115,10 +115,7 @@ fn last_figure(meters: F64) -> F64 {
 fn draw_ladder(edit frame: Frame, row: Int, found: Fit, guessed_rung: Int) {
   columns = min(frame.columns - 3, rung_count)
   for column in 0..columns {
-    shown = found.candidates[
-      (column * rung_count).ceil_div(columns)..((column + 1) * rung_count).ceil_div(columns)
-    ]
-    best = shown.min_by(candidate => candidate.misfit) else panic("each column has a rung")
+    best = best_in_column(found, column, columns)
     excess = (best.misfit - found.best_misfit) / found.tolerance()
     if found.is_plausible(best) {
       frame.put(
@@ -146,4 +143,23 @@ fn draw_ladder(edit frame: Frame, row: Int, found: Fit, guessed_rung: Int) {
   }
 
   frame.put(2 + guessed_rung * columns / rung_count, row + 1, "▲", paint.bold(paint.amber))
+}
+
+// When there are fewer columns than rungs, each bar stands for several.
+fn best_in_column(found: Fit, column: Int, columns: Int) -> Candidate {
+  require 0 <= column < columns <= rung_count
+
+  // A bar fits exactly when one of its rungs does.
+  claim every rung, candidate in found.candidates {
+    if rung * columns / rung_count == column and found.fits(candidate) { found.fits(result) }
+  }
+
+  claim any rung, candidate in found.candidates {
+    rung * columns / rung_count == column and identical(candidate, result)
+  }
+
+  shown = found.candidates[
+    (column * rung_count).ceil_div(columns)..((column + 1) * rung_count).ceil_div(columns)
+  ]
+  shown.min_by(candidate => candidate.misfit) else panic("each column has a rung")
 }

@@ -1,3 +1,6 @@
+import ./readback
+import ./voyages { after, stages }
+
 test "the printed range takes in all of the distances, and little more" (start: u16, width: u16) {
   (low, high) = (F64(start % 30_000), F64(start % 30_000 + 1) + F64(width % 30_000))
   (first, some(last)) = range_text((low, high)).cut_text("–") else panic("it has two ends")
@@ -15,4 +18,56 @@ test "the printed range takes in all of the distances, and little more" (start: 
 // In kilometers.
 fn precision(meters: F64) -> F64 {
   if meters < 10_000.0 { 0.1 } else { 1.0 }
+}
+
+test "the tall violet bars are the distances that fit, and they agree with the printed range" {
+  station = after(each(1..7), each(stages))
+  found = station.fit else panic("there are enough bearings")
+  bars = each(37, 61, 100)
+  var frame = Frame.new((bars + 3, height(station)))
+  draw(edit frame, station)
+
+  var due = Set<Int>()
+  for rung, candidate in found.candidates {
+    if found.is_plausible(candidate) { due.add(rung * bars / 100) }
+  }
+
+  for bar, cell in readback.cells(frame)[frame.rows - 3][2..2 + bars] {
+    expect (cell.char is '▅'..='█') == due.has(bar)
+    expect (cell.color == paint.violet) == due.has(bar)
+  }
+
+  (low, high) = found.distance_bounds()
+  expect frame.text().contains("Distance {range_text((low, high))} km")
+  (first, last) = (due.keys()[0], due.keys()[due.size - 1])
+  expect 0 <= first - bar_at(low, bars) <= 1 and 0 <= bar_at(high, bars) - last <= 1
+}
+
+// The bars go from 150 m to 22 km, in a hundred steps of the same ratio.
+fn bar_at(meters: F64, bars: Int) -> Int {
+  share = (meters / 150.0).ln() / (22_000.0 / 150.0).ln()
+  (99.0 * share).round().to_int_clamped(0, 99) * bars / 100
+}
+
+test "the kilometers and the guess are marked under their own bars" {
+  var station = after(1, each(stages))
+  station.slide_guess(-100)
+  station.slide_guess(each(15, 60))
+  bars = each(37, 100)
+  var frame = Frame.new((bars + 3, height(station)))
+  draw(edit frame, station)
+  marks = frame.text().lines()[frame.rows - 2][2..].replace("▲", "^") + " "
+  expect marks.find('^') == bar_at(station.guess()?.distance else panic("it has a fit"), bars)
+  for (label, meters) in [
+    (".2", 200.0),
+    (".5", 500.0),
+    ("1", 1e3),
+    ("2", 2e3),
+    ("5", 5e3),
+    ("10", 1e4),
+    ("20", 2e4),
+  ] {
+    bar = 1 + (marks.find_bytes(" {label} ") else panic("{label} isn't marked"))
+    expect 0 <= bar - bar_at(meters, bars) <= 1
+  }
 }

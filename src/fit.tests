@@ -223,3 +223,21 @@ test "a track that's pinned down beyond the ladder is the guess" {
   expect not fit.is_strained() and not fit.is_firm()
   expect (guess.distance / true_distance(whale, bearings) - 1.0).abs() < 0.01
 }
+
+test "each distance that fits is offered by the rung that's closest to it" {
+  (_, bearings) = encounter(each(600..640))
+  fit = solved(bearings)
+  expect fit.best_misfit == fit.tried.min_by(candidate => candidate.misfit)?.misfit
+  steps = List.filled_by(rung_count, distance_of)
+  for candidate in fit.tried.filter(candidate => fit.is_plausible(candidate)) {
+    // The search halves its gaps, so a distance can be just as close to two rungs.
+    gaps = steps.map(meters => (meters / candidate.distance).ln().abs())
+    least = gaps.min_by(gap => gap) else panic("there are rungs")
+    var is_offered = false
+    for rung, gap in gaps {
+      if gap <= least + 1e-12 and fit.is_plausible(fit.candidates[rung]) { is_offered = true }
+    }
+
+    expect is_offered
+  }
+}
