@@ -101,6 +101,22 @@ pub fn Trip.has_recorded(self, voice: Voice) -> Bool {
   @recorded_ticks(voice) >= recording_ticks
 }
 
+// Nothing that the crew can ask of a trip under way depends on its sources, or on the noise to
+// come.
+pub proof fn gives_nothing_away(trip: Trip, other: Trip, voice: Voice) {
+  require not trip.is_over
+
+  claim {
+    twin = Trip { ..trip, subjects: other.subjects, rng: other.rng }
+    identical(twin.truth(), trip.truth())
+      and identical(twin.journal(), trip.journal())
+      and identical(twin.propeller(), trip.propeller())
+      and identical(twin.noise(), trip.noise())
+      and twin.recorded_ticks(voice) == trip.recorded_ticks(voice)
+      and twin.has_recorded(voice) == trip.has_recorded(voice)
+  }
+}
+
 pub fn Trip.obey(edit self, order: Order) {
   // Once the truth is out, no guess can be changed.
   claim if old @is_over { identical(self, old self) }

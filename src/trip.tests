@@ -1,6 +1,9 @@
+import extra/tui { Frame, Run }
 import ./boat { Course, Depth, top_speed }
 import ./geometry { turn_between }
 import ./sources { Plan, Species }
+import ./station { Station }
+import ./station_view
 
 fn Trip.run(edit self, helm: Helm, ticks: Int) {
   @obey(:steer(helm))
@@ -218,4 +221,74 @@ test "a trip lasts three hours, and half an hour more for each grade of battery"
   var trip = Trip(:nursery_bank, 1, Kit { battery })
   while not trip.is_over { trip.advance() }
   expect trip.tick * geometry.seconds_per_tick == minutes * 60
+}
+
+// Returns the station's screen, with its colors, for each voice that can be picked.
+fn screens(trip: Trip) -> List<List<List<Run>>> {
+  var station = Station(trip), seen = List<List<List<Run>>>()
+  for _ in 0..max(trip.logbook.voices.size, 1) {
+    var frame = Frame.new((80, 24))
+    station_view.draw(edit frame, station)
+    seen.push(frame.runs())
+    station.select_next(1)
+  }
+
+  seen
+}
+
+// The screen has to be the same in an empty sea, and with every source right beside the boat.
+fn Trip.expect_nothing_given_away(self) {
+  real = screens(self)
+  expect screens(Trip { ..self, subjects: [], rng: random.new(0) }) == real
+  for is_bothered in [false, true] {
+    subjects = @subjects.map(subject => {
+      position = @boat.position.plus(Point { east: 50.0 })
+      usual_depth = F64(@boat.actual.depth)
+      var source =
+        Source(Plan { voice: subject.source.voice, position, course: 10.0, usual_depth }, 7)
+      for _ in 0..4 { source.notice(@boat.position, is_bothered) }
+      Subject { source, path: List.filled_by(@tick + 1, tick => source.track(tick)) }
+    })
+
+    expect screens(Trip { ..self, subjects }) == real
+  }
+}
+
+test "the screen during a trip is the same wherever the sources really are" {
+  set_time_limit(120s)
+  var trip = Trip(each(Site.all), 1, Kit {})
+  trip.expect_nothing_given_away()
+  for helm in [
+    Helm { depth: 240 },
+    Helm { course: 90, depth: 240 },
+    Helm { course: 240, knots: 6 },
+  ] {
+    trip.run(helm, 50)
+    for voice in copy trip.logbook.voices { trip.obey(:mark(voice)) }
+    trip.expect_nothing_given_away()
+  }
+}
+
+test "nor does the screen give away a whale that's logged, recorded and then scared" {
+  var trip = beside(:humpback, 300.0, 60.0, Helm { knots: 2 })
+  trip.advance()
+  trip.obey(:mark(trip.companion()))
+  trip.obey(:log(trip.companion(), Track { tick: 0, position: Point {}, velocity: Point {} }))
+  for (knots, ticks) in [(2, 6), (2, 20), (6, 10), (4, 40)] {
+    trip.run(Helm { knots }, ticks)
+    trip.expect_nothing_given_away()
+  }
+
+  expect trip.has_recorded(trip.companion()) and trip.logbook.has_cried_out(trip.companion())
+}
+
+test "whales that are never heard leave no sign, even when they're disturbed" {
+  var trip = Trip(:nursery_bank, 1, Kit {})
+  trip.run(Helm { knots: 2, depth: 240 }, 20)
+  trip.run(Helm { knots: top_speed, depth: 240 }, 12)
+  var empty = Trip { ..trip, subjects: [] }
+  trip.run(Helm { knots: top_speed }, 40)
+  empty.run(Helm { knots: top_speed }, 40)
+  expect trip.subjects.any(subject => subject.source.was_disturbed)
+  expect screens(trip) == screens(empty)
 }
