@@ -1,6 +1,10 @@
 import random
 import ./boat { Boat, Helm }
 import ./geometry { knot, turn_between }
+import ./kit { Kit }
+import ./sites { Site }
+import ./sources { Voice }
+import ./trip { Trip }
 
 // Takes a bearing of the whale every other tick, while the boat runs 12 minutes on each course.
 fn observe(whale: Track, courses: [F64], noise: F64, seed: Int) -> List<Bearing> {
@@ -240,4 +244,77 @@ test "each distance that fits is offered by the rung that's closest to it" {
 
     expect is_offered
   }
+}
+
+// What the aid was given at one time on a real trip, with the source's true track at the oldest
+// bearing and at the newest.
+type Sample { bearings: List<Bearing>, first: Track, last: Track }
+
+// A boat marks every voice, and takes a new helm every 15 minutes. Each contact that's been heard
+// since is sampled just before that.
+fn samples(site: Site, seed: Int) -> List<Sample> {
+  var trip = Trip(site, seed, Kit { hydrophones: seed % 3 }), rng = random.stream(seed, 9)
+  var taken = List<(Voice, List<Bearing>)>()
+  while not trip.is_over {
+    depth = [60, 100, 240, 320][rng.below(4)]
+    trip.obey(:steer(Helm { course: 15 * rng.below(24), knots: 2 * rng.below(4), depth }))
+    for _ in 0..90 {
+      trip.advance()
+      for voice in copy trip.logbook.voices {
+        if trip.logbook.contact(voice) is none { trip.obey(:mark(voice)) }
+      }
+    }
+
+    for voice in trip.logbook.voices {
+      bearings = trip.logbook.collected(voice)
+      if bearings.size >= fewest_bearings and bearings[bearings.size - 1].tick > trip.tick - 90 {
+        taken.push((voice, bearings))
+      }
+    }
+  }
+
+  truths = trip.truth() else panic("it's over")
+  taken.map(((voice, bearings)) => {
+    path = (truths.first_where(truth => truth.voice == voice) else panic("it's there")).path
+    Sample { first: path[bearings[0].tick], last: path[bearings[bearings.size - 1].tick], bearings }
+  })
+}
+
+test "on real trips at every site, the aid agrees with the replay's truth" {
+  set_time_limit(120s)
+  var straight = 0, firm = 0, missed = 0, turned = 0, flagged = 0
+  for site in Site.all {
+    for sample in [1, 2, 3].flat_map(seed => samples(site, seed)) {
+      bearings = sample.bearings
+      fit = solved(bearings)
+      if sample.first.velocity == sample.last.velocity {
+        straight += 1
+        true_misfit = misfit_of(sample.last, bearings)
+        expect not fit.is_strained() and fit.best_misfit <= true_misfit + 0.5
+
+        // The range may miss the whale only when noise has made its own track a bad match.
+        (low, high) = fit.distance_bounds()
+        if not low <= true_distance(sample.last, bearings) <= high {
+          missed += 1
+          expect true_misfit > fit.best_misfit + 9.0
+        }
+
+        if fit.is_firm() {
+          firm += 1
+          expect misfit_of(fit.candidates[fit.suggestion()].track, bearings) <= true_misfit + 0.5
+        }
+      } else {
+        // A turn may go unflagged only while some straight track really explains the bearings.
+        turned += 1
+        best = fit.tried.min_by(candidate => candidate.misfit) else panic("some were tried")
+        count = F64(bearings.size)
+        deviations = (misfit_of(best.track, bearings) - count) / (2.0 * count).sqrt()
+        expect fit.is_strained() == (deviations > 4.0)
+        if fit.is_strained() { flagged += 1 }
+      }
+    }
+  }
+
+  expect straight >= 350 and firm >= 150 and 100 * missed <= straight
+  expect turned >= 40 and 2 * flagged > turned
 }
