@@ -44,6 +44,9 @@ pub fn App.save(self) -> Save {
 
 // A trip that was under way comes back paused.
 pub fn App.resume(save: Save) -> App {
+  claim if succeeds { result.season == save.season }
+  claim succeeds == (save.journal is none or save.season.grants.size < 6)
+
   var app = App { season: save.season }
   journal = save.journal else return app
   var resumed = app.next_trip() else fail NoSuchTrip {}

@@ -76,6 +76,19 @@ test "a kill during the replay neither loses the trip nor pays it twice" with sc
   })
 }
 
+test "a kill during a trip loses no order that's over two seconds old" with scenarios {
+  scenarios.run(main, autostart: false, () => {
+    first = start()
+    press(first, "\r ", "PAUSED")
+    _ = tasks.sleep(each(0ms, 1s, 2100ms))
+    press(first, "w", "4→6 kn")
+    _ = tasks.sleep(2050ms)
+    first.signal(:kill)
+    _ = first.wait_for_exit(1s)
+    press(start(), "", "4→6 kn")
+  })
+}
+
 test "a second copy can't play the same season" with scenarios {
   scenarios.run(main, autostart: false, () => {
     first = start()
