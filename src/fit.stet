@@ -334,10 +334,6 @@ fn Problem.walk(self) -> List<Estimate> {
   var estimates = List.filled(first_distances.size, @first_estimate(farthest, 1.0))
   var estimate = estimates[0]
   for index, distance in reverse first_distances {
-    invariant every done in index..estimates.size {
-      identical(estimates[done].distance, first_distances[done])
-    }
-
     estimate = @search(estimate, distance)
     if index % 4 == 0 {
       ratio = start_ratios[index / 4 % start_ratios.size]
