@@ -326,3 +326,39 @@ test "a whale that really turns is a poor fit" {
   after = screen_of(voyage(:trade_lane, 1, orders, 85))
   expect after.contains("POOR FIT") and after.contains("x drops the old bearings")
 }
+
+// Reads the guess's speed off the screen, after the words that give its distance.
+fn shown_knots(screen: Str, words: Str) -> F64 {
+  rest = screen.cut_text("{words}, ").1?.cut_text(" at ").1 else panic("it doesn't say {words}")
+  rest.cut(' ').0.to_float() else panic("it's no number")
+}
+
+// Each leaves every distance open, and its best tracks are far faster than they need to be.
+table open_voyage(number: Int) -> Trip {
+  1    => voyage(:ice_edge, 14, [(0, 45, 4)], 10)
+  2    => voyage(:gale_rise, 23, [(0, 135, 4)], 3)
+  3    => voyage(:nursery_bank, 0, [(0, 180, 4)], 5)
+  4    => voyage(:nursery_bank, 48, [(0, 255, 4)], 5)
+  else => voyage(:trade_lane, 117, [(0, 105, 4), (10, 195, 4)], 15)
+}
+
+test "while every distance fits, the guess isn't needlessly fast" {
+  (number, most) = each((1, 20.0), (2, 20.0), (3, 42.6), (5, 20.0))
+  expect shown_knots(screen_of(open_voyage(number)), "Guess 1.9 km") <= most
+}
+
+test "a guess that's moved and logged isn't needlessly fast" {
+  (number, keys, words, most) =
+    each((1, "]".repeat(49), "Yours 22 km", 20.0), (4, "[".repeat(36), "Yours 0.3 km", 27.2))
+
+  var player = Player.aboard(open_voyage(number))
+  expect shown_knots(player.press("{keys}l"), words) <= most
+  :below(current) = player.app.scene else panic("it's still below")
+  expect current.trip.logbook.contacts[0].logged[0].knots() <= most
+}
+
+test "a needlessly fast best track rules no distance out" {
+  screen = screen_of(open_voyage(each(1..=5)))
+  expect screen.contains("0.0–23+ km  UNCERTAIN") and screen.contains("Guess 1.9 km")
+  expect screen.lines()[19].char_list()[42..79].all(bar => bar is '▅'..='█')
+}
