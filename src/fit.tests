@@ -318,3 +318,84 @@ test "on real trips at every site, the aid agrees with the replay's truth" {
   expect straight >= 350 and firm >= 150 and 100 * missed <= straight
   expect turned >= 40 and 2 * flagged > turned
 }
+
+// Returns the least misfit that trial and error finds among the tracks at this distance that keep
+// to this speed. It shares nothing with the aid's search.
+fn least_misfit_under(knots: F64, distance: F64, bearings: [Bearing]) -> F64 {
+  (oldest, newest) = (bearings[0], bearings[bearings.size - 1])
+  ticks = F64(newest.tick - oldest.tick)
+  longest_run = knots * knot * ticks
+  var rng = random.new(0), least = F64.infinity()
+  for attempt in 0..4 {
+    var start = oldest.from.plus(step(oldest.degrees, (distance + longest_run) * 0.2.powi(attempt)))
+    var direction = newest.degrees, misfit = F64.infinity()
+    for _ in 0..100 {
+      end = newest.from.plus(step(direction + 3.0 * jog(edit rng), distance))
+      wanted = oldest.from.plus(
+        step(
+          oldest.from.bearing_to(start) + 3.0 * jog(edit rng),
+          oldest.from.distance_to(start) * jog(edit rng).exp(),
+        )
+      )
+
+      run = step(wanted.bearing_to(end), min(wanted.distance_to(end), longest_run))
+      track = Track { tick: newest.tick, position: end, velocity: run.times(1.0 / ticks) }
+      trial = misfit_of(track, bearings)
+      if trial < misfit {
+        misfit = trial
+        start = end.minus(run)
+        direction = newest.from.bearing_to(end)
+      }
+    }
+
+    least = min(least, misfit)
+  }
+
+  least
+}
+
+// A random change, of any size from about 0.01 to 1.
+fn jog(edit rng: random.Rng) -> F64 { 0.01.pow(rng.float()) * rng.normal() }
+
+// Checks the tracks that are offered, and returns how many fast ones it tried to beat. That's slow,
+// so it's done at every eleventh rung, which takes in both ends.
+fn expect_modest_offers(bearings: [Bearing]) -> Int {
+  fit = solve(bearings) else return 0
+  worst = fit.best_misfit + fit.tolerance()
+  var searches = 0
+  for rung, offer in fit.candidates {
+    if not fit.is_plausible(offer) or fit.pinned_track() == offer { continue }
+    expect misfit_of(offer.track, bearings) <= worst + 1e-3
+    expect (true_distance(offer.track, bearings) / offer.distance).is_near(1.0, 1e-6)
+    if rung % 11 == 0 and offer.track.knots() > 20.0 {
+      expect least_misfit_under(offer.track.knots() / 2.0, offer.distance, bearings) > worst
+      searches += 1
+    }
+  }
+
+  searches
+}
+
+test "on real trips, no track over 20 knots is offered where one at half its speed fits" {
+  set_time_limit(120s)
+  var searches = 0
+  for seed in 0..60 {
+    var trip = Trip(Site.all[seed % 6], seed, Kit {}), rng = random.stream(seed, 9)
+    voice = trip.logbook.voices.first() else continue
+    trip.obey(:mark(voice))
+    for minutes in [2, 3, 5, 10, 12, 15, 30] {
+      if trip.tick is 0 | 60 { trip.obey(:steer(Helm { course: 15 * rng.below(24) })) }
+      while trip.tick < 6 * minutes { trip.advance() }
+      searches += expect_modest_offers(trip.logbook.collected(voice))
+    }
+  }
+
+  expect searches >= 100
+}
+
+test "however near or far, no track over 20 knots is offered where one at half its speed fits" {
+  set_time_limit(120s)
+  var searches = 0
+  for seed in 700..850 { searches += expect_modest_offers(encounter(seed).1) }
+  expect searches >= 50
+}
