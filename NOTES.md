@@ -18,6 +18,8 @@
 6. I'm paid once for each expedition, and I can't spend money that I don't have.
 7. Quitting, a crash or a second copy of the game never loses my season.
 8. I'm never told that no straight track fits my bearings when one does, at any distance.
+9. Until the distance is pinned down, I'm never offered a track over 20 knots where one at less than
+   half its speed fits at the same distance.
 
 ## Other rules
 - Every source has its own voice, which tells its species. So a marked contact is picked up again
@@ -25,7 +27,10 @@
 - The display has no false dots. The boat's own propeller shows as a gray wash behind them.
 - Nothing is heard from 20 km or more.
 - A bearing is collected only from the moment its streak is marked. The aid knows nothing else, not
-  even how fast a whale can swim, so it may offer a track at 30 knots, which the player has to rule out.
+  even how fast a whale can swim, so a distance where only a track at 60 knots fits is still offered.
+- A distance's best track is offered if it's at 20 knots or less. Otherwise a slower one that fits is
+  sought, under 5 knots and then under limits that rise by half. The bar's height still goes by the
+  best. Where nothing fits, a guess is the best track at any speed, and is marked "misfit".
 - The aid tries distances from a centimeter up. Its range is rounded outward, starts at 0.0 km when the
   nearest still fits, and ends in "23+" when 22 km or more does.
 - When the distances that fit are within a factor of 1.6, the guess is the best track, and it's firm if

@@ -154,11 +154,13 @@ fn best_in_column(found: Fit, column: Int, columns: Int) -> Candidate {
     if rung * columns / rung_count == column and found.fits(candidate) { found.fits(result) }
   }
 
-  claim any rung, candidate in found.candidates {
-    rung * columns / rung_count == column and identical(candidate, result)
+  claim any rung, best in found.ladder {
+    rung * columns / rung_count == column
+      and identical(best, result)
+      and found.fits(found.candidates[rung]) == found.fits(result)
   }
 
-  shown = found.candidates[
+  shown = found.ladder[
     (column * rung_count).ceil_div(columns)..((column + 1) * rung_count).ceil_div(columns)
   ]
   shown.min_by(candidate => candidate.misfit) else panic("each column has a rung")

@@ -7,7 +7,10 @@
 //
 // Good bearings can fix a distance far more finely than the ladder's rungs, so that no rung fits.
 // So it also tries distances between the rungs, and past both ends.
-import ./geometry { Point, Track, step }
+//
+// Bearings often leave the speed as open as the distance, and the best track can then be absurdly
+// fast. So where a much slower one fits too, it offers that instead.
+import ./geometry { Point, Track, knot, step }
 import ./sonar { Bearing }
 
 // The ladder's distances, in meters. Each is about 5% more than the one before.
@@ -40,6 +43,14 @@ const usual_tolerance = 9.0
 // nearest.
 const firm_ratio = 1.6
 
+// A track at up to this many knots is offered as it is, however slow a one would also fit.
+const modest_knots = 20.0
+
+// A faster one gives way to a track that fits under the lowest of these limits, in knots. That may
+// be twice as fast as the slowest that fits, and the smaller steps leave room for the search to
+// miss one that barely does.
+const speed_limits = List.filled_by(80, index => 5.0 * 1.5.powi(index))
+
 const max_refinements = 20
 
 // A steady bearing could be from a whale that's closing, or drawing away, at any rate. So fresh
@@ -51,6 +62,8 @@ pub data Candidate { distance: F64, track: Track, misfit: F64 }
 
 // Distances are from the place of the newest bearing.
 pub type Fit {
+  // Each rung's best track, which says how well its distance fits.
+  pub readonly ladder: List<Candidate>,
   // The track that each rung offers to the player.
   pub readonly candidates: List<Candidate>,
   pub readonly bearing_count: Size,
@@ -58,7 +71,12 @@ pub type Fit {
   // The best track at each distance that was tried, nearest first.
   tried: List<Candidate>,
 }
-  claim @candidates.size == rung_count
+  claim @candidates.size == rung_count and @ladder.size == rung_count
+  // Offering a slower track never moves a distance, rules one out or lets one in.
+  claim every rung in 0..rung_count {
+    identical(@candidates[rung].distance, @ladder[rung].distance)
+      and @fits(@candidates[rung]) == @fits(@ladder[rung])
+  }
   claim every near in 0..@tried.size {
     every far in near..@tried.size { 0.0 <= @tried[near].distance <= @tried[far].distance }
   }
@@ -82,6 +100,7 @@ pub fn solve(bearings: [Bearing]) -> Fit? uses nothing {
   }
 
   var fit = Fit {
+    ladder,
     candidates: ladder,
     bearing_count: bearings.size,
     best_misfit: least_misfit(tried),
@@ -89,6 +108,7 @@ pub fn solve(bearings: [Bearing]) -> Fit? uses nothing {
   }
 
   fit.offer_what_fits()
+  fit.offer_slower_tracks(problem)
   fit
 }
 
@@ -118,10 +138,66 @@ fn midway(near: F64, far: F64) -> F64 {
 fn Fit.offer_what_fits(edit self) {
   for other in @tried.sorted_by(other => (max(other.distance, farthest), other.misfit)) {
     rung = rung_of(other.distance)
-    if @is_plausible(other) and not @is_plausible(@candidates[rung]) { @candidates[rung] = other }
+    if @is_plausible(other) and not @is_plausible(@candidates[rung]) { @put_on_ladder(other) }
   }
 
-  if @pinned_track() is some(best) { @candidates[rung_of(best.distance)] = best }
+  if @pinned_track() is some(best) { @put_on_ladder(best) }
+}
+
+fn Fit.put_on_ladder(edit self, candidate: Candidate) {
+  rung = rung_of(candidate.distance)
+  @ladder[rung] = candidate
+  @candidates[rung] = candidate
+}
+
+// Once the distance is pinned down, the guess stays the best track whatever its speed.
+fn Fit.offer_slower_tracks(edit self, problem: Problem) {
+  pinned = @pinned_track().map(best => rung_of(best.distance))
+  for rung in 0..rung_count {
+    if pinned != rung {
+      @candidates[rung] = @slowed(@ladder[rung], @candidates[max(rung - 1, 0)], problem)
+    }
+  }
+}
+
+// Returns the track to offer in place of a rung's best. `neighbor` is what the rung before offers.
+fn Fit.slowed(self, best: Candidate, neighbor: Candidate, problem: Problem) -> Candidate {
+  claim identical(result.distance, best.distance) and @fits(result) == @fits(best)
+
+  if not @is_plausible(best) or best.track.knots() <= modest_knots { return best }
+  var limits = speed_limits.filter(knots => knots < best.track.knots())
+
+  // What was too slow for the neighbor is usually too slow here, and then so is every lower limit.
+  if limits.find_last_where(knots => knots < neighbor.track.knots()) is some(index)
+      and @fitting_under(limits[index], best.distance, problem) is none {
+    limits.remove_range(0, index + 1)
+  }
+
+  for knots in limits {
+    if @fitting_under(knots, best.distance, problem) is some(slower) { return slower }
+  }
+
+  best
+}
+
+// Looks for a track at this distance that fits, and is no faster than this.
+fn Fit.fitting_under(self, knots: F64, distance: F64, problem: Problem) -> Candidate? {
+  claim if result is some(found) { @fits(found) and identical(found.distance, distance) }
+
+  limit = problem.speed_limit(distance, knots)
+
+  // A start with a tiny ratio strays unless its angle is nearly right. So those go last, and each
+  // start takes the angle that the one before it found.
+  var angle = problem.newest.degrees.to_radians()
+  for ratio in reverse problem.ratios_under(limit) {
+    motion = limit.closest_to(problem.motion_for(angle.to_degrees(), ratio))
+    estimate = problem.refine(Estimate { distance, angle, motion }, limit)
+    candidate = problem.candidate(estimate)
+    if @is_plausible(candidate) { return candidate }
+    angle = estimate.angle
+  }
+
+  none
 }
 
 pub fn distance_of(rung: Int) -> F64 {
@@ -282,6 +358,18 @@ fn Estimate.corrected(self, angle: F64, motion: Point) -> Estimate {
   Estimate { distance: @distance, angle: @angle + angle, motion: @motion.plus(motion) }
 }
 
+// The motions that keep to some speed. They're those within `radius` of the one that lies still.
+type SpeedLimit { still: Point, radius: F64 }
+
+fn SpeedLimit.allows(self, estimate: Estimate, correction: [F64; 3]) -> Bool {
+  [_, east, north] = correction
+  @still.distance_to(estimate.motion.plus(Point { east, north })) <= @radius
+}
+
+fn SpeedLimit.closest_to(self, motion: Point) -> Point {
+  @still.plus(step(@still.bearing_to(motion), min(@still.distance_to(motion), @radius)))
+}
+
 fn better(first: Estimate, second: Estimate) -> Estimate {
   if second.misfit < first.misfit { second } else { first }
 }
@@ -310,8 +398,30 @@ fn Problem.new(bearings: [Bearing]) -> Problem {
 
 // A track that meets the newest bearing at this distance, and the oldest at `ratio` times that.
 fn Problem.first_estimate(self, distance: F64, ratio: F64) -> Estimate {
-  motion = step(@newest.degrees, 1.0).minus(@sights[0].line.times(ratio))
+  motion = @motion_for(@newest.degrees, ratio)
   Estimate { distance, angle: @newest.degrees.to_radians(), motion }
+}
+
+// The motion of a source that ends in this direction, from `ratio` along the oldest bearing.
+fn Problem.motion_for(self, degrees: F64, ratio: F64) -> Point {
+  step(degrees, 1.0).minus(@sights[0].line.times(ratio))
+}
+
+fn Problem.speed_limit(self, distance: F64, knots: F64) -> SpeedLimit {
+  SpeedLimit { still: @drift.times(-1.0 / distance), radius: knots * knot * @ticks / distance }
+}
+
+// Returns the start ratios, each moved to the closest that the limit allows. If it allows none,
+// that leaves just the slowest.
+fn Problem.ratios_under(self, limit: SpeedLimit) -> List<F64> {
+  // The ratios' motions lie along the oldest bearing's line, which cuts a chord from the limit.
+  line = @sights[0].line
+  offset = @motion_for(@newest.degrees, 0.0).minus(limit.still)
+  slowest = line.dot(offset)
+  reach = max(limit.radius.powi(2) - line.cross(offset).powi(2), 0.0).sqrt()
+  var ratios = start_ratios.map(ratio => ratio.clamp(slowest - reach, slowest + reach))
+  ratios.dedup()
+  ratios
 }
 
 fn Problem.candidate(self, estimate: Estimate) -> Candidate {
@@ -409,14 +519,14 @@ fn Problem.search(self, start: Estimate, distance: F64) -> Estimate {
   better(followed, @refine(@leap(followed)))
 }
 
-// Improves an estimate by the Levenberg-Marquardt method.
-fn Problem.refine(self, start: Estimate) -> Estimate {
+// Improves an estimate by the Levenberg-Marquardt method. It keeps to a limit that the start does.
+fn Problem.refine(self, start: Estimate, limit: SpeedLimit? = none) -> Estimate {
   claim identical(result.distance, start.distance)
 
   var equations = @linearize(start), damping = 1e-9
   var best = Estimate { ..start, misfit: equations.misfit }
   for _ in 0..max_refinements {
-    [angle, east, north] = equations.correction(best, damping)
+    [angle, east, north] = equations.correction_under(limit, best, damping)
     promised = angle * equations.pull[0] + east * equations.pull[1] + north * equations.pull[2]
     if promised < @slack(best.misfit) { break }
     trial = best.corrected(angle, Point { east, north })
@@ -507,4 +617,37 @@ fn Equations.correction(self, estimate: Estimate, damping: F64) -> [F64; 3] {
   }
 
   [pull[0] / matrix[0][0], pull[1] / matrix[1][1], pull[2] / matrix[2][2]]
+}
+
+// Returns the best correction that keeps to the limit. It adds a spring that pulls the source
+// toward lying still, and finds by bisection how stiff that has to be.
+fn Equations.correction_under(
+  self,
+  speed_limit: SpeedLimit?,
+  estimate: Estimate,
+  damping: F64,
+) -> [F64; 3] {
+  free = @correction(estimate, damping)
+  limit = speed_limit else return free
+  if limit.allows(estimate, free) { return free }
+
+  stretch = limit.still.minus(estimate.motion)
+  var too_soft = 1e-30, stiff_enough = 1e18, found = [0.0; 3]
+  for _ in 0..20 {
+    stiffness = (too_soft * stiff_enough).sqrt()
+    var held = copy self
+    held.matrix[1][1] += stiffness
+    held.matrix[2][2] += stiffness
+    held.pull[1] += stiffness * stretch.east
+    held.pull[2] += stiffness * stretch.north
+    change = held.correction(estimate, damping)
+    if limit.allows(estimate, change) {
+      stiff_enough = stiffness
+      found = change
+    } else {
+      too_soft = stiffness
+    }
+  }
+
+  found
 }

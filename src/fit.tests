@@ -399,3 +399,11 @@ test "however near or far, no track over 20 knots is offered where one at half i
   for seed in 700..850 { searches += expect_modest_offers(encounter(seed).1) }
   expect searches >= 50
 }
+
+test "a track that's pinned down is the guess, however fast" {
+  whale = Track { ..northern, velocity: step(100.0, 25.0 * knot) }
+  fit = solved(observe(whale, [0.0, 180.0], 0.0, 0)
+    .map(bearing => Bearing { ..bearing, spread: 0.05 }))
+  guess = fit.candidates[fit.suggestion()]
+  expect guess.misfit == fit.best_misfit and guess.track.knots().is_near(25.0, 1.0)
+}
