@@ -139,3 +139,12 @@ test "a line from far away is drawn where it crosses the chart" {
 test "a wild guess makes a coarse grid, and not an endless one" {
   expect Chart.around([Point {}, Point { east: 1e12 }], 40, 9).grid() == 1e12
 }
+
+test "a letter in the bottom right corner leaves the grid's label whole" {
+  corner = Point { east: 1700.0, north: -750.0 }
+  var chart = Chart.around([Point { east: -1700.0, north: 750.0 }, corner], 40, 9)
+  var frame = Frame.new((40, 10))
+  chart.label(corner, "A", paint.amber)
+  chart.show(edit frame)
+  expect frame.text().contains("grid 1 km") and frame.text().contains("A")
+}
