@@ -148,3 +148,21 @@ test "a letter in the bottom right corner leaves the grid's label whole" {
   chart.show(edit frame)
   expect frame.text().contains("grid 1 km") and frame.text().contains("A")
 }
+
+test "the legend and the places never hide each other" (coordinates: [(i16, i16); 3]) {
+  (columns, rows) = each((40, 9), (40, 12), (49, 21))
+  places = coordinates.map(((east, north)) => Point { east: F64(east), north: F64(north) })
+  var chart = Chart.around(places, columns, rows), frame = Frame.new((columns, rows + 1))
+
+  // Letters cover the whole chart, and the water around it.
+  for across in -columns..columns {
+    for up in -rows..rows {
+      offset = Point { east: F64(2 * across), north: F64(4 * up) }.times(chart.scale)
+      chart.label(chart.center.plus(offset), "b", paint.green)
+    }
+  }
+
+  chart.label(places[each(0..3)], "A", paint.amber)
+  chart.show(edit frame)
+  expect frame.text().contains("grid {chart.grid() / 1000.0} km") and frame.text().contains("A")
+}
