@@ -39,6 +39,7 @@
   the distances closest to it, so the first offers a nearer track when that's what fits.
 - Unless it's zoomed, the chart takes in where each step's track would be by now, if that track fits.
   So it can widen while a contact is silent.
+- A chart's bottom row holds only its legend, in the replay too.
 - The aid needs six bearings, and uses the last 40 minutes of a contact's. So a fit goes uncertain
   again after a long straight run. Dropping old bearings keeps the last four minutes.
 - The aid assumes a straight, steady track. From the fourth site on, each whale may turn once, and a

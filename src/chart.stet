@@ -8,15 +8,16 @@ const scales = [
   20.0, 30.0, 50.0, 75.0, 100.0, 130.0, 170.0, 220.0, 280.0, 350.0, 450.0, 600.0, 900.0,
 ]
 
-// The dots that are kept clear at each edge.
+// The dots that the scale leaves spare at each edge.
 const margin = 3
 
 type Label { place: Point, text: Text, color: Color }
 
-pub type Chart { dots: Dots, center: Point, scale: F64, labels: List<Label> = [] }
+// `center` is drawn `center_y` dots from the top.
+pub type Chart { dots: Dots, center: Point, center_y: Int, scale: F64, labels: List<Label> = [] }
 
 // Makes the closest chart of this many characters that shows all of the places, of which there has
-// to be one.
+// to be one. The last row is kept for the legend.
 pub fn Chart.around(places: [Point], columns: Size, rows: Size) -> Chart {
   var low = places[0], high = places[0]
   for place in places {
@@ -24,10 +25,11 @@ pub fn Chart.around(places: [Point], columns: Size, rows: Size) -> Chart {
     high = Point { east: max(high.east, place.east), north: max(high.north, place.north) }
   }
 
-  dots = Dots(columns, rows)
+  dots = Dots(columns, rows - 1)
+  height = 4 * rows
   needed = max(
     (high.east - low.east) / F64(dots.width - 2 * margin),
-    (high.north - low.north) / F64(dots.height - 2 * margin),
+    (high.north - low.north) / F64(height - 2 * margin),
   )
   scale = scales.first_where(step => step >= needed) else needed
 
@@ -39,7 +41,10 @@ pub fn Chart.around(places: [Point], columns: Size, rows: Size) -> Chart {
     north: (middle.north / notch).round() * notch,
   }
 
-  var chart = Chart { dots, center, scale }
+  var chart = Chart { dots, center, center_y: height / 2, scale }
+
+  // If a place would fall in the legend's row, the picture moves up into its top margin.
+  chart.center_y -= max(chart.dot_at(low).1 - (chart.dots.height - 1), 0)
   chart.plot_grid()
   chart
 }
@@ -67,8 +72,13 @@ fn Chart.dot_at(self, place: Point) -> (Int, Int) {
   offset = place.minus(@center).times(1.0 / @scale)
   (
     (F64(@dots.width / 2) + offset.east).floor().to_int_clamped(),
-    (F64(@dots.height / 2) - offset.north).floor().to_int_clamped(),
+    (F64(@center_y) - offset.north).floor().to_int_clamped(),
   )
+}
+
+pub fn Chart.is_in_view(self, place: Point) -> Bool {
+  (x, y) = @dot_at(place)
+  0 <= x < @dots.width and 0 <= y < @dots.height
 }
 
 pub fn Chart.plot(edit self, place: Point, color: Color) {
@@ -108,8 +118,8 @@ pub fn Chart.show(self, edit frame: Frame) {
   key = "grid {(@grid() / 1000.0)} km"
   frame.put(frame.columns - key.size - 1, frame.rows - 1, key, ink(paint.faint))
   for label in @labels {
-    (x, y) = @dot_at(label.place)
-    if x >= 0 and y >= 0 {
+    if @is_in_view(label.place) {
+      (x, y) = @dot_at(label.place)
       frame.put(x / 2, 1 + y / 4, label.text, paint.bold(label.color))
     }
   }
@@ -120,7 +130,7 @@ test "every place that a chart is made around is on it" (coordinates: [(i16, i16
   chart = Chart.around(places, 40, 9)
   for place in places {
     (x, y) = chart.dot_at(place)
-    expect 0 <= x < 80 and 0 <= y < 36
+    expect 0 <= x < 80 and 0 <= y < 32
   }
 }
 
