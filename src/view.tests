@@ -362,3 +362,46 @@ test "a needlessly fast best track rules no distance out" {
   expect screen.contains("0.0–23+ km  UNCERTAIN") and screen.contains("Guess 1.9 km")
   expect screen.lines()[19].char_list()[42..79].all(bar => bar is '▅'..='█')
 }
+
+// Reads the grid's step off the screen, in kilometers.
+fn shown_grid(screen: Str) -> F64 {
+  screen.cut_text("grid ").1?.cut_text(" km").0.to_float() else panic("the grid has no label")
+}
+
+test "while every distance fits, the chart's grid is 50 km at most" {
+  expect shown_grid(screen_of(open_voyage(each(1..=5)))) <= 50.0
+}
+
+test "a far distance that only a fast track fits is still offered, and on the chart" {
+  var player = Player.aboard(voyage(:nursery_bank, 3, [(0, 270, 4)], 30))
+  screen = player.screen()
+  expect screen.contains("0.2–23+ km  UNCERTAIN") and not screen.contains("off chart")
+  expect screen.lines()[19].char_list()[78] is '▅'..='█'
+
+  moved = player.press("]".repeat(99))
+  expect 55.0 < shown_knots(moved, "Yours 22 km") < 120.0 and not moved.contains("misfit")
+  expect is_on_chart(moved, 'A')
+}
+
+// Looks in the station's chart, on a trip with two voices.
+fn is_on_chart(screen: Str, letter: Char) -> Bool {
+  screen.lines()[3..15].any(line => line.pad_end(80).char_list()[40..].has(letter))
+}
+
+test "the chart lets go of a faded contact that's over 30 km off, and says so" {
+  orders = [(0, 270, 4), (30, 270, 12)]
+  near = screen_of(voyage(:nursery_bank, 3, orders, 60))
+  expect is_on_chart(near, 'A') and not near.contains("off chart")
+
+  var player = Player.aboard(voyage(:nursery_bank, 3, orders, 120))
+  far = player.screen()
+  expect shown_grid(far) == 1.0
+  expect far.contains("off chart") and is_on_chart(far, '←') and not is_on_chart(far, 'A')
+  expect is_on_chart(player.press("z"), 'A')
+}
+
+test "a firm fit has its best track on a close chart" {
+  screen = screen_of(voyage(:trade_lane, 1, [(0, 150, 4), (30, 240, 2)], 65))
+  expect screen.contains("3.2–3.8 km  firm") and screen.contains("Guess 3.5 km, 303° at 3.5 kn")
+  expect shown_grid(screen) == 1.0 and not screen.contains("off chart")
+}
