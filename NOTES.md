@@ -20,6 +20,7 @@
 8. I'm never told that no straight track fits my bearings when one does, at any distance.
 9. Until the distance is pinned down, I'm never offered a track over 20 knots where one at less than
    half its speed fits at the same distance.
+10. A position that fits is on my chart, or the chart tells me that something is off it.
 
 ## Other rules
 - Every source has its own voice, which tells its species. So a marked contact is picked up again
@@ -37,8 +38,8 @@
   they're all under 22 km. Otherwise the guess is a middle one.
 - The bars, and the keys that move the guess, go from 150 m to 22 km in steps of 5%. A step stands for
   the distances closest to it, so the first offers a nearer track when that's what fits.
-- Unless it's zoomed, the chart takes in where each step's track would be by now, if that track fits.
-  So it can widen while a contact is silent.
+- A position that fits is where a step's offered track would be by now, if that track fits. So the chart
+  can widen while a contact is silent, and close in again as its positions pass 30 km.
 - A chart's bottom row holds only its legend, in the replay too.
 - The aid needs six bearings, and uses the last 40 minutes of a contact's. So a fit goes uncertain
   again after a long straight run. Dropping old bearings keeps the last four minutes.

@@ -112,9 +112,10 @@ pub fn Chart.label_boat(edit self, place: Point, course: F64) {
   @label(place, ["↑", "↗", "→", "↘", "↓", "↙", "←", "↖"][eighth], paint.plain)
 }
 
-// Fills the frame below its heading.
-pub fn Chart.show(self, edit frame: Frame) {
+// Fills the frame below its heading. The warning goes in the legend, beside the grid's label.
+pub fn Chart.show(self, edit frame: Frame, warning: Str = "") {
   @dots.show(edit frame, 0, 1, _ => paint.night)
+  frame.put(1, frame.rows - 1, warning, ink(paint.amber))
   key = "grid {(@grid() / 1000.0)} km"
   frame.put(frame.columns - key.size - 1, frame.rows - 1, key, ink(paint.faint))
   for label in @labels {
@@ -173,6 +174,8 @@ test "the legend and the places never hide each other" (coordinates: [(i16, i16)
   }
 
   chart.label(places[each(0..3)], "A", paint.amber)
-  chart.show(edit frame)
-  expect frame.text().contains("grid {chart.grid() / 1000.0} km") and frame.text().contains("A")
+  chart.show(edit frame, "off chart")
+  for words in ["grid {chart.grid() / 1000.0} km", "off chart", "A"] {
+    expect frame.text().contains(words)
+  }
 }

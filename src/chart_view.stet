@@ -14,6 +14,9 @@ import ./sound
 const trail = 10 * ticks_per_minute
 const lead = 15 * ticks_per_minute
 
+// Unless it's zoomed, the chart doesn't widen for what's more than this many meters from the boat.
+const reach = 30_000.0
+
 const bearing_lines = 4
 const wake_color = Color.rgb(56, 116, 156)
 const ghost_color = Color.rgb(84, 66, 130)
@@ -46,27 +49,71 @@ pub fn draw(edit frame: Frame, station: Station) {
   }
 
   chart.label_boat(boat.position, F64(boat.actual.course))
-  chart.show(edit frame)
+  chart.show(edit frame, if is_anything_off(chart, station) { "off chart" } else { "" })
 }
 
-// The chart takes in every plausible position, so it closes in as the fit gets better.
+// The chart takes in the plausible positions, so it closes in as the fit gets better.
 fn places_to_show(station: Station) -> List<Point> {
+  // It takes in the guess and each position that fits within 30 km, and any guess if it's zoomed.
   claim if station.fit is some(found) and not station.is_zoomed {
     every position in found.positions_at(station.trip.tick) {
+      if is_within_30_km(position, station) {
+        any place in result { identical(place, position) }
+      }
+    }
+  }
+
+  claim if station.guess() is some(guess) {
+    position = guess.track.at(station.trip.tick)
+    if station.is_zoomed or is_within_30_km(position, station) {
       any place in result { identical(place, position) }
     }
   }
 
-  trip = station.trip
-  margin = Point { east: close_range, north: close_range }
-  var places = [trip.boat.position.plus(margin), trip.boat.position.minus(margin)]
-    + trip.wake.last_items(trail)
-  if station.fit is some(found) and station.guess() is some(guess) {
-    places.push(guess.track.at(trip.tick))
-    if not station.is_zoomed { places += found.positions_at(trip.tick) }
+  // Nothing farther off widens it.
+  claim if not station.is_zoomed {
+    every place in result {
+      is_within_30_km(place, station)
+        or any own in surroundings(station.trip) { identical(own, place) }
+    }
   }
 
-  places
+  trip = station.trip
+  if station.is_zoomed and station.guess() is some(guess) {
+    return surroundings(trip) + [guess.track.at(trip.tick)]
+  }
+
+  surroundings(trip) + contact_positions(station)
+    .filter(position => trip.boat.position.distance_to(position) <= reach)
+}
+
+spec fn is_within_30_km(place: Point, station: Station) -> Bool {
+  station.trip.boat.position.distance_to(place) <= 30_000.0
+}
+
+// The water close around the boat, and its recent wake.
+fn surroundings(trip: Trip) -> List<Point> {
+  margin = Point { east: close_range, north: close_range }
+  [trip.boat.position.plus(margin), trip.boat.position.minus(margin)] + trip.wake.last_items(trail)
+}
+
+// Returns where each plausible track and the guess are now.
+fn contact_positions(station: Station) -> List<Point> {
+  found = station.fit else return []
+  guess = station.guess() else panic("a fit has a guess")
+  found.positions_at(station.trip.tick) + [guess.track.at(station.trip.tick)]
+}
+
+fn is_anything_off(chart: Chart, station: Station) -> Bool {
+  claim result
+    == (station.fit is some(found)
+      and station.guess() is some(guess)
+      and (not chart.is_in_view(guess.track.at(station.trip.tick))
+        or any position in found.positions_at(station.trip.tick) {
+          not chart.is_in_view(position)
+        }))
+
+  contact_positions(station).any(position => not chart.is_in_view(position))
 }
 
 fn draw_bearings(edit chart: Chart, trip: Trip, voice: sources.Voice) {
