@@ -40,7 +40,8 @@
   the distances closest to it, so the first offers a nearer track when that's what fits.
 - A position that fits is where a step's offered track would be by now, if that track fits. So the chart
   can widen while a contact is silent, and close in again as its positions pass 30 km.
-- A chart's bottom row holds only its legend, in the replay too.
+- A chart's bottom row holds only its legend, in the replay too. Its grid's steps are 0.5, 1, 2, 5, 10,
+  20, 50 and 100 km, and then powers of ten.
 - The aid needs six bearings, and uses the last 40 minutes of a contact's. So a fit goes uncertain
   again after a long straight run. Dropping old bearings keeps the last four minutes.
 - The aid assumes a straight, steady track. From the fourth site on, each whale may turn once, and a

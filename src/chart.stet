@@ -8,6 +8,9 @@ const scales = [
   20.0, 30.0, 50.0, 75.0, 100.0, 130.0, 170.0, 220.0, 280.0, 350.0, 450.0, 600.0, 900.0,
 ]
 
+// The grid's steps in meters. After these it goes by powers of ten.
+const grid_steps = [500.0, 1000.0, 2000.0, 5000.0, 10_000.0, 20_000.0, 50_000.0]
+
 // The dots that the scale leaves spare at each edge.
 const margin = 3
 
@@ -52,8 +55,7 @@ pub fn Chart.around(places: [Point], columns: Size, rows: Size) -> Chart {
 // The meters between the grid's dots.
 fn Chart.grid(self) -> F64 {
   least = 12.0 * @scale
-  [500.0, 1000.0, 2000.0, 5000.0].first_where(meters => meters >= least)
-    else 10.0.pow(least.log10().ceil())
+  grid_steps.first_where(meters => meters >= least) else 10.0.pow(least.log10().ceil())
 }
 
 fn Chart.plot_grid(edit self) {
@@ -145,6 +147,16 @@ test "a line from far away is drawn where it crosses the chart" {
   chart.line(Point { east: -1e12, north: -10.0 }, Point { east: 1e12, north: -10.0 }, paint.plain)
   chart.show(edit frame)
   expect frame.text().lines()[2] == "⠤".repeat(10)
+}
+
+test "the grid has steps of 20 and 50 km between 10 and 100" {
+  var steps = List<F64>()
+  for kilometers in 1..1000 {
+    chart = Chart.around([Point {}, Point { east: 1000.0 * F64(kilometers) }], 40, 9)
+    _ = steps.push_unique(chart.grid() / 1000.0)
+  }
+
+  expect steps == [0.5, 1.0, 2.0, 5.0, 10.0, 20.0, 50.0, 100.0, 1000.0]
 }
 
 test "a wild guess makes a coarse grid, and not an endless one" {
