@@ -1,10 +1,7 @@
 # Notes
 
 ## Open questions
-- How well does a track have to match to "explain" the bearings? It's taken to mean that its squared
-  errors, each in its bearing's own spread, add up to within four standard deviations of what noise
-  alone gives. So a very unlucky run of noise can still make a straight whale a POOR FIT, as it did in
-  1 of 24,000 sampled fits. A looser limit would flag real turns later.
+None.
 
 ## What must always hold
 1. Every streak on my display comes from something in the water that was making a sound just then.
@@ -46,6 +43,9 @@
   again after a long straight run. Dropping old bearings keeps the last four minutes.
 - The aid assumes a straight, steady track. From the fourth site on, each whale may turn once, and a
   fit can be wrong for a while before it's flagged as poor.
+- A fit is poor when the best track's squared errors, each in its bearing's own spread, add up to more
+  than four standard deviations above what noise alone gives. So very unlucky noise can flag a straight
+  whale, which the owner prefers to a turn that's flagged late.
 - A track's error is the average of its miss when it was logged and its miss ten minutes on, had the
   whale held its course. Its pay falls evenly from 150 m to 1.5 km. Only the last one logged counts.
 - A recording's 600 m includes depth, and its two minutes of calls needn't be in one stretch. Its
