@@ -405,3 +405,17 @@ test "a firm fit has its best track on a close chart" {
   expect screen.contains("3.2–3.8 km  firm") and screen.contains("Guess 3.5 km, 303° at 3.5 kn")
   expect shown_grid(screen) == 1.0 and not screen.contains("off chart")
 }
+
+test "a voice that's marked after it has faded gives the aid nothing from before" {
+  var trip = Trip(:nursery_bank, 1, Kit {})
+  trip.obey(:steer(Helm { course: 90, depth: 240 }))
+  for _ in 0..20 * ticks_per_minute { trip.advance() }
+  trip.obey(:mark(trip.logbook.voices[0]))
+  marked = screen_of(trip)
+
+  // It's heard again once the boat has turned, so all that's collected is from one straight run.
+  trip.obey(:steer(Helm { course: 270 }))
+  for _ in 0..15 * ticks_per_minute { trip.advance() }
+  expect shown_range(screen_of(trip)) == (0.0, F64.infinity())
+  expect marked.contains("Collecting bearings: 0 of 6")
+}
