@@ -123,6 +123,13 @@ pub fn Trip.obey(edit self, order: Order) {
   claim identical(@logbook.traces, (old @logbook).traces)
   claim identical(@subjects, old @subjects) and identical(@recorded, old @recorded)
 
+  // A voice's bearings are collected from the moment that it's marked, and from no earlier.
+  claim every voice: Voice {
+    if (old @logbook).contact(voice) is none and @logbook.contact(voice) is some(marked) {
+      marked.since == @tick
+    }
+  }
+
   if @is_over { return }
   @entries.push(Entry { tick: @tick, order })
   match order {
