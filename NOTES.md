@@ -24,8 +24,9 @@ None.
   after any silence, and is never confused with another.
 - The display has no false dots. The boat's own propeller shows as a gray wash behind them.
 - Nothing is heard from 20 km or more.
-- A bearing is collected only from the moment its streak is marked. The aid knows nothing else, not
-  even how fast a whale can swim, so a distance where only a track at 60 knots fits is still offered.
+- A bearing is collected only from the moment its streak is marked, so a voice that's marked while it's
+  silent starts with none. The aid knows nothing else, not even how fast a whale can swim, so a distance
+  where only a track at 60 knots fits is still offered.
 - A distance's best track is offered if it's at 20 knots or less. Otherwise a slower one that fits is
   sought, under 5 knots and then under limits that rise by half. The bar's height still goes by the
   best. Where nothing fits, a guess is the best track at any speed, and is marked "misfit".

@@ -56,17 +56,16 @@ pub fn Logbook.letter(self, voice: Voice) -> Char? {
   Char(u8('A' + index))
 }
 
-// Starts collecting a voice's bearings with its latest trace, unless it's unheard or already
-// marked.
-pub fn Logbook.mark(edit self, voice: Voice) {
-  claim if (old self).contact(voice) is none and @latest(voice) is some(newest) {
-    @contact(voice)?.since == newest.bearing.tick
+// Starts collecting a voice's bearings from this tick, unless it's unheard or already marked.
+pub fn Logbook.mark(edit self, voice: Voice, tick: Size) {
+  claim if (old self).contact(voice) is none and @latest(voice) is not none {
+    @contact(voice)?.since == tick
   } else {
     identical(self, old self)
   }
 
-  heard = @latest(voice) else return
-  if @contact(voice) is none { @contacts.push(Contact { voice, since: heard.bearing.tick }) }
+  if @latest(voice) is none { return }
+  if @contact(voice) is none { @contacts.push(Contact { voice, since: tick }) }
 }
 
 // Lets go of a contact's older bearings, which mislead once the whale has turned.

@@ -134,7 +134,7 @@ pub fn Trip.obey(edit self, order: Order) {
   @entries.push(Entry { tick: @tick, order })
   match order {
     :steer(helm) => @boat.ordered = helm
-    :mark(voice) => @logbook.mark(voice)
+    :mark(voice) => @logbook.mark(voice, @tick)
     :drop_old_bearings(voice) => @logbook.drop_old_bearings(voice)
     :log(voice, track) => @logbook.log(voice, Track {
       tick: @tick,
