@@ -419,3 +419,12 @@ test "a voice that's marked after it has faded gives the aid nothing from before
   expect shown_range(screen_of(trip)) == (0.0, F64.infinity())
   expect marked.contains("Collecting bearings: 0 of 6")
 }
+
+test "a track that's logged 1,400 km off doesn't shrink the replay to a dot" {
+  trip = voyage(:nursery_bank, 31, [(0, 210, 4), (30, 210, 12)], 60)
+  var wild = Player.aboard(trip), careful = Player.aboard(trip)
+  to_the_end = "ey" + right.repeat(12)
+  replay = wild.press("]".repeat(99) + "l" + to_the_end)
+  expect shown_grid(replay) == shown_grid(careful.press(to_the_end))
+  expect replay.contains("off chart")
+}
