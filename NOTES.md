@@ -40,6 +40,8 @@ None.
   can widen while a contact is silent, and close in again as its positions pass 30 km.
 - A chart's bottom row holds only its legend, in the replay too. Its grid's steps are 0.5, 1, 2, 5, 10,
   20, 50 and 100 km, and then powers of ten.
+- The replay's map takes in the boat's and the whales' paths, and each contact's last logged place if
+  that's within 30 km of the truth. It says "off chart" when a place that's been logged is out of view.
 - The aid needs six bearings, and uses the last 40 minutes of a contact's. So a fit goes uncertain
   again after a long straight run. Dropping old bearings keeps the last four minutes.
 - The aid assumes a straight, steady track. From the fourth site on, each whale may turn once, and a

@@ -16,6 +16,9 @@ const keys = [
   ("q", "quit"),
 ]
 
+// The map doesn't widen for a guess that's more than this many meters from the truth.
+const reach = 30_000.0
+
 const report_columns = 30
 const old_guess = Color.rgb(130, 100, 50)
 const ship = Color.rgb(84, 92, 104)
@@ -58,7 +61,7 @@ fn draw_map(edit frame: Frame, replay: Replay) {
   for truth in replay.truths { draw_truth(edit chart, replay, truth) }
   for truth in replay.truths { draw_guesses(edit chart, replay, truth) }
   chart.label(replay.trip.wake[replay.tick], "◆", paint.plain)
-  chart.show(edit frame)
+  chart.show(edit frame, if is_a_guess_off(chart, replay) { "off chart" } else { "" })
 }
 
 // A ship's path is left out, since it's long enough to shrink everything else.
@@ -66,7 +69,19 @@ fn places_to_show(replay: Replay) -> List<Point> {
   whales = replay.truths.filter(truth => truth.voice.species.is_whale())
   replay.trip.wake
     + whales.flat_map(truth => truth.path.map(track => track.position))
-    + replay.trip.logbook.contacts.filter_map(contact => contact.logged.last()?.position)
+    + replay.truths.filter_map(truth => guess_within_reach(replay, truth))
+}
+
+// Returns where the last track for this source was logged, unless that was far from the truth.
+fn guess_within_reach(replay: Replay, truth: Truth) -> Point? {
+  guess = try replay.trip.logbook.contact(truth.voice)?.logged.last()
+  miss = guess.position.distance_to(truth.path[guess.tick].position)
+  if miss <= reach { guess.position } else { none }
+}
+
+fn is_a_guess_off(chart: Chart, replay: Replay) -> Bool {
+  guesses = replay.trip.logbook.contacts.flat_map(contact => contact.logged)
+  guesses.any(guess => guess.tick <= replay.tick and not chart.is_in_view(guess.position))
 }
 
 fn letter_of(replay: Replay, truth: Truth) -> Text {
