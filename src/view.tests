@@ -428,3 +428,9 @@ test "a track that's logged 1,400 km off doesn't shrink the replay to a dot" {
   expect shown_grid(replay) == shown_grid(careful.press(to_the_end))
   expect replay.contains("off chart")
 }
+
+test "a guess that doesn't fit is marked, however fast it is" {
+  var player = Player.aboard(voyage(:nursery_bank, 7, [(10, 60, 4)], 20))
+  moved = player.press("[".repeat(99))
+  expect moved.contains("Yours 0.1 km") and moved.contains(" kn misfit")
+}
