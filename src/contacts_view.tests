@@ -71,3 +71,16 @@ test "the kilometers and the guess are marked under their own bars" {
     expect 0 <= bar - bar_at(meters, bars) <= 1
   }
 }
+
+test "at every step, the narrowest panel shows the whole guess, and whether it fits" {
+  var station = after(each(1..12), each(stages))
+  found = (copy station.fit) else panic("there are enough bearings")
+  station.slide_guess(-100)
+  for candidate in found.candidates {
+    var frame = Frame.new((40, height(station)))
+    draw(edit frame, station)
+    line = frame.text().lines()[frame.rows - 1]
+    expect line.ends_with(if found.is_plausible(candidate) { " kn" } else { " kn misfit" })
+    station.slide_guess(1)
+  }
+}
