@@ -29,7 +29,8 @@ None.
   where only a track at 60 knots fits is still offered.
 - A distance's best track is offered if it's at 20 knots or less. Otherwise a slower one that fits is
   sought, under 5 knots and then under limits that rise by half. The bar's height still goes by the
-  best. Where nothing fits, a guess is the best track at any speed, and is marked "misfit".
+  best. Where nothing fits, a guess is the best track at any speed, and is marked "misfit". A speed over
+  9,999 knots is shown as "9999+".
 - The aid tries distances from a centimeter up. Its range is rounded outward, starts at 0.0 km when the
   nearest still fits, and ends in "23+" when 22 km or more does.
 - When the distances that fit are within a factor of 1.6, the guess is the best track, and it's firm if

@@ -90,11 +90,16 @@ fn draw_aid(edit frame: Frame, top: Int, station: Station, found: Fit) {
     (if station.picked is none { "Guess " } else { "Yours " }, paint.quiet),
     ("{kilometers(guess.distance)} km, ", paint.amber),
     (
-      "{paint.compass(guess.track.velocity.direction())} at {guess.track.knots().to_fixed(1)} kn",
+      "{paint.compass(guess.track.velocity.direction())} at {speed_text(guess.track.knots())} kn",
       paint.amber,
     ),
     (if found.is_plausible(guess) { "" } else { " misfit" }, paint.red),
   ])
+}
+
+// A speed has no upper limit, and the line has room for six characters of it.
+fn speed_text(knots: F64) -> Text {
+  if knots > 9999.0 { "9999+" } else { knots.to_fixed(1) }
 }
 
 // Both ends are rounded outward. Distances past the ladder's end are all shown by a "+".
