@@ -1,4 +1,5 @@
 import extra/tui { Frame, Run }
+import ./advice
 import ./boat { Course, Depth, top_speed }
 import ./geometry { turn_between }
 import ./sources { Plan, Species }
@@ -291,4 +292,22 @@ test "whales that are never heard leave no sign, even when they're disturbed" {
   empty.run(Helm { knots: top_speed }, 40)
   expect trip.subjects.any(subject => subject.source.was_disturbed)
   expect screens(trip) == screens(empty)
+}
+
+test "the advice doesn't ask for the rest of a scared whale's recording" {
+  var trip = beside(:humpback, 100.0, 60.0, Helm { knots: 2 })
+  trip.run(Helm { knots: 2 }, 6)
+  trip.obey(:mark(trip.companion()))
+  expect trip.advice_for(trip.companion()) == :recording
+
+  trip.run(Helm { knots: 4 }, 6)
+  trip.run(Helm { knots: 2 }, 24)
+  expect trip.logbook.has_cried_out(trip.companion())
+  expect trip.advice_for(trip.companion()) != :recording
+}
+
+fn Trip.advice_for(self, voice: Voice) -> advice.Advice {
+  var station = Station(self)
+  while station.selected != voice { station.select_next(1) }
+  advice.for_station(station)
 }
