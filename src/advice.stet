@@ -40,6 +40,13 @@ pub fn for_station(station: Station) -> Advice {
 }
 
 fn for_voice(station: Station, voice: Voice) -> Advice {
+  // It never sends the player after a recording that they know can't earn anything more.
+  claim if result is :recording | :approach {
+    voice.species is not :freighter
+      and not station.trip.has_recorded(voice)
+      and not station.trip.logbook.has_cried_out(voice)
+  }
+
   trip = station.trip
   if not voice.species.is_whale() { return :not_whale }
   contact = trip.logbook.contact(voice) else return :mark
