@@ -2,7 +2,7 @@
 import ./geometry { ticks_per_minute }
 import ./sources { Voice }
 import ./station { Station }
-import ./trip { Trip, recording_ticks }
+import ./trip { Trip }
 
 pub table Advice | is_urgent: Bool | text: Str {
   alarm          | true            | "A cry of alarm! You disturbed a whale, and it's fleeing."
@@ -53,13 +53,12 @@ fn for_voice(station: Station, voice: Voice) -> Advice {
   if is_crowding(station) { return :too_close }
   last_logged = contact.logged.last()
   if last_logged is some(track) and trip.tick - track.tick < news_ticks { return :logged }
-  if trip.boat.actual.is_drifting() and 0 < trip.recorded_ticks(voice) < recording_ticks {
+  is_recording_over = trip.has_recorded(voice) or trip.logbook.has_cried_out(voice)
+  if trip.boat.actual.is_drifting() and trip.recorded_ticks(voice) > 0 and not is_recording_over {
     return :recording
   }
 
-  if last_logged is not none and (trip.has_recorded(voice) or trip.logbook.has_cried_out(voice)) {
-    return :move_on
-  }
+  if last_logged is not none and is_recording_over { return :move_on }
 
   if trip.logbook.latest(voice) is some(heard) and trip.tick - heard.bearing.tick > lost_ticks {
     return :lost
