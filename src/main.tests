@@ -27,6 +27,10 @@ fn quit(game: HostProcess) {
   expect game.wait_for_exit(1s) == 0 and has_left_the_screen(game)
 }
 
+fn read_save() -> Save {
+  json.decode_saved<Save>(read_file(file) else panic("there's no save"))
+}
+
 fn has_left_the_screen(game: HostProcess) -> Bool { game.terminal_output().contains("\x1b[?1049l") }
 
 test "a trip that's quit comes back paused, just as it was" with scenarios {
@@ -41,6 +45,19 @@ test "a trip that's quit comes back paused, just as it was" with scenarios {
     second = start()
     press(second, "", "PAUSED")
     expect screen(second) == before and before.contains("Guess")
+  })
+}
+
+test "a new season that's quit before its first dive keeps its seed" with scenarios {
+  scenarios.run(main, autostart: false, () => {
+    first = start()
+    press(first, "", "BRIEFING")
+    quit(first)
+
+    second = start_command("--folder game", has_terminal: true)
+    press(second, "\r", "LISTENING")
+    quit(second)
+    expect read_save().season.seed == 1
   })
 }
 
@@ -139,7 +156,7 @@ test "whatever fails while it's saving, the season is the old one or the new one
       _ = game.wait_for_exit(1m)
     })
 
-    season = json.decode_saved<Save>(read_file(file) else panic("it's gone")).season
+    season = read_save().season
     expect season.grants == [5000] and (season.funds(), season.kit.battery) is (5000, 0) | (3000, 1)
   })
 }
