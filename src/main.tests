@@ -106,6 +106,38 @@ test "a kill during a trip loses no order that's over two seconds old" with scen
   })
 }
 
+type Exit = quit | interrupt | hangup | crash
+
+test "however the game ends, in any scene, the file has the season and its trip" with scenarios {
+  (keys, shown, trips_paid, has_trip) = each(
+    ("", "BRIEFING", 0, false),
+    ("?", "HOW TO PLAY", 0, false),
+    ("\r", "LISTENING", 0, true),
+    ("\re", "Surface,", 0, true),
+    ("\rey", "REPLAY", 0, true),
+    ("\rey\r", "▸2", 1, false),
+  )
+
+  scenarios.run(main, autostart: false, () => {
+    game = start()
+    press(game, keys, shown)
+    match each(Exit.all) {
+      :quit => game.type_text("q")
+      :interrupt => game.type_text("\x03")
+      :hangup => game.signal(:hup)
+      :crash => {
+        _ = tasks.sleep(2050ms)
+        game.signal(:kill)
+      }
+    }
+
+    expect game.wait_for_exit(1s) is not none
+    save = read_save()
+    expect save.season.seed == 1 and save.season.grants.size == trips_paid
+    expect (save.journal is not none) == has_trip
+  })
+}
+
 test "a second copy can't play the same season" with scenarios {
   scenarios.run(main, autostart: false, () => {
     first = start()
