@@ -62,6 +62,6 @@ None.
 - A trip's pay is collected on leaving its replay. A crash loses at most the last two seconds of play.
 - A resumed trip is paused, with its first voice picked. It's rebuilt from its orders, so a change to
   the simulation changes a trip that was saved under way.
-- `--seed` is ignored if the folder already has a season. Each later season uses the next seed, and
-  starts with no funds or equipment.
+- `--seed` is ignored if the folder already has a season, even one with no dive yet. Each later season
+  uses the next seed, and starts with no funds or equipment.
 - A save that can't be read is left alone, and the game doesn't start.

@@ -28,8 +28,8 @@ Failure is Shown {
   fn text(self) -> LogLine { @message }
 }
 
-// `saved` is what the file holds, and `warning` says why the last save failed.
-type State { app: App, saved: Save, warning: Text = "" }
+// `saved` is what the file holds, if there is one, and `warning` says why the last save failed.
+type State { app: App, saved: Save? = none, warning: Text = "" }
 
 fn choose_folder(options: Options) -> Path {
   if options.folder is some(chosen) { return chosen.path() }
@@ -39,12 +39,12 @@ fn choose_folder(options: Options) -> Path {
 }
 
 // A file that can't be understood is never replaced by a new season.
-fn load(file: Path, seed: u32?) -> App {
+fn load(file: Path, seed: u32?) -> State {
   contents = io.read(file) catch io.Error { reason: :missing, .. } {
-    return App(seed else u32(Random.below(1 << 32)))
+    return State { app: App(seed else u32(Random.below(1 << 32))) }
   }
 
-  App.resume(json.decode_saved<Save>(contents)) catch e {
+  resumed = App.resume(json.decode_saved<Save>(contents)) catch e {
     reason: LogLine = match e {
       json.Error(problem) => "{problem}"
       app.NoSuchTrip(_) => "it has a trip after the last one"
@@ -52,6 +52,8 @@ fn load(file: Path, seed: u32?) -> App {
 
     fail Failure { message: "{file.display()} isn't a saved season, and was left alone: {reason}" }
   }
+
+  State { saved: resumed.save(), app: resumed }
 }
 
 fn save_changes(file: Path, edit state: State) {
@@ -93,8 +95,7 @@ fn play(options: Options) -> ui.Ending {
   }
 
   file: Path = "{folder}/season.json"
-  loaded = load(file, options.seed)
-  var state = State { saved: loaded.save(), app: loaded }
+  var state = load(file, options.seed)
   ending = run_on_screen(file, edit state)
   save_changes(file, edit state) catch e { fail Failure { message: "can't save the season: {e}" } }
   ending
