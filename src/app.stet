@@ -33,6 +33,13 @@ pub Save is Json { is_saved = true }
 pub fn App.save(self) -> Save {
   claim result.season == @season
 
+  // A trip is saved from the dive until its pay is collected.
+  claim match @scene {
+    :in_port(_) => result.journal is none
+    :below(station) => identical(result.journal, some(station.trip.journal()))
+    :surfaced(replay) => identical(result.journal, some(replay.trip.journal()))
+  }
+
   journal: Journal? = match @scene {
     :in_port(_) => none
     :below(station) => station.trip.journal()

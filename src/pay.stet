@@ -68,6 +68,15 @@ pub fn error_of(guess: Track, truth: Truth) -> Size {
 }
 
 pub fn mark_for(finished: Trip, truth: Truth) -> Mark {
+  // A source is judged by its own recording, its own fright and the last track logged for it.
+  claim result.voice == truth.voice and result.was_disturbed == truth.was_disturbed
+  claim result.is_recorded == finished.has_recorded(truth.voice)
+  claim if finished.logbook.contact(truth.voice)?.logged.last() is some(last) {
+    result.error == error_of(last, truth)
+  } else {
+    result.error is none
+  }
+
   guess = finished.logbook.contact(truth.voice)?.logged.last()
   Mark {
     voice: truth.voice,

@@ -102,6 +102,12 @@ pub fn Source.call(self) -> Call? {
     call.voice == @voice and identical(call.position, @position) and identical(call.depth, @depth)
   }
 
+  // A calm source sounds just while it's calling, at its species' level, which is what WATER shows.
+  claim if not @is_fleeing() {
+    (result is not none) == @is_calling
+      and if result is some(call) { not call.is_alarm and call.level == @voice.species.level }
+  }
+
   is_alarm = @flight_left > flight_ticks - cry_ticks
   if not is_alarm and (@is_fleeing() or not @is_calling) { return none }
   level = @voice.species.level + if is_alarm { cry_boost } else { 0.0 }
