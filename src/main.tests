@@ -150,6 +150,26 @@ test "a second copy can't play the same season" with scenarios {
   })
 }
 
+const earlier_save =
+  `{"season":{"seed":1,"grants":[],"kit":{"hydrophones":0,"propeller":0,"battery":0}},`
+    + `"journal":{"tick":30,"entries":[`
+    + `{"tick":0,"order":{"mark":{"species":"humpback","pitch":300}}},`
+    + `{"tick":30,"order":{"steer":{"course":15,"knots":4,"depth":60}}},`
+    + `{"tick":30,"order":{"log":[{"species":"humpback","pitch":300},`
+    + `{"tick":30,"position":{"east":-1485.8345080231736,"north":-506.47619814489565},`
+    + `"velocity":{"east":-0.804405842861618,"north":12.828355482033656}}]}},`
+    + `{"tick":30,"order":{"drop_old_bearings":{"species":"humpback","pitch":300}}},`
+    + `{"tick":30,"order":"surface"}]}}`
+
+test "an earlier version's save, with every kind of order, is resumed and paid" with scenarios {
+  scenarios.run(main, autostart: false, files: [(file, earlier_save)], () => {
+    game = start()
+    press(game, "", " km off")
+    press(game, "\r", "▸2")
+    quit(game)
+  })
+}
+
 test "a file that isn't a fair season is left alone" with scenarios {
   contents = each(
     "shopping list",
@@ -176,6 +196,18 @@ test "a full disk is reported, and the save is tried again" with scenarios {
     scenarios.main_host().edit_disk(disk => disk.free_bytes = 1 << 30)
     expect becomes_true(3s, () => not screen(game).contains("Not saved"))
     expect read_file(file) is not none
+  })
+}
+
+test "a quit that can't save says so, and keeps the last save" with scenarios {
+  scenarios.run(main, autostart: false, files: [(file, earlier_save)], () => {
+    game = start()
+    press(game, "", "REPLAY")
+    scenarios.main_host().edit_disk(disk => disk.free_bytes = 0)
+    press(game, "\r", "▸2")
+    game.type_text("q")
+    expect game.wait_for_exit(1s) == 1 and game.terminal_output().contains("can't save the season")
+    expect read_file(file) == earlier_save
   })
 }
 
