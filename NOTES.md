@@ -1,7 +1,19 @@
 # Notes
 
 ## Open questions
-None.
+- Should "firm" be harder to get where whales turn? Of the fits whose bearings span a turn or a flight,
+  about 1 in 12 says "firm" with the whale outside its range. POOR FIT's limit is settled, but the aid
+  could also wait for the newest bearings to agree with the older ones, at the cost of a later "firm".
+- Should `q` ask first when the season can't be saved? It quits with an error, and all play since the
+  last good save is lost. "Not saved" is on the screen from the first failed autosave.
+- Should surfacing be saved before the replay starts? A player who kills the game within two seconds can
+  resume below, having seen where the whales started. Copying the save would still allow that.
+- Are hints of distance wanted? A streak's brightness shows its strength, and a recording's progress
+  shows that the whale is within 600 m. Without them, only the aid would say anything of distance.
+- Should WATER always show some red under power? At 80 columns a dot is 400 m wide, so at 4 knots there
+  may be none, though a whale within 150 m is disturbed. One red dot would overstate that distance.
+- Two Waters' briefing says "No single depth will let you hear everything", but in 84 of 100 seasons
+  one depth hears every whale within an hour. Should the words change, or the water?
 
 ## What must always hold
 1. Every streak on my display comes from something in the water that was making a sound just then.
@@ -53,7 +65,7 @@ None.
 - A track's error is the average of its miss when it was logged and its miss ten minutes on, had the
   whale held its course. Its pay falls evenly from 150 m to 1.5 km. Only the last one logged counts.
 - A recording's 600 m includes depth, and its two minutes of calls needn't be in one stretch. Its
-  progress is shown, which does tell the player that the whale is close.
+  progress is shown.
 - A whale is disturbed after 40 seconds of a loud propeller, or of a boat under power within 150 m. It
   cries out, and flees in silence for 15 minutes. If the cry isn't heard, the player learns of it only
   in the replay. A recording that was made before doesn't pay either.
