@@ -5,6 +5,8 @@ import extra/tui
 import server/scenarios {
   HostProcess, becomes_true, read_file, run_command, start_command, write_file,
 }
+import ./boat { Helm }
+import ./voyages
 
 const file = "game/season.json"
 
@@ -32,6 +34,18 @@ fn read_save() -> Save {
 }
 
 fn has_left_the_screen(game: HostProcess) -> Bool { game.terminal_output().contains("\x1b[?1049l") }
+
+fn fill_disk() { scenarios.main_host().edit_disk(disk => disk.free_bytes = 0) }
+
+fn free_disk() {
+  scenarios.main_host().edit_disk(disk => disk.free_bytes = 1 << 30)
+}
+
+// The save of a first trip that has run west for this many minutes, with its first voice marked.
+fn save_after(minutes: Int) -> Text {
+  trip = voyages.after(3, [(Helm { course: 270 }, minutes)]).trip
+  json.encode(Save { season: App(3).season, journal: trip.journal() })
+}
 
 test "a trip that's quit comes back paused, just as it was" with scenarios {
   scenarios.run(main, autostart: false, () => {
@@ -189,11 +203,11 @@ test "a full disk is reported, and the save is tried again" with scenarios {
   scenarios.run(main, autostart: false, () => {
     game = start()
     press(game, "", "BRIEFING")
-    scenarios.main_host().edit_disk(disk => disk.free_bytes = 0)
+    fill_disk()
     press(game, "\rey\r", "▸2")
     expect becomes_true(3s, () => screen(game).contains("Not saved"))
 
-    scenarios.main_host().edit_disk(disk => disk.free_bytes = 1 << 30)
+    free_disk()
     expect becomes_true(3s, () => not screen(game).contains("Not saved"))
     expect read_file(file) is not none
   })
@@ -203,11 +217,49 @@ test "a quit that can't save says so, and keeps the last save" with scenarios {
   scenarios.run(main, autostart: false, files: [(file, earlier_save)], () => {
     game = start()
     press(game, "", "REPLAY")
-    scenarios.main_host().edit_disk(disk => disk.free_bytes = 0)
+    fill_disk()
     press(game, "\r", "▸2")
     game.type_text("q")
     expect game.wait_for_exit(1s) == 1 and game.terminal_output().contains("can't save the season")
     expect read_file(file) == earlier_save
+  })
+}
+
+const question = "Not saved. Quit anyway?"
+
+test "q asks before it loses a finished trip, and quits once it can save" with scenarios {
+  scenarios.run(main, autostart: false, files: [(file, save_after(10))], () => {
+    game = start()
+    press(game, "", "Battery 2:50")
+    fill_disk()
+    press(game, "ey", "REPLAY")
+    press(game, "\rq", question)
+    press(game, "n", "Enter dive")
+    expect screen(game).contains("▸2 Glass Canyon") and not screen(game).contains(question)
+
+    press(game, "q", question)
+    free_disk()
+    quit(game)
+    press(start(), "", "▸2 Glass Canyon")
+  })
+}
+
+test "q can be taken back at the question before surfacing, or insisted on" with scenarios {
+  saved = save_after(10)
+  scenarios.run(main, autostart: false, files: [(file, saved)], () => {
+    game = start()
+    press(game, "", "Battery 2:50")
+    fill_disk()
+    press(game, " weq", question)
+    _ = tasks.sleep(5s)
+    expect screen(game).contains(question) and screen(game).contains("Battery 2:50")
+    press(game, "\x1b", "Surface, and end this expedition?")
+    expect screen(game).contains("Not saved") and not screen(game).contains(question)
+
+    press(game, "q", question)
+    game.type_text(each("y", "\x03"))
+    expect game.wait_for_exit(1s) == 1 and game.terminal_output().contains("can't save the season")
+    expect read_file(file) == saved
   })
 }
 
