@@ -1,6 +1,7 @@
 // These tests run the real main on a simulated machine. Time is simulated too.
 import sim
 import tasks
+import unix
 import extra/tui
 import server/scenarios {
   HostProcess, becomes_true, read_file, run_command, start_command, write_file,
@@ -261,6 +262,102 @@ test "q can be taken back at the question before surfacing, or insisted on" with
     expect game.wait_for_exit(1s) == 1 and game.terminal_output().contains("can't save the season")
     expect read_file(file) == saved
   })
+}
+
+type Answer = no | escape | retry | yes | yes_with_room
+
+test "on any screen, a q that can't save stops the game until it's answered" with scenarios {
+  (keys, columns, shown) = each(
+    ("", 80, "BRIEFING"),
+    ("?", 80, "HOW TO PLAY"),
+    ("\r4", 80, "LISTENING"),
+    ("\r4e", 80, "Surface,"),
+    ("\r4ey", 80, "REPLAY"),
+    ("\r4", 60, "at least 80 by 24"),
+    ("\rey\r".repeat(6)[..], 80, "THE SEASON IS OVER"),
+  )
+
+  scenarios.run(main, autostart: false, () => {
+    game = start()
+    press(game, "", "BRIEFING")
+    fill_disk()
+    press(game, keys, "")
+    game.resize(columns, 24)
+    press(game, "", shown)
+    press(game, "q", question)
+
+    // Neither time, nor another key, nor a second q that fails changes anything.
+    asking = screen(game)
+    game.type_text("\r?we1 \t\x1b[Cq")
+    expect game.wait_for_exit(3s) is none and screen(game) == asking
+
+    answer = each(Answer.all)
+    if answer is :retry | :yes_with_room { free_disk() }
+    match answer {
+      :no | :escape => {
+        game.type_text(if answer is :no { "n" } else { "\x1b" })
+        expect game.wait_for_exit(1s) is none
+        expect screen(game).contains(shown) and not screen(game).contains(question)
+      }
+      :retry | :yes_with_room => {
+        game.type_text(if answer is :retry { "q" } else { "y" })
+        expect game.wait_for_exit(1s) == 0 and read_save().season.seed == 1
+      }
+      :yes => {
+        game.type_text("y")
+        expect game.wait_for_exit(1s) == 1 and read_file(file) is none
+        expect game.terminal_output().contains("can't save the season")
+      }
+    }
+  })
+}
+
+test "Ctrl-C and signals don't ask, and don't wait for an answer" with scenarios {
+  scenarios.run(main, autostart: false, () => {
+    game = start()
+    press(game, "", "BRIEFING")
+    fill_disk()
+    (keys, shown) = each(("\r", "LISTENING"), ("\rq", question))
+    press(game, keys, shown)
+    match each(none, some(unix.SignalKind.term), some(:hup)) {
+      some(signal) => game.signal(signal)
+      none => game.type_text("\x03")
+    }
+
+    expect game.wait_for_exit(1s) is not none and has_left_the_screen(game)
+    expect game.terminal_output().contains(question) == (shown == question)
+  })
+}
+
+test "q doesn't ask on a full disk if there's nothing to lose" with scenarios {
+  scenarios.run(main, autostart: false, files: [(file, save_after(10))], () => {
+    game = start()
+    press(game, "", "PAUSED")
+    fill_disk()
+    quit(game)
+  })
+}
+
+test "whatever fails, q either saves the play or asks" with scenarios {
+  scenarios.run(
+    main,
+    autostart: false,
+    files: [(file, `{"season":{"seed":1,"grants":[5000]}}`)],
+    () => {
+      game = start()
+      press(game, "3", "Battery upgraded")
+      simulate(only: [:error], () => {
+        game.type_text("q")
+        _ = game.wait_for_exit(1m)
+      })
+
+      if game.exit_code() is none {
+        expect screen(game).contains(question)
+      } else {
+        expect game.exit_code() == 0 and read_save().season.kit.battery == 1
+      }
+    },
+  )
 }
 
 test "whatever fails while it's saving, the season is the old one or the new one" with scenarios {
