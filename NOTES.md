@@ -4,8 +4,6 @@
 - Should "firm" be harder to get where whales turn? Of the fits whose bearings span a turn or a flight,
   about 1 in 12 says "firm" with the whale outside its range. POOR FIT's limit is settled, but the aid
   could also wait for the newest bearings to agree with the older ones, at the cost of a later "firm".
-- Should `q` ask first when the season can't be saved? It quits with an error, and all play since the
-  last good save is lost. "Not saved" is on the screen from the first failed autosave.
 - Should surfacing be saved before the replay starts? A player who kills the game within two seconds can
   resume below, having seen where the whales started. Copying the save would still allow that.
 - Are hints of distance wanted? A streak's brightness shows its strength, and a recording's progress
@@ -30,6 +28,7 @@
 9. Until the distance is pinned down, I'm never offered a track over 20 knots where one at less than
    half its speed fits at the same distance.
 10. A position that fits is on my chart, or the chart tells me that something is off it.
+11. `q` never loses play without asking me first.
 
 ## Other rules
 - Every source has its own voice, which tells its species. So a marked contact is picked up again
@@ -69,8 +68,10 @@
 - A whale is disturbed after 40 seconds of a loud propeller, or of a boat under power within 150 m. It
   cries out, and flees in silence for 15 minutes. If the cry isn't heard, the player learns of it only
   in the replay. A recording that was made before doesn't pay either.
-- The clock stops for the help page, for the question before surfacing, and in a terminal that's too
-  small.
+- The clock stops for the help page, for the questions before surfacing and quitting, and in a terminal
+  that's too small.
+- "Not saved. Quit anyway?" stays until it's answered, even if an autosave works meanwhile. `q` doesn't
+  ask if nothing has changed since the last save. A failed save's warning moves up a row for a question.
 - A trip's pay is collected on leaving its replay. A crash loses at most the last two seconds of play.
 - A resumed trip is paused, with its first voice picked. It's rebuilt from its orders, so a change to
   the simulation changes a trip that was saved under way.

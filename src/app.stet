@@ -15,6 +15,8 @@ pub type App {
   pub readonly season: Season,
   pub scene: Scene = :in_port(""),
   pub shows_help: Bool = false,
+  // Whether the player is being asked to confirm a quit that couldn't save.
+  pub is_asking_to_quit: Bool = false,
 }
   // Pay comes only from leaving a replay, and only a purchase changes the equipment.
   claim every method except [return_to_port, start_next_season] {

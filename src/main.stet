@@ -64,10 +64,35 @@ fn save_changes(file: Path, edit state: State) {
 }
 
 // Play goes on after a failure, and the save is tried again.
-fn autosave(file: Path, edit state: State) {
-  if not ui.every("save", save_interval) { return }
+fn save_or_warn(file: Path, edit state: State) {
   state.warning = ""
   save_changes(file, edit state) catch e { state.warning = "Not saved: {e}" }
+}
+
+fn handle_quit_keys(file: Path, edit state: State) {
+  // It quits only with the play saved, or at a yes to its question.
+  claim before ui.quit() {
+    last save_changes returned _
+      or (ui.is_pressed(:char('y')) returned true and (old state).app.is_asking_to_quit)
+  }
+
+  if ui.is_pressed(:char('q')) {
+    save_or_warn(file, edit state)
+    if state.warning.is_empty() { ui.quit() } else { state.app.is_asking_to_quit = true }
+  } else if state.app.is_asking_to_quit {
+    // `play` tries the save once more, however the game ends.
+    if ui.is_pressed(:char('y')) { ui.quit() }
+    if ui.is_pressed(:char('n')) or ui.is_pressed(:escape) { state.app.is_asking_to_quit = false }
+  }
+}
+
+// This runs again after every key or timer, and only its last run is painted.
+fn show(file: Path, edit state: State) {
+  claim never uses ui.quit except [handle_quit_keys]
+
+  handle_quit_keys(file, edit state)
+  view.show(edit state.app, state.warning)
+  if ui.every("save", save_interval) { save_or_warn(file, edit state) }
 }
 
 // Takes over the terminal, runs the view until it ends, and then puts the terminal back.
@@ -75,8 +100,7 @@ fn run_on_screen(file: Path, edit state: State) -> ui.Ending {
   (ending, received) = terminal.full_screen(time_to_stop, screen => with ScreenIo = screen.io() {
     options = ui.Options { uses_mouse: false }
     ui.run(edit state, options, (edit draft, edit provider) => with ui.View = edit provider {
-      view.show(edit draft.app, draft.warning)
-      autosave(file, edit draft)
+      show(file, edit draft)
     })
   }) catch e {
     fail Failure { message: "can't use the terminal: {e}" }

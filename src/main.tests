@@ -220,7 +220,8 @@ test "a quit that can't save says so, and keeps the last save" with scenarios {
     press(game, "", "REPLAY")
     fill_disk()
     press(game, "\r", "▸2")
-    game.type_text("q")
+    press(game, "q", question)
+    game.type_text("y")
     expect game.wait_for_exit(1s) == 1 and game.terminal_output().contains("can't save the season")
     expect read_file(file) == earlier_save
   })
