@@ -434,3 +434,36 @@ test "a guess that doesn't fit is marked, however fast it is" {
   moved = player.press("[".repeat(99))
   expect moved.contains("Yours 0.1 km") and moved.contains(" kn misfit")
 }
+
+test "a distance gives its age once that's over three minutes, and the guess's distance now" {
+  var trip = voyage(:nursery_bank, 3, [(0, 270, 4), (30, 270, 12)], 35)
+  expect screen_of(trip).contains("Distance 0.8–1.5 km  firm")
+  expect not screen_of(trip).contains("guess now")
+
+  trip.advance()
+  expect screen_of(trip).contains(" 3min ago 0.8–1.5 km  firm")
+  expect screen_of(trip).contains("CONTACTS guess now 1.0 km")
+
+  for (minutes, age, now) in [(60, "28min", "11 km"), (120, "88min", "36 km")] {
+    while trip.tick < minutes * ticks_per_minute { trip.advance() }
+    screen = screen_of(trip)
+    expect screen.contains(" {age} ago 0.8–1.5 km  firm") and screen.contains("guess now {now}")
+  }
+}
+
+test "a whale that's lost under the layer keeps its figures, and its guess swims on" {
+  var trip = voyage(:nursery_bank, 3, [(0, 270, 4), (10, 180, 4)], 30)
+  trip.obey(:steer(Helm { course: 180, depth: 300 }))
+  while trip.tick < 40 * ticks_per_minute { trip.advance() }
+  expect screen_of(trip).contains("Distance 4.1–4.8 km  firm")
+  expect not screen_of(trip).contains("guess now")
+
+  while trip.tick < 60 * ticks_per_minute { trip.advance() }
+  var player = Player.aboard(trip)
+  screen = player.screen()
+  expect screen.contains("21min ago 4.1–4.8 km  firm") and screen.contains("guess now 7.0 km")
+  expect screen.contains("Guess 4.4 km, 041° at 1.9 kn")
+
+  moved = player.press("]]]")
+  expect moved.contains("guess now ") and not moved.contains("guess now 7.0 km")
+}
