@@ -1,3 +1,4 @@
+import ./boat { Course, Helm }
 import ./readback
 import ./voyages { after, stages }
 
@@ -83,4 +84,62 @@ test "at every step, the narrowest panel shows the whole guess, and whether it f
     expect line.ends_with(if found.is_plausible(candidate) { " kn" } else { " kn misfit" })
     station.slide_guess(1)
   }
+}
+
+// Expects the narrowest panel to date the distance just when the guess is over three minutes old.
+fn expect_dated(station: Station) {
+  var frame = Frame.new((40, height(station)))
+  draw(edit frame, station)
+  lines = frame.text().lines()
+  (heading, figures) = (lines[0], lines[frame.rows - 4].trim())
+  guess = station.guess() else {
+    expect not heading.contains("guess now") and not figures.contains(" km")
+    return
+  }
+
+  expect ["km  firm", "km  UNCERTAIN", "km  POOR FIT"].any(verdict => figures.ends_with(verdict))
+  seconds = 10 * (station.trip.tick - guess.track.tick)
+  if seconds <= 180 {
+    expect figures.starts_with("Distance ") and not heading.contains("guess now")
+    return
+  }
+
+  expect figures.starts_with("{seconds / 60}min ago ") and not figures.contains("Distance")
+  expect lines.any(line => line.starts_with(" ▸") and line.contains(" {seconds / 60}min"))
+  meters = guess.track.at(station.trip.tick).distance_to(station.trip.boat.position)
+  now = if meters > 999_000.0 { "999+" } else { kilometers(meters) }
+  expect heading.contains("CONTACTS guess now {now} km ─")
+}
+
+test "any distance that's over three minutes old is shown with its age" (
+  seed: u8,
+  course: Course,
+  rungs: i8,
+) {
+  // The first voice fades as the boat dives and speeds up. The second is never marked.
+  var trip = after(seed, [(Helm {}, 5)]).trip
+  trip.obey(:steer(Helm { course, knots: 10, depth: 300 }))
+  while not trip.is_over {
+    trip.advance()
+    if trip.tick > 72 and trip.tick % 200 != 0 { continue }
+    var station = Station(trip)
+    expect_dated(station)
+    station.slide_guess(rungs)
+    expect_dated(station)
+    station.select_next(1)
+    expect_dated(station)
+  }
+}
+
+test "a guess that's over 999 km off by now fits in the heading" {
+  var station = after(31, [(Helm { course: 210 }, 30), (Helm { course: 210, knots: 12 }, 30)])
+  station.slide_guess(-100)
+  for _ in 0..100 {
+    expect_dated(station)
+    station.slide_guess(1)
+  }
+
+  var frame = Frame.new((40, height(station)))
+  draw(edit frame, station)
+  expect frame.text().contains("guess now 999+ km")
 }
