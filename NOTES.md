@@ -29,6 +29,7 @@
    half its speed fits at the same distance.
 10. A position that fits is on my chart, or the chart tells me that something is off it.
 11. `q` never loses play without asking me first.
+12. A distance that's over three minutes old is always shown with its age.
 
 ## Other rules
 - Every source has its own voice, which tells its species. So a marked contact is picked up again

@@ -15,7 +15,7 @@ const lost_after = 3 * ticks_per_minute
 pub fn height(station: Station) -> Size { 1 + max(station.trip.logbook.voices.size, 2) + aid_rows }
 
 pub fn draw(edit frame: Frame, station: Station) {
-  paint.heading(edit frame, "CONTACTS")
+  paint.heading(edit frame, "CONTACTS", guess_remark(station))
   for index, voice in station.trip.logbook.voices {
     draw_voice(edit frame, 1 + index, station.trip, voice, station.selected == voice)
   }
@@ -23,7 +23,7 @@ pub fn draw(edit frame: Frame, station: Station) {
   voice = station.selected else return frame.put(2, 1, "Nothing heard yet", ink(paint.quiet))
   top = frame.rows - aid_rows
   if station.fit is some(found) {
-    draw_aid(edit frame, top, station, found)
+    draw_aid(edit frame, top, station, found, minutes_lost(station.trip, voice))
   } else if station.trip.logbook.contact(voice) is none {
     frame.put(2, top + 1, "Not marked, so no bearings are kept", ink(paint.quiet))
   } else {
@@ -32,12 +32,32 @@ pub fn draw(edit frame: Frame, station: Station) {
   }
 }
 
-fn draw_voice(edit frame: Frame, row: Int, trip: Trip, voice: Voice, is_selected: Bool) {
+// Returns how long ago a lost voice was last heard, or none if it isn't lost.
+fn minutes_lost(trip: Trip, voice: Voice) -> Int? {
   heard = trip.logbook.latest(voice) else panic("a listed voice has been heard")
   age = trip.tick - heard.bearing.tick
+  if age > lost_after { age / ticks_per_minute } else { none }
+}
+
+// The aid's distances are as at the newest bearing. Once that's old, this gives the present one.
+fn guess_remark(station: Station) -> List<(Text, Color)> {
+  trip = station.trip
+  guess = station.guess() else return []
+  if minutes_lost(trip, station.selected else return []) is none { return [] }
+  meters = trip.boat.position.distance_to(guess.track.at(trip.tick))
+  [("guess now ", paint.quiet), ("{distance_text(meters)} km ", paint.amber)]
+}
+
+// A guess can swim any distance while its voice is lost.
+fn distance_text(meters: F64) -> Text {
+  if meters > 999_000.0 { "999+" } else { kilometers(meters) }
+}
+
+fn draw_voice(edit frame: Frame, row: Int, trip: Trip, voice: Voice, is_selected: Bool) {
+  heard = trip.logbook.latest(voice) else panic("a listed voice has been heard")
   bars = ["▂", "▂▄", "▂▄▆", "▂▄▆█"][(heard.strength / 7.0).to_int_clamped(0, 3)]
-  signal: (Text, Color) = if age > lost_after {
-    ("{age / ticks_per_minute}min".pad_end(7), paint.quiet)
+  signal: (Text, Color) = if minutes_lost(trip, voice) is some(minutes) {
+    ("{minutes}min".pad_end(7), paint.quiet)
   } else {
     (bars.pad_end(7), paint.green)
   }
@@ -69,7 +89,7 @@ fn recording_status(trip: Trip, voice: Voice) -> (Text, Color) {
   }
 }
 
-fn draw_aid(edit frame: Frame, top: Int, station: Station, found: Fit) {
+fn draw_aid(edit frame: Frame, top: Int, station: Station, found: Fit, minutes_old: Int?) {
   (verdict, color): (Str, Color) = if found.is_strained() {
     ("POOR FIT", paint.red)
   } else if found.is_firm() {
@@ -79,7 +99,7 @@ fn draw_aid(edit frame: Frame, top: Int, station: Station, found: Fit) {
   }
 
   paint.write(edit frame, 2, top, [
-    ("Distance ", paint.quiet),
+    (if minutes_old is some(minutes) { "{minutes}min ago " } else { "Distance " }, paint.quiet),
     ("{range_text(found.distance_bounds())} km  {verdict}", color),
   ])
 

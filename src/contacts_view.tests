@@ -143,3 +143,10 @@ test "a guess that's over 999 km off by now fits in the heading" {
   draw(edit frame, station)
   expect frame.text().contains("guess now 999+ km")
 }
+
+test distance_text {
+  9940.0    => "9.9"
+  9960.0    => "10"
+  999_000.0 => "999"
+  999_001.0 => "999+"
+}
