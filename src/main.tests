@@ -108,6 +108,39 @@ test "a kill during the replay neither loses the trip nor pays it twice" with sc
   })
 }
 
+// A trip ends by surfacing, or by a flat battery. These are its saved minutes, and the keys.
+const endings: List<(Int, Text)> = [(10, "ey"), (179, "4")]
+
+fn has_shown_replay(game: HostProcess) -> Bool { game.terminal_output().contains("REPLAY") }
+
+// Kills the game the moment that its replay appears, or after two seconds.
+fn kill_at_replay(game: HostProcess) {
+  for _ in 0..2000 {
+    if has_shown_replay(game) { break }
+    _ = tasks.sleep(1ms)
+  }
+
+  game.signal(:kill)
+  _ = game.wait_for_exit(1m)
+}
+
+test "a kill as the replay appears comes back to the replay, which pays once" with scenarios {
+  (minutes, keys) = each(endings)
+  scenarios.run(main, autostart: false, files: [(file, save_after(minutes))], () => {
+    first = start()
+    press(first, "", "PAUSED")
+    first.type_text(keys)
+    kill_at_replay(first)
+    expect has_shown_replay(first)
+
+    second = start()
+    press(second, "", "REPLAY")
+    press(second, "\r", "▸2")
+    quit(second)
+    expect read_save().season.grants.size == 1 and read_save().journal is none
+  })
+}
+
 test "a kill during a trip loses no order that's over two seconds old" with scenarios {
   scenarios.run(main, autostart: false, () => {
     first = start()
@@ -235,6 +268,7 @@ test "q asks before it loses a finished trip, and quits once it can save" with s
     press(game, "", "Battery 2:50")
     fill_disk()
     press(game, "ey", "REPLAY")
+    expect screen(game).contains("Not saved")
     press(game, "\rq", question)
     press(game, "n", "Enter dive")
     expect screen(game).contains("▸2 Glass Canyon") and not screen(game).contains(question)
