@@ -90,6 +90,12 @@ fn handle_quit_keys(file: Path, edit state: State) {
 fn show(file: Path, edit state: State) {
   claim never uses ui.quit except [handle_quit_keys]
 
+  // However a trip ends, it's saved in that same run, or else there's a warning to paint.
+  claim if (old state).app.scene is :below(_) and state.app.scene is :surfaced(_) {
+    after view.show returned _ { save_changes called }
+      and (last save_changes returned _ or state.warning.starts_with("Not saved"))
+  }
+
   handle_quit_keys(file, edit state)
   view.show(edit state.app, state.warning)
   if ui.every("save", save_interval) { save_or_warn(file, edit state) }

@@ -141,6 +141,55 @@ test "a kill as the replay appears comes back to the replay, which pays once" wi
   })
 }
 
+// Returns the screen as it was when the replay had first been painted.
+fn first_replay_screen(game: HostProcess) -> Text {
+  var pane = tui.Pane.new(80, 24, 0)
+  for update in game.terminal_output().split_text("\x1b[?2026l") {
+    _ = pane.push(update.bytes)
+    if pane.frame(0).text().contains("REPLAY") { break }
+  }
+
+  pane.frame(0).text()
+}
+
+fn has_saved_the_end() -> Bool {
+  (App.resume(read_save()) catch _ { panic("it's a fair save") }).scene is :surfaced(_)
+}
+
+test "whatever fails, a replay is first seen with its trip's end saved, or says it isn't"
+    with scenarios {
+  (minutes, keys) = each(endings)
+  scenarios.run(main, autostart: false, files: [(file, save_after(minutes))], () => {
+    game = start()
+    press(game, "", "PAUSED")
+    simulate(() => {
+      game.type_text(keys)
+      kill_at_replay(game)
+    })
+
+    if has_shown_replay(game) {
+      first = first_replay_screen(game)
+      expect first.contains(" 0:00 of ") and (has_saved_the_end() or first.contains("Not saved"))
+    }
+  })
+}
+
+test "the replay waits for a slow disk" with scenarios {
+  (minutes, keys) = each(endings)
+  scenarios.run(main, autostart: false, files: [(file, save_after(minutes))], () => {
+    game = start()
+    press(game, "", "PAUSED")
+    scenarios.main_host().edit_disk(disk => _ = disk.stall("game"))
+    game.type_text(keys)
+    _ = tasks.sleep(5s)
+    expect not has_shown_replay(game)
+
+    scenarios.main_host().edit_disk(disk => _ = disk.stall(none))
+    press(game, "", "REPLAY")
+    expect has_saved_the_end() and not game.terminal_output().contains("Not saved")
+  })
+}
+
 test "a kill during a trip loses no order that's over two seconds old" with scenarios {
   scenarios.run(main, autostart: false, () => {
     first = start()
