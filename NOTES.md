@@ -4,8 +4,6 @@
 - Should "firm" be harder to get where whales turn? Of the fits whose bearings span a turn or a flight,
   about 1 in 12 says "firm" with the whale outside its range. POOR FIT's limit is settled, but the aid
   could also wait for the newest bearings to agree with the older ones, at the cost of a later "firm".
-- Should surfacing be saved before the replay starts? A player who kills the game within two seconds can
-  resume below, having seen where the whales started. Copying the save would still allow that.
 - Are hints of distance wanted? A streak's brightness shows its strength, and a recording's progress
   shows that the whale is within 600 m. Without them, only the aid would say anything of distance.
 - Should WATER always show some red under power? At 80 columns a dot is 400 m wide, so at 4 knots there
@@ -30,6 +28,8 @@
 10. A position that fits is on my chart, or the chart tells me that something is off it.
 11. `q` never loses play without asking me first.
 12. A distance that's over three minutes old is always shown with its age.
+13. Once I've seen a trip's replay, no key or crash lets me play that trip again, unless I was told "Not
+    saved".
 
 ## Other rules
 - Every source has its own voice, which tells its species. So a marked contact is picked up again

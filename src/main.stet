@@ -97,8 +97,12 @@ fn show(file: Path, edit state: State) {
   }
 
   handle_quit_keys(file, edit state)
+  was_below = state.app.scene is :below(_)
   view.show(edit state.app, state.warning)
-  if ui.every("save", save_interval) { save_or_warn(file, edit state) }
+
+  // The replay gives the truth away, so a trip's end can't wait for the timer.
+  has_surfaced = was_below and state.app.scene is :surfaced(_)
+  if ui.every("save", save_interval) or has_surfaced { save_or_warn(file, edit state) }
 }
 
 // Takes over the terminal, runs the view until it ends, and then puts the terminal back.
