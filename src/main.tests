@@ -449,7 +449,7 @@ test "whatever fails while it's saving, the season is the old one or the new one
   scenarios.run(main, autostart: false, files: [(file, old_save)], () => {
     simulate(() => {
       game = start()
-      game.type_text("3q")
+      game.type_text("3qy")
       _ = game.wait_for_exit(1m)
     })
 
