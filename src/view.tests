@@ -5,6 +5,7 @@ import ./boat { Helm }
 import ./geometry { ticks_per_minute }
 import ./kit { Kit }
 import ./pay
+import ./readback { Cell }
 import ./sites { Site }
 import ./station { Station }
 import ./trip { Trip }
@@ -23,9 +24,11 @@ fn Player.new(size: (Int, Int) = (80, 24)) -> Player {
   player
 }
 
-fn Player.screen(edit self) -> Text {
-  @session.render((edit provider) => with ui.View = edit provider { show(edit @app) }).text()
+fn Player.frame(edit self) -> Frame {
+  @session.render((edit provider) => with ui.View = edit provider { show(edit @app) })
 }
+
+fn Player.screen(edit self) -> Text { @frame().text() }
 
 fn Player.press(edit self, keys: Str) -> Text {
   @session.send_keys(keys)
@@ -466,4 +469,30 @@ test "a whale that's lost under the layer keeps its figures, and its guess swims
 
   moved = player.press("]]]")
   expect moved.contains("guess now ") and not moved.contains("guess now 7.0 km")
+}
+
+fn is_red(cell: Cell) -> Bool { cell.char != ' ' and cell.color == paint.red }
+
+// Returns the characters of WATER's picture at 80 by 24, each row with the boat's column first.
+fn Player.water(edit self) -> List<List<Cell>> {
+  readback.cells(@frame())[14..21].map(row => copy row[12..39])
+}
+
+fn Player.is_red_beside_boat(edit self) -> Bool {
+  @water().any(row => row[0].char == '►' and is_red(row[1]))
+}
+
+test "WATER shows red beside the boat at 4 knots, and none while it drifts" {
+  var player = Player.aboard(voyage(:nursery_bank, 3, [(0, 270, 4)], 2))
+  expect player.is_red_beside_boat()
+  _ = player.press("s")
+  expect player.wait(20).contains("Battery 2:57")
+  expect not player.water().any(row => row.any(is_red))
+  expect player.press(" w").contains("PAUSED") and player.is_red_beside_boat()
+}
+
+test "the help says how near a boat under power disturbs a whale" {
+  var player = Player()
+  expect player.press("?")
+    .contains("Over 2 knots, you disturb any whale within 150 m, and farther if loud.")
 }
