@@ -93,6 +93,7 @@ test "the curve is at each depth's temperature, on the scale that's printed unde
 test "each dot of the picture is lit just when a call from its range and depth is heard" {
   (species, helm, columns, rows) = each<(Species, Helm, Int, Int)>(
     (:humpback, Helm { knots: 2, depth: 60 }, 39, 7),
+    (:humpback, Helm { knots: 4, depth: 100 }, 39, 7),
     (:beaked, Helm { knots: 0, depth: 320 }, 64, 12),
     (:blue, Helm { knots: 8, depth: 220 }, 55, 9),
   )
@@ -110,7 +111,9 @@ test "each dot of the picture is lit just when a call from its range and depth i
       range = 20_000.0 * (F64(x) + 0.5) / F64(width)
       depth = 480.0 * (F64(y) + 0.5) / F64(height)
       distance = range.hypot(depth - F64(helm.depth))
-      if is_disturbing(helm, trip.propeller(), distance, trip.field.loss(range, depth)) {
+      is_beside_boat = cells[1 + y / 4][12 + x / 2].char == '►'
+      if (is_beside_boat and helm.knots > 2)
+          or is_disturbing(helm, trip.propeller(), distance, trip.field.loss(range, depth)) {
         expect dots.has((x, y)) == ((x + y) % 2 == 0)
         disturbed.increment((x / 2, y / 4))
       } else {
@@ -145,4 +148,30 @@ test "the depths, the ranges and the boat are marked where they are in the pictu
 
   expect lines[1 + depth / 20][12] == '►'
   expect lines[25][13..] == "0         5         10        15 km".char_list()
+}
+
+test "there's red beside the boat whenever it's under power, and none otherwise" (
+  site: Site,
+  kit: Kit,
+  depth: boat.Depth,
+  extra_columns: u8,
+  extra_rows: u8,
+) {
+  for knots in [0, 2, 3, 4, 12] {
+    var trip = Trip(site, 1, kit)
+    trip.obey(:steer(Helm { knots: boat.Knots(knots), depth }))
+    while trip.boat.actual != trip.boat.ordered { trip.advance() }
+    for ordered in [0, 2, 3, 4] {
+      trip.obey(:steer(Helm { knots: boat.Knots(ordered), depth }))
+      frame = drawn(trip, :humpback, (39 + extra_columns % 40, 9 + extra_rows % 12))
+      picture = readback.cells(frame)[1..frame.rows - 1].map(row => copy row[12..])
+      if knots > 2 or ordered > 2 {
+        // It's checkered like the legend, for a terminal without colors.
+        danger = readback.Cell { char: '⢕', color: paint.red }
+        expect picture.any(row => row[0].char == '►' and row[1] == danger)
+      } else {
+        expect picture.all(row => row.all(cell => cell.color != paint.red))
+      }
+    }
+  }
 }
