@@ -6,8 +6,6 @@
   could also wait for the newest bearings to agree with the older ones, at the cost of a later "firm".
 - Are hints of distance wanted? A streak's brightness shows its strength, and a recording's progress
   shows that the whale is within 600 m. Without them, only the aid would say anything of distance.
-- Should WATER always show some red under power? At 80 columns a dot is 400 m wide, so at 4 knots there
-  may be none, though a whale within 150 m is disturbed. One red dot would overstate that distance.
 - Two Waters' briefing says "No single depth will let you hear everything", but in 84 of 100 seasons
   one depth hears every whale within an hour. Should the words change, or the water?
 

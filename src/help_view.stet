@@ -9,7 +9,8 @@ const steps = [
   ("", "The violet bars are the distances that fit. Turning narrows them."),
   ("Log", "A track within 150 m earns $1,500, and one 1.5 km off earns nothing."),
   ("Drift", "Two minutes of calls within 600 m, at 2 knots or less, earn $1,500."),
-  ("Hush", "A disturbed whale flees. Its track pays half, and a recording nothing."),
+  ("Hush", "Over 2 knots, you disturb any whale within 150 m, and farther if loud."),
+  ("", "A disturbed whale flees. Its track pays half, and a recording nothing."),
 ]
 
 const boat_keys = [

@@ -1,7 +1,7 @@
 // The water from the side: its temperature profile, and beside that, where a call would be heard
 // from and where the propeller would disturb a whale. It's drawn from the Field that the sonar
 // uses.
-import extra/tui { Color, Frame }
+import extra/tui { Color, Frame, Style }
 import ./boat { Helm, propeller_noise }
 import ./ocean { Ocean, floor_depth }
 import ./paint { Dots, ink }
@@ -17,6 +17,7 @@ const reach_left = label_columns + profile_columns + 1
 const cold = Color.rgb(90, 140, 255)
 const warm = Color.rgb(255, 150, 70)
 const barely_heard = Color.rgb(28, 78, 118)
+const water = paint.mix(paint.night, barely_heard, 0.12)
 
 // Shows how well a call of this species would be heard.
 pub fn draw(edit frame: Frame, trip: Trip, species: Species) {
@@ -38,6 +39,12 @@ pub fn draw(edit frame: Frame, trip: Trip, species: Species) {
   boat_row = 1 + depth * rows / floor_depth
   frame.put(0, boat_row, "{depth}".pad_start(3), paint.bold(paint.plain))
   frame.put(reach_left - 1, boat_row, "►", paint.bold(paint.plain))
+
+  // The nearest whales that are disturbed can be too near for any dot to show.
+  if not warning_helm(trip).is_drifting() {
+    frame.put(reach_left, boat_row, "⢕", Style { color: paint.red, background: water })
+  }
+
   frame.put(2, frame.rows - 1, "m", ink(paint.quiet))
 }
 
@@ -83,18 +90,22 @@ fn draw_reach(edit frame: Frame, trip: Trip, species: Species, rows: Size) {
     }
   }
 
-  dots.show(edit frame, reach_left, 1, _ => paint.mix(paint.night, barely_heard, 0.12))
+  dots.show(edit frame, reach_left, 1, _ => water)
   for km in 0..max_range / 1000 by 5 {
     column = reach_left + km * 1000 * dots.width / max_range / 2
     frame.put(column, frame.rows - 1, if km == 15 { "15 km" } else { "{km}" }, ink(paint.quiet))
   }
 }
 
-// Returns none for a place that's out of hearing both ways. The red is shown as soon as more speed
-// is ordered, so that there's time to think again.
+// The red is shown as soon as more speed is ordered, so that there's time to think again.
+fn warning_helm(trip: Trip) -> Helm {
+  Helm { ..trip.boat.actual, knots: max(trip.boat.actual.knots, trip.boat.ordered.knots) }
+}
+
+// Returns none for a place that's out of hearing both ways.
 fn color_at(trip: Trip, species: Species, range: F64, depth: F64) -> Color? {
   loss = trip.field.loss(range, depth)
-  helm = Helm { ..trip.boat.actual, knots: max(trip.boat.actual.knots, trip.boat.ordered.knots) }
+  helm = warning_helm(trip)
   distance = range.hypot(depth - F64(helm.depth))
   if is_disturbing(helm, propeller_noise(helm.knots, trip.kit.quieting()), distance, loss) {
     return paint.red
