@@ -29,3 +29,8 @@ pub fn dots(frame: Frame, left: Int, top: Int) -> Set<(Int, Int)> {
 
   found
 }
+
+// Returns the color behind one character.
+pub fn background(frame: Frame, column: Int, row: Int) -> Color {
+  frame.runs()[row].flat_map(run => run.text.char_list().map(_ => run.style.background))[column]
+}

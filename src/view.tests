@@ -496,3 +496,27 @@ test "the help says how near a boat under power disturbs a whale" {
   expect player.press("?")
     .contains("Over 2 knots, you disturb any whale within 150 m, and farther if loud.")
 }
+
+// Returns the rows of LISTENING that are gray and have a shaded edge, counted from its top one.
+fn washed_rows(trip: Trip) -> List<Int> {
+  var player = Player.aboard(trip)
+  frame = player.frame()
+  cells = readback.cells(frame)
+  [0, 1, 2, 3, 4, 5, 6, 7, 8].filter(
+    row => cells[4 + row][3].char == '▒' and readback.background(frame, 20, 4 + row) != paint.night
+  )
+}
+
+test "a short sprint's wash creeps down LISTENING without blinking" {
+  var sprint = voyage(:nursery_bank, 3, [(0, 270, 4), (10, 270, 10)], 11)
+  var steady = voyage(:nursery_bank, 3, [(0, 270, 4)], 11)
+  sprint.obey(:steer(Helm { course: 270, knots: 4 }))
+  while sprint.tick <= 20 * ticks_per_minute {
+    washed = washed_rows(sprint)
+    expect not washed.is_empty() and washed_rows(steady).is_empty()
+    if sprint.tick == 12 * ticks_per_minute { expect washed == [0] }
+    if sprint.tick == 14 * ticks_per_minute { expect washed == [1] }
+    sprint.advance()
+    steady.advance()
+  }
+}
