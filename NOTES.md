@@ -32,7 +32,8 @@
 ## Other rules
 - Every source has its own voice, which tells its species. So a marked contact is picked up again
   after any silence, and is never confused with another.
-- The display has no false dots. The boat's own propeller shows as a gray wash behind them.
+- The display has no false dots. The boat's own propeller shows as a gray wash behind them. Each row
+  shows the loudest that it was in the two minutes that the row's dots cover.
 - Nothing is heard from 20 km or more.
 - A bearing is collected only from the moment its streak is marked, so a voice that's marked while it's
   silent starts with none. The aid knows nothing else, not even how fast a whale can swim, so a distance

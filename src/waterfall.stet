@@ -70,8 +70,12 @@ fn x_of(degrees: F64, dots: Dots) -> Int {
 
 fn column_of(degrees: F64, dots: Dots) -> Int { left + x_of(degrees, dots) / 2 }
 
-// Returns how much the boat's own propeller whitened this row, from 0 to 1.
+// Returns how much the boat's own propeller whitened this row at its loudest, from 0 to 1.
 fn wash(trip: Trip, row: Int) -> F64 {
-  propeller = trip.din.get(trip.tick - row * ticks_per_row) else return 0.0
+  // A row covers the same ticks as its dots, so a wash stays behind the gap that it made.
+  end = (trip.tick / ticks_per_dot + 1) * ticks_per_dot - row * ticks_per_row
+  if end <= 0 { return 0.0 }
+  covered = trip.din[max(end - ticks_per_row, 0)..min(end, trip.din.size)]
+  propeller = covered.max_by(level => level) else panic("the row has a tick")
   ((propeller - trip.ocean.sea_noise - 4.0) / 30.0).clamp(0.0, 1.0)
 }
