@@ -520,3 +520,13 @@ test "a short sprint's wash creeps down LISTENING without blinking" {
     steady.advance()
   }
 }
+
+test "the briefing for Two Waters promises no more than its water does" {
+  var player = Player()
+  port = player.press("ey\r" + "\rey\r".repeat(3))
+  briefing = port.lines()[9..15].flat_map(line => line.pad_end(80).char_list()[35..])
+  words = briefing.map(char => "{char}").join("").words().list()
+  expect words.join(" ")
+    == "Two currents make two sound channels, one above the other. "
+      + "A whale that's faint in one may ring clear in the other."
+}
