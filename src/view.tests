@@ -1,12 +1,13 @@
 // A Session runs the view with no terminal.
 
 import ./advice
-import ./boat { Helm }
+import ./boat { Depth, Helm }
 import ./geometry { ticks_per_minute }
 import ./kit { Kit }
 import ./pay
 import ./readback { Cell }
 import ./sites { Site }
+import ./sonar { Trace }
 import ./station { Station }
 import ./trip { Trip }
 
@@ -529,4 +530,24 @@ test "the briefing for Two Waters promises no more than its water does" {
   expect words.join(" ")
     == "Two currents make two sound channels, one above the other. "
       + "A whale that's faint in one may ring clear in the other."
+}
+
+// Returns what's heard at Two Waters in half an hour, once the boat has had time to reach a depth.
+fn heard_in_two_waters(seed: Int, depth: Depth) -> List<Trace> {
+  var trip = Trip(:two_waters, seed, Kit {})
+  trip.obey(:steer(Helm { depth }))
+  for _ in 0..35 * ticks_per_minute { trip.advance() }
+  trip.logbook.traces.filter(heard => heard.bearing.tick > 5 * ticks_per_minute)
+}
+
+// Looks for a call that has three bars in the list here, and one at most there.
+fn is_clear_only(here: [Trace], there: [Trace]) -> Bool {
+  audible =
+    there.filter(heard => heard.strength >= 7.0).map(heard => (heard.voice, heard.bearing.tick))
+  here.any(heard => heard.strength >= 14.0 and not audible.has((heard.voice, heard.bearing.tick)))
+}
+
+test "in any season, a whale that's faint in one of Two Waters is clear in the other" (seed: u32) {
+  (upper, lower) = (heard_in_two_waters(seed, 90), heard_in_two_waters(seed, 340))
+  expect is_clear_only(upper, lower) or is_clear_only(lower, upper)
 }
