@@ -6,8 +6,6 @@
   could also wait for the newest bearings to agree with the older ones, at the cost of a later "firm".
 - Are hints of distance wanted? A streak's brightness shows its strength, and a recording's progress
   shows that the whale is within 600 m. Without them, only the aid would say anything of distance.
-- Two Waters' briefing says "No single depth will let you hear everything", but in 84 of 100 seasons
-  one depth hears every whale within an hour. Should the words change, or the water?
 
 ## What must always hold
 1. Every streak on my display comes from something in the water that was making a sound just then.

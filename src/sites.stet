@@ -19,7 +19,7 @@ pub table briefing(site: Site) -> Str {
   :glass_canyon => "The sun has heated the surface, which bends every sound downward. Sperm whales hunt in a cold tongue far below. Go down to them."
   :ice_edge     => "Meltwater lies on a warmer sea, so sound curves up and skips along under the surface. Bowheads keep to the top, and something larger swims beneath."
   :trade_lane   => "Fin whales cross a shipping lane, and nobody pays for a freighter. From here on whales change course, so drop old bearings when a fit goes bad."
-  :two_waters   => "Two currents make two sound channels, one above the other. No single depth will let you hear everything."
+  :two_waters   => "Two currents make two sound channels, one above the other. A whale that's faint in one may ring clear in the other."
   :gale_rise    => "A gale has stirred the sea deep and made it loud. Beaked whales chirp faintly near the bottom. It's the last trip of the season."
 }
 
