@@ -1,6 +1,8 @@
 // A Session runs the view with no terminal.
 
+import json
 import ./advice
+import ./app { Save }
 import ./boat { Depth, Helm }
 import ./geometry { ticks_per_minute }
 import ./kit { Kit }
@@ -550,4 +552,45 @@ fn is_clear_only(here: [Trace], there: [Trace]) -> Bool {
 test "in any season, a whale that's faint in one of Two Waters is clear in the other" (seed: u32) {
   (upper, lower) = (heard_in_two_waters(seed, 90), heard_in_two_waters(seed, 340))
   expect is_clear_only(upper, lower) or is_clear_only(lower, upper)
+}
+
+test "Enter doesn't restart a trip, and 1 doesn't leave its replay" {
+  var player = Player.aboard(voyage(:nursery_bank, 3, [(0, 270, 4)], 10))
+  expect player.press("\r").contains("Battery 2:50")
+  expect player.press("ey1").contains("REPLAY") and player.app.season == App(1).season
+}
+
+// Expects that the game went on from where it was. A trip keeps its orders and its time, and a
+// replay keeps its trip until that's paid for.
+fn expect_to_follow(before: App, after: App) {
+  (was, now) = (before.save(), after.save())
+  earlier = was.journal else return
+  if before.scene is :surfaced(replay) and now.journal is none {
+    expect now.season.grants == was.season.grants + [replay.earnings()]
+    expect now.season.kit == was.season.kit and now.season.seed == was.season.seed
+    return
+  }
+
+  later = now.journal else panic("the trip was dropped")
+  expect now.season == was.season and later.tick >= earlier.tick
+  expect later.entries.first_items(earlier.entries.size) == earlier.entries
+  if before.scene is :surfaced(_) { expect after.scene is :surfaced(_) and later == earlier }
+}
+
+test "no key restarts or drops a trip, or leaves its replay unpaid" {
+  // It's the third trip, with funds for any purchase.
+  var player = Player()
+  player.app = App.resume(json.decode_saved<Save>(`{"season":{"seed":1,"grants":[4000,4000]}}`))
+  _ = player.screen()
+  _ = player.press("\rmd4")
+  _ = player.wait(10)
+  expect player.press("l").contains("Battery 2:55")
+  _ = player.press(each("", " ", "?", "e", "ey", "ey?"))
+  for event in player.session.active_events() {
+    var pressed = Player { app: player.app, session: ui.Session.new((80, 24)) }
+    _ = pressed.screen()
+    pressed.session.send_event(event)
+    _ = pressed.wait(1)
+    expect_to_follow(player.app, pressed.app)
+  }
 }
