@@ -26,6 +26,29 @@ pub type App {
 
 pub fn App.new(seed: u32) -> App { App { season: Season(seed) } }
 
+// A trip under way is never restarted or dropped, and a replay is left only by collecting its pay.
+pub spec fn App.follows(self, before: App) -> Bool {
+  match (before.scene, @scene) {
+    (:in_port(_), _) => @is_on_due_trip()
+    (:below(was), :below(now)) => now.trip.continues(was.trip) and @season == before.season
+    (:below(was), :surfaced(now)) => now.trip.continues(was.trip) and @season == before.season
+    (:surfaced(was), :surfaced(now)) => identical(now.trip, was.trip) and @season == before.season
+    (:surfaced(was), :in_port(_)) => if before.is_on_due_trip() {
+      pay.earnings(was.trip) is some(earned) and @season.grants == before.season.grants + [earned]
+    }
+    (:below(_), :in_port(_)) | (:surfaced(_), :below(_)) => false
+  }
+}
+
+// Any trip that it has is the season's next, which is the only one that can be paid.
+spec fn App.is_on_due_trip(self) -> Bool {
+  match @scene {
+    :in_port(_) => true
+    :below(station) => Int(station.trip.site) == @season.grants.size
+    :surfaced(replay) => Int(replay.trip.site) == @season.grants.size
+  }
+}
+
 // What's kept between runs. There's a journal from the dive until the pay is collected, so the pay
 // and the end of the trip are always saved together.
 pub data Save { season: Season, journal: Journal? = none }
@@ -53,7 +76,7 @@ pub fn App.save(self) -> Save {
 
 // A trip that was under way comes back paused.
 pub fn App.resume(save: Save) -> App {
-  claim if succeeds { result.season == save.season }
+  claim if succeeds { result.season == save.season and result.is_on_due_trip() }
   claim succeeds == (save.journal is none or save.season.grants.size < 6)
 
   var app = App { season: save.season }
@@ -83,6 +106,8 @@ pub fn App.on_beat(edit self) {
 }
 
 pub fn App.buy(edit self, gear: Gear) {
+  proved require @scene is :in_port(_)
+
   @season.buy(gear) catch refusal {
     @scene = :in_port(match refusal {
       :already_best => "There's nothing better to buy."
@@ -95,7 +120,11 @@ pub fn App.buy(edit self, gear: Gear) {
   @scene = :in_port("{gear.title} upgraded.")
 }
 
-pub fn App.dive(edit self) { @scene = :below(Station(@next_trip() else return)) }
+pub fn App.dive(edit self) {
+  proved require @scene is :in_port(_)
+
+  @scene = :below(Station(@next_trip() else return))
+}
 
 pub fn App.surface_if_over(edit self) {
   if @scene is :below(station) and Replay.of(station.trip) is some(replay) {

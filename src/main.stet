@@ -89,6 +89,7 @@ fn handle_quit_keys(file: Path, edit state: State) {
 // This runs again after every key or timer, and only its last run is painted.
 fn show(file: Path, edit state: State) {
   claim never uses ui.quit except [handle_quit_keys]
+  claim state.app.follows((old state).app)
 
   // However a trip ends, it's saved in that same run, or else there's a warning to paint.
   claim if (old state).app.scene is :below(_) and state.app.scene is :surfaced(_) {

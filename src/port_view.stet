@@ -23,6 +23,8 @@ const keys = [("Enter", "dive"), ("1-3", "buy"), ("?", "how to play"), ("q", "qu
 const final_keys = [("n", "start a new season"), ("q", "quit")]
 
 pub fn handle_keys(edit app: App) {
+  proved require app.scene is :in_port(_)
+
   if app.season.next_site() is none {
     if ui.is_pressed(:char('n')) { app.start_next_season() }
     return

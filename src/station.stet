@@ -50,10 +50,14 @@ pub fn Station.new(take trip: Trip) -> Station {
 fn fit_for(logbook: Logbook, voice: Voice?) -> Fit? { fit.solve(logbook.collected(try voice)) }
 
 pub fn Station.on_beat(edit self) {
+  claim @trip.continues(old @trip)
+
   if @is_paused or @is_asking { return }
   heard_before = @trip.logbook.traces.size
   @progress += @pace.rate
   while @progress >= progress_per_tick {
+    invariant @trip.continues(old @trip)
+
     @progress -= progress_per_tick
     @trip.advance()
   }

@@ -26,6 +26,8 @@ const keys = [
 const question_keys = [("y", "surface"), ("n", "stay below")]
 
 pub fn handle_keys(edit station: Station) {
+  claim station.trip.continues((old station).trip)
+
   if station.is_asking {
     if ui.is_pressed(:char('y')) { station.surface() }
     if ui.is_pressed(:char('n')) or ui.is_pressed(:escape) { station.is_asking = false }

@@ -61,6 +61,15 @@ pub fn Trip.new(site: Site, seed: Int, kit: Kit) -> Trip {
 
 pub fn Trip.journal(self) -> Journal { Journal { tick: @tick, entries: @entries } }
 
+// It's that same trip, no earlier, and with all the orders that it had.
+pub spec fn Trip.continues(self, earlier: Trip) -> Bool {
+  @site == earlier.site
+    and @kit == earlier.kit
+    and @tick >= earlier.tick
+    and @entries.size >= earlier.entries.size
+    and identical(@entries[..earlier.entries.size], earlier.entries)
+}
+
 // Gives a new trip the same orders at the same times as the one that wrote the journal.
 pub fn Trip.catch_up(edit self, journal: Journal) {
   for entry in journal.entries {

@@ -19,6 +19,8 @@ const quit_keys = [("y", "quit anyway"), ("q", "try to save again"), ("n", "go b
 // A `warning` that isn't empty is shown over any screen. The keys for quitting are the caller's,
 // since they save.
 pub fn show(edit app: App, warning: Str = "") {
+  claim app.follows(old app)
+
   ui.with_size((columns, rows) => {
     // Time stands still while the player can't see.
     if columns < min_columns or rows < min_rows {
@@ -47,6 +49,8 @@ fn handle_events(edit app: App) {
 }
 
 fn handle_keys(edit app: App) {
+  claim app.follows(old app)
+
   match edit app.scene {
     :in_port(_) => port_view.handle_keys(edit app)
     :below(current) => station_view.handle_keys(edit current)
