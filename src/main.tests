@@ -444,6 +444,22 @@ test "whatever fails, q either saves the play or asks" with scenarios {
   )
 }
 
+test "a beat that falls due while q is saving can't add play that's then lost" with scenarios {
+  scenarios.run(main, autostart: false, () => {
+    game = start()
+    press(game, "\r4", "×300")
+    scenarios.main_host().edit_disk(disk => _ = disk.stall("game"))
+    game.type_text("q")
+    _ = tasks.sleep(1s)
+    simulate(only: [:error], () => {
+      scenarios.main_host().edit_disk(disk => _ = disk.stall(none))
+      _ = game.wait_for_exit(1s)
+    })
+
+    expect game.exit_code() == 0 or (game.exit_code() is none and screen(game).contains(question))
+  })
+}
+
 test "whatever fails while it's saving, the season is the old one or the new one" with scenarios {
   old_save = `{"season":{"seed":1,"grants":[5000]}}`
   scenarios.run(main, autostart: false, files: [(file, old_save)], () => {
