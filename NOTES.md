@@ -1,11 +1,7 @@
 # Notes
 
 ## Open questions
-- Should "firm" be harder to get where whales turn? Of the fits whose bearings span a turn or a flight,
-  about 1 in 12 says "firm" with the whale outside its range. POOR FIT's limit is settled, but the aid
-  could also wait for the newest bearings to agree with the older ones, at the cost of a later "firm".
-- Are hints of distance wanted? A streak's brightness shows its strength, and a recording's progress
-  shows that the whale is within 600 m. Without them, only the aid would say anything of distance.
+None.
 
 ## What must always hold
 1. Every streak on my display comes from something in the water that was making a sound just then.
@@ -26,12 +22,14 @@
 12. A distance that's over three minutes old is always shown with its age.
 13. Once I've seen a trip's replay, no key or crash lets me play that trip again, unless I was told "Not
     saved".
+14. A trip under way is never restarted or dropped, and a replay is left only by collecting its pay.
 
 ## Other rules
 - Every source has its own voice, which tells its species. So a marked contact is picked up again
   after any silence, and is never confused with another.
 - The display has no false dots. The boat's own propeller shows as a gray wash behind them. Each row
   shows the loudest that it was in the two minutes that the row's dots cover.
+- A streak's brightness shows its strength. That and a recording's progress may hint at distance.
 - Nothing is heard from 20 km or more.
 - A bearing is collected only from the moment its streak is marked, so a voice that's marked while it's
   silent starts with none. The aid knows nothing else, not even how fast a whale can swim, so a distance
@@ -75,4 +73,5 @@
   the simulation changes a trip that was saved under way.
 - `--seed` is ignored if the folder already has a season, even one with no dive yet. Each later season
   uses the next seed, and starts with no funds or equipment.
-- A save that can't be read is left alone, and the game doesn't start.
+- A save that can't be read is left alone, and the game doesn't start. Nothing stops a player from
+  copying a save, or editing it into another that can be read.
