@@ -1,4 +1,5 @@
 import ./boat { Course, Helm }
+import ./kit { Kit }
 import ./readback
 import ./voyages { after, stages }
 
@@ -116,12 +117,24 @@ test "any distance that's over three minutes old is shown with its age" (
   course: Course,
   rungs: i8,
 ) {
-  // The first voice fades as the boat dives and speeds up. The second is never marked.
-  var trip = after(seed, [(Helm {}, 5)]).trip
-  trip.obey(:steer(Helm { course, knots: 10, depth: 300 }))
+  expect_dated_as_it_fades(seed, course, rungs)
+}
+
+test "so is one for a voice that's first heard after the dive" {
+  expect_dated_as_it_fades(224, 0, 0)
+}
+
+// The first voice fades as the boat dives and speeds up. The second is never marked.
+fn expect_dated_as_it_fades(seed: Int, course: Course, rungs: Int) {
+  var trip = Trip(:nursery_bank, seed, Kit {})
   while not trip.is_over {
+    if trip.logbook.contacts.is_empty() and trip.logbook.voices.first() is some(voice) {
+      trip.obey(:mark(voice))
+    }
+
+    if trip.tick == 30 { trip.obey(:steer(Helm { course, knots: 10, depth: 300 })) }
     trip.advance()
-    if trip.tick > 72 and trip.tick % 200 != 0 { continue }
+    if not (30 < trip.tick <= 72 or trip.tick % 200 == 0) { continue }
     var station = Station(trip)
     expect_dated(station)
     station.slide_guess(rungs)
