@@ -23,6 +23,10 @@ None.
 13. Once I've seen a trip's replay, no key or crash lets me play that trip again, unless I was told "Not
     saved".
 14. A trip under way is never restarted or dropped, and a replay is left only by collecting its pay.
+15. Until the trip is over, DEPTHS shows only what I heard and did, and the water. It never reveals where
+    a source is, or whether an unheard one was calling.
+16. DEPTHS' picture for a depth agrees with what I'd hear and disturb there.
+17. Looking at DEPTHS changes nothing about the trip. Only Enter gives an order.
 
 ## Other rules
 - Every source has its own voice, which tells its species. So a marked contact is picked up again
@@ -64,8 +68,17 @@ None.
 - A whale is disturbed after 40 seconds of a loud propeller, or of a boat under power within 150 m. It
   cries out, and flees in silence for 15 minutes. If the cry isn't heard, the player learns of it only
   in the replay. A recording that was made before doesn't pay either.
-- The clock stops for the help page, for the questions before surfacing and quitting, and in a terminal
-  that's too small.
+- On DEPTHS, the three minutes for a "–" run from when the boat was first drifting on that row, or from
+  the voice's last calm call there if that's later. A cry doesn't restart them. They count even before
+  the voice was first heard. A "–" starts to age only when the boat leaves the row or goes over 2 knots.
+- A dimmed cell can have the ★. A cell's loudness is its newest call's, so a ★ can move or be lost.
+- A faded voice's advice names its ★'s depth, unless it has none or that's the boat's row.
+- A row of DEPTHS' picture is the water within 10 m of its depth, so the picture runs from 10 to 430 m.
+  The ◆ is on the nearest row, which for a freighter is the top one. Its distance is over the ground.
+- In the replay, DEPTHS' ordered speed includes any order that was given at that very time. "Drowned"
+  goes by the noise at 0 knots, with that trip's propeller. Closing the page leaves the replay paused.
+- The clock stops for the help page and DEPTHS, for the questions before surfacing and quitting, and in
+  a terminal that's too small.
 - "Not saved. Quit anyway?" stays until it's answered, even if an autosave works meanwhile. `q` doesn't
   ask if nothing has changed since the last save. A failed save's warning moves up a row for a question.
 - A trip's pay is collected on leaving its replay. A crash loses at most the last two seconds of play.
