@@ -3,7 +3,7 @@
 //
 // Everything follows from the site, the seed, the kit and the orders.
 import random { Rng }
-import ./boat { Boat, Helm, propeller_noise }
+import ./boat { Boat, Helm, Knots, propeller_noise }
 import ./geometry { Point, Track }
 import ./kit { Kit }
 import ./logbook { Logbook }
@@ -37,8 +37,9 @@ pub type Trip {
   pub readonly tick: Size = 0,
   pub readonly is_over: Bool = false,
   pub readonly boat: Boat = Boat {},
-  // Where the boat was at each tick, and how loud its propeller was.
+  // Where the boat was at each tick, what it was really doing, and how loud its propeller was.
   pub readonly wake: List<Point> = [Point {}],
+  pub readonly helms: List<Helm> = [Helm {}],
   pub readonly din: List<F64> = [],
   pub readonly logbook: Logbook = Logbook(),
   entries: List<Entry> = [],
@@ -98,7 +99,12 @@ pub fn Trip.truth(self) -> List<Truth>? {
 
 pub fn Trip.propeller(self) -> F64 { propeller_noise(@boat.actual.knots, @kit.quieting()) }
 
-pub fn Trip.noise(self) -> F64 { sound.together(@ocean.sea_noise, @propeller()) }
+pub fn Trip.noise(self) -> F64 { @noise_at(@boat.actual.knots) }
+
+// Returns all that masks a sound when the boat is doing this speed.
+pub fn Trip.noise_at(self, knots: Knots) -> F64 {
+  sound.together(@ocean.sea_noise, propeller_noise(knots, @kit.quieting()))
+}
 
 // Returns how many ticks of a close recording there are of this voice.
 pub fn Trip.recorded_ticks(self, voice: Voice) -> Int { @recorded.get(voice) else 0 }
@@ -112,7 +118,7 @@ pub fn Trip.has_recorded(self, voice: Voice) -> Bool {
 
 // Nothing that the crew can ask of a trip under way depends on its sources, or on the noise to
 // come.
-pub proof fn gives_nothing_away(trip: Trip, other: Trip, voice: Voice) {
+pub proof fn gives_nothing_away(trip: Trip, other: Trip, voice: Voice, knots: Knots) {
   require not trip.is_over
 
   claim {
@@ -121,6 +127,7 @@ pub proof fn gives_nothing_away(trip: Trip, other: Trip, voice: Voice) {
       and identical(twin.journal(), trip.journal())
       and identical(twin.propeller(), trip.propeller())
       and identical(twin.noise(), trip.noise())
+      and identical(twin.noise_at(knots), trip.noise_at(knots))
       and twin.recorded_ticks(voice) == trip.recorded_ticks(voice)
       and twin.has_recorded(voice) == trip.has_recorded(voice)
   }
@@ -177,6 +184,7 @@ pub fn Trip.advance(edit self) {
   @tick += 1
   @boat.advance()
   @wake.push(@boat.position)
+  @helms.push(@boat.actual)
   if @field.depth != @boat.actual.depth { @field = Field(@ocean, @boat.actual.depth) }
 
   propeller = @propeller()
