@@ -1,5 +1,6 @@
 // The line of coaching under the panels. It goes by what the crew knows, so it gives nothing away.
 import ./geometry { ticks_per_minute }
+import ./soundings { Row }
 import ./sources { Voice }
 import ./station { Station }
 import ./trip { Trip }
@@ -13,7 +14,7 @@ pub table Advice | is_urgent: Bool | text: Str {
   search         | false           | "Nothing heard. Try other depths: WATER shows where you can hear from each."
   mark           | false           | "Press m to mark this voice and collect its bearings. Tab picks another."
   not_whale      | false           | "That's a ship, and nobody pays for those. Tab picks another voice."
-  lost           | false           | "It has faded. Slow down, or try the depth where you heard it best."
+  lost           | false           | "It has faded. Slow down, or press v to choose another depth."
   hold           | false           | "Hold your course for ten minutes, best across the bearing. 3 speeds the clock."
   turn           | false           | "Many distances fit. Turn sharply, at 4 knots or more, and hold the new course."
   poor_fit       | false           | "No straight track fits, so it may have turned. x drops the old bearings."
@@ -37,6 +38,20 @@ pub fn for_station(station: Station) -> Advice {
 
   if trip.boat.ordered.knots >= noisy_knots { return :too_fast }
   for_voice(station, station.selected else return :search)
+}
+
+// Returns the words for this advice. For a faded voice, they name a better depth if one is known.
+pub fn Advice.words(self, station: Station) -> Text {
+  if self is :lost and station.selected is some(voice) and better_row(station.trip, voice) is some(row) {
+    return "It has faded. Slow down, or try {row} m, where you heard it best."
+  }
+
+  @text
+}
+
+fn better_row(trip: Trip, voice: Voice) -> Row? {
+  best = try soundings.best_row(soundings.column(trip, voice, trip.tick))
+  if best == soundings.row_of(trip.boat.actual.depth) { none } else { best }
 }
 
 fn for_voice(station: Station, voice: Voice) -> Advice {

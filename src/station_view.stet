@@ -93,7 +93,7 @@ pub fn draw(edit frame: Frame, station: Station) {
   frame.put(
     1,
     frame.rows - 2,
-    tip.text,
+    tip.words(station),
     paint.ink(if tip.is_urgent { paint.red } else { paint.sea }),
   )
   paint.key_row(edit frame, keys)

@@ -12,6 +12,7 @@ import ./sites { Site }
 import ./sonar { Trace }
 import ./station { Station }
 import ./trip { Trip }
+import ./voyages
 
 const up = "\x1b[A"
 const down = "\x1b[B"
@@ -593,4 +594,38 @@ test "no key restarts or drops a trip, or leaves its replay unpaid" {
     _ = pressed.wait(1)
     expect_to_follow(player.app, pressed.app)
   }
+}
+
+const choose_another = "It has faded. Slow down, or press v to choose another depth."
+
+test "a faded voice's advice names the depth where it was heard best" {
+  expect screen_of(voyages.dive(15))
+    .contains("It has faded. Slow down, or try 80 m, where you heard it best.")
+}
+
+test "it doesn't name the boat's own row" {
+  var trip = voyages.run(6, 20)
+  trip.obey(:steer(Helm { course: 270, knots: 6, depth: 80 }))
+  for depth in [60, 70, 80] {
+    var player = Player.aboard(trip)
+    _ = player.screen()
+    expect trip.boat.actual.depth == depth
+    expect player.press("\tm").contains(if depth < 80 { choose_another } else { "or try 60 m," })
+    trip.advance()
+  }
+}
+
+test "nor a depth for a voice that has no bars left" {
+  // The second humpback is heard at 60 m, and is out of reach when the boat stops to listen.
+  orders = [
+    (0, Helm { course: 270 }),
+    (10, Helm { course: 270, knots: 6 }),
+    (100, Helm { knots: 0 }),
+  ]
+  var trip = voyages.ordering(:nursery_bank, orders, 105)
+  trip.obey(:steer(Helm { knots: 0, depth: 200 }))
+  for _ in 0..14 { trip.advance() }
+  var player = Player.aboard(trip)
+  _ = player.screen()
+  expect player.press("\tm").contains(choose_another)
 }
