@@ -42,7 +42,9 @@ pub fn for_station(station: Station) -> Advice {
 
 // Returns the words for this advice. For a faded voice, they name a better depth if one is known.
 pub fn Advice.words(self, station: Station) -> Text {
-  if self is :lost and station.selected is some(voice) and better_row(station.trip, voice) is some(row) {
+  if self is :lost
+      and station.selected is some(voice)
+      and better_row(station.trip, voice) is some(row) {
     return "It has faded. Slow down, or try {row} m, where you heard it best."
   }
 

@@ -2,61 +2,114 @@
 // from and where the propeller would disturb a whale. It's drawn from the Field that the sonar
 // uses.
 import extra/tui { Color, Frame, Style }
-import ./boat { Helm, propeller_noise }
+import ./boat { Boat, Depth, Helm, propeller_noise }
 import ./ocean { Ocean, floor_depth }
-import ./paint { Dots, ink }
-import ./sound { max_range }
+import ./paint { Area, Dots, ink }
+import ./sound { Field, max_range }
 import ./sources { Species, is_disturbing }
 import ./trip { Trip }
 
-// The room for the depths, and for the profile after them.
+// The room for WATER's depths.
 const label_columns = 4
+
+// A picture has the profile, a column for the boat, and then the water around it.
 const profile_columns = 8
-const reach_left = label_columns + profile_columns + 1
+const reach_left = profile_columns + 1
 
 const cold = Color.rgb(90, 140, 255)
 const warm = Color.rgb(255, 150, 70)
 const barely_heard = Color.rgb(28, 78, 118)
 const water = paint.mix(paint.night, barely_heard, 0.12)
 
-// Shows how well a call of this species would be heard.
-pub fn draw(edit frame: Frame, trip: Trip, species: Species) {
-  paint.heading(edit frame, "WATER", [
+// The boat that a picture is drawn for. `noise` goes by its actual speed. `helm` has the ordered
+// speed if that's higher, so that the red is shown while there's still time to think again.
+pub type Vantage { ocean: Ocean, field: Field, helm: Helm, quieting: Int, noise: F64 }
+
+fn Vantage.new(trip: Trip, boat: Boat, depth: Depth, field: Field) -> Vantage {
+  Vantage {
+    ocean: trip.ocean,
+    field,
+    helm: Helm { knots: max(boat.actual.knots, boat.ordered.knots), depth },
+    quieting: trip.kit.quieting(),
+    noise: trip.noise_at(boat.actual.knots),
+  }
+}
+
+fn Vantage.of(trip: Trip) -> Vantage {
+  Vantage(trip, trip.boat, trip.boat.actual.depth, trip.field)
+}
+
+// Returns the vantage that a boat with these speeds would have at another depth.
+pub fn Vantage.at(trip: Trip, boat: Boat, depth: Depth) -> Vantage {
+  Vantage(trip, boat, depth, Field(trip.ocean, depth))
+}
+
+// The water that a picture takes in, in meters down, and the rows that it has for that.
+pub data Section { top: Int, bottom: Int, rows: Size }
+
+// Returns the row that has this depth, or else the nearest.
+pub fn Section.row_at(self, depth: F64) -> Int {
+  ((depth - F64(@top)) * F64(@rows) / F64(@bottom - @top)).to_int_clamped(0, @rows - 1)
+}
+
+fn Section.depth_at(self, y: Int, dots: Dots) -> F64 {
+  F64(@top) + (F64(y) + 0.5) * F64(@bottom - @top) / F64(dots.height)
+}
+
+pub fn legend(species: Species) -> List<(Text, Color)> {
+  [
     ("⣿", paint.sea),
     (" {species.sound} heard  ", paint.quiet),
     ("⢕", paint.red),
     (" you disturb ", paint.quiet),
-  ])
+  ]
+}
 
-  rows = frame.rows - 2
-  draw_profile(edit frame, trip.ocean, rows)
-  draw_reach(edit frame, trip, species, rows)
+// Shows how well a call of this species would be heard.
+pub fn draw(edit frame: Frame, trip: Trip, species: Species) {
+  paint.heading(edit frame, "WATER", legend(species))
+  section = Section { top: 0, bottom: floor_depth, rows: frame.rows - 2 }
+  picture = Area {
+    column: label_columns,
+    row: 1,
+    columns: frame.columns - label_columns,
+    rows: frame.rows - 1,
+  }
+
+  paint.within(
+    edit frame,
+    picture,
+    (edit panel) => draw_picture(edit panel, Vantage.of(trip), species, section),
+  )
   for mark in 0..floor_depth by 100 {
-    frame.put(0, 1 + mark * rows / floor_depth, "{mark}".pad_start(3), ink(paint.quiet))
+    frame.put(0, 1 + section.row_at(F64(mark)), "{mark}".pad_start(3), ink(paint.quiet))
   }
 
   depth = trip.boat.actual.depth
-  boat_row = 1 + depth * rows / floor_depth
-  frame.put(0, boat_row, "{depth}".pad_start(3), paint.bold(paint.plain))
-  frame.put(reach_left - 1, boat_row, "►", paint.bold(paint.plain))
-
-  // The nearest whales that are disturbed can be too near for any dot to show.
-  if not warning_helm(trip).is_drifting() {
-    frame.put(reach_left, boat_row, "⢕", Style { color: paint.red, background: water })
-  }
-
+  frame.put(0, 1 + section.row_at(F64(depth)), "{depth}".pad_start(3), paint.bold(paint.plain))
   frame.put(2, frame.rows - 1, "m", ink(paint.quiet))
 }
 
-fn depth_at(y: Int, dots: Dots) -> F64 { (F64(y) + 0.5) * F64(floor_depth) / F64(dots.height) }
+// Draws on the section's rows, and puts the scales on the one below them.
+pub fn draw_picture(edit frame: Frame, vantage: Vantage, species: Species, section: Section) {
+  draw_profile(edit frame, vantage.ocean, section)
+  draw_reach(edit frame, vantage, species, section)
+  boat_row = section.row_at(F64(vantage.helm.depth))
+  frame.put(reach_left - 1, boat_row, "►", paint.bold(paint.plain))
 
-fn draw_profile(edit frame: Frame, ocean: Ocean, rows: Size) {
+  // The nearest whales that are disturbed can be too near for any dot to show.
+  if not vantage.helm.is_drifting() {
+    frame.put(reach_left, boat_row, "⢕", Style { color: paint.red, background: water })
+  }
+}
+
+fn draw_profile(edit frame: Frame, ocean: Ocean, section: Section) {
   temperatures = ocean.readings.map(reading => reading.celsius)
   coldest = temperatures.min_by(celsius => celsius) else panic("an ocean has readings")
   warmest = temperatures.max_by(celsius => celsius) else panic("an ocean has readings")
-  var dots = Dots(profile_columns, rows), previous: Int? = none
+  var dots = Dots(profile_columns, section.rows), previous: Int? = none
   for y in 0..dots.height {
-    warmth = (ocean.celsius_at(depth_at(y, dots)) - coldest) / (warmest - coldest)
+    warmth = (ocean.celsius_at(section.depth_at(y, dots)) - coldest) / (warmest - coldest)
     x = (warmth * F64(dots.width)).to_int_clamped(0, dots.width - 1)
     from = previous else x
     for joined in min(from, x)..=max(from, x) {
@@ -66,52 +119,42 @@ fn draw_profile(edit frame: Frame, ocean: Ocean, rows: Size) {
     previous = x
   }
 
-  dots.show(edit frame, label_columns, 1, _ => paint.night)
-  frame.put(
-    label_columns,
-    frame.rows - 1,
-    "{warmest.to_fixed(0)}°".pad_start(profile_columns),
-    ink(warm),
-  )
-  frame.put(label_columns, frame.rows - 1, "{coldest.to_fixed(0)}°", ink(cold))
+  dots.show(edit frame, 0, 0, _ => paint.night)
+  frame.put(0, section.rows, "{warmest.to_fixed(0)}°".pad_start(profile_columns), ink(warm))
+  frame.put(0, section.rows, "{coldest.to_fixed(0)}°", ink(cold))
 }
 
-fn draw_reach(edit frame: Frame, trip: Trip, species: Species, rows: Size) {
-  var dots = Dots(frame.columns - reach_left - 1, rows)
+fn draw_reach(edit frame: Frame, vantage: Vantage, species: Species, section: Section) {
+  var dots = Dots(frame.columns - reach_left - 1, section.rows)
 
   // This goes from far to near, so that the red by the boat colors its whole character.
   for x in reverse 0..dots.width {
     range = (F64(x) + 0.5) * F64(max_range) / F64(dots.width)
     for y in 0..dots.height {
-      color = color_at(trip, species, range, depth_at(y, dots)) else continue
+      color = color_at(vantage, species, range, section.depth_at(y, dots)) else continue
 
       // The red is checkered, so that it stands out on a terminal without colors too.
       if color != paint.red or (x + y) % 2 == 0 { dots.plot(x, y, color) }
     }
   }
 
-  dots.show(edit frame, reach_left, 1, _ => water)
+  dots.show(edit frame, reach_left, 0, _ => water)
   for km in 0..max_range / 1000 by 5 {
     column = reach_left + km * 1000 * dots.width / max_range / 2
-    frame.put(column, frame.rows - 1, if km == 15 { "15 km" } else { "{km}" }, ink(paint.quiet))
+    frame.put(column, section.rows, if km == 15 { "15 km" } else { "{km}" }, ink(paint.quiet))
   }
-}
-
-// The red is shown as soon as more speed is ordered, so that there's time to think again.
-fn warning_helm(trip: Trip) -> Helm {
-  Helm { ..trip.boat.actual, knots: max(trip.boat.actual.knots, trip.boat.ordered.knots) }
 }
 
 // Returns none for a place that's out of hearing both ways.
-fn color_at(trip: Trip, species: Species, range: F64, depth: F64) -> Color? {
-  loss = trip.field.loss(range, depth)
-  helm = warning_helm(trip)
+fn color_at(vantage: Vantage, species: Species, range: F64, depth: F64) -> Color? {
+  loss = vantage.field.loss(range, depth)
+  helm = vantage.helm
   distance = range.hypot(depth - F64(helm.depth))
-  if is_disturbing(helm, propeller_noise(helm.knots, trip.kit.quieting()), distance, loss) {
+  if is_disturbing(helm, propeller_noise(helm.knots, vantage.quieting), distance, loss) {
     return paint.red
   }
 
-  strength = species.level - loss - trip.noise()
+  strength = species.level - loss - vantage.noise
   if strength < 0.0 { return none }
   paint.mix(barely_heard, paint.sea, strength / 20.0)
 }

@@ -30,22 +30,24 @@ test "the picture is lit just where the sonar would hear a call" (
       is_alarm: false,
     }
 
-    color = color_at(trip, species, call.position.east, call.depth)
+    color = color_at(Vantage.of(trip), species, call.position.east, call.depth)
     is_heard = not sonar.listen([call], listener, trip.field, edit rng).is_empty()
     expect color == paint.red or is_heard == (color is not none)
   }
 }
 
 test "the warm layer is lit from inside it, and dark from below" {
-  expect color_at(settled(:nursery_bank, 1, Helm {}), :humpback, 8000.0, 40.0) is not none
-  expect color_at(settled(:nursery_bank, 1, Helm { depth: 240 }), :humpback, 8000.0, 40.0) is none
+  inside = Vantage.of(settled(:nursery_bank, 1, Helm {}))
+  below = Vantage.of(settled(:nursery_bank, 1, Helm { depth: 240 }))
+  expect color_at(inside, :humpback, 8000.0, 40.0) is not none
+  expect color_at(below, :humpback, 8000.0, 40.0) is none
 }
 
 test "ordering a sprint turns the water red at once" {
   var trip = settled(:nursery_bank, 1, Helm {})
-  expect color_at(trip, :humpback, 3000.0, 40.0) != paint.red
+  expect color_at(Vantage.of(trip), :humpback, 3000.0, 40.0) != paint.red
   trip.obey(:steer(Helm { knots: 12 }))
-  expect color_at(trip, :humpback, 3000.0, 40.0) == paint.red
+  expect color_at(Vantage.of(trip), :humpback, 3000.0, 40.0) == paint.red
 }
 
 test "the profile is labeled with this ocean's temperatures" {
@@ -56,8 +58,8 @@ test "the profile is labeled with this ocean's temperatures" {
 
 test "a slow boat crowds only what's near its own depth" {
   trip = settled(:nursery_bank, 1, Helm {})
-  expect color_at(trip, :humpback, 100.0, 60.0) == paint.red
-  expect color_at(trip, :humpback, 100.0, 400.0) != paint.red
+  expect color_at(Vantage.of(trip), :humpback, 100.0, 60.0) == paint.red
+  expect color_at(Vantage.of(trip), :humpback, 100.0, 400.0) != paint.red
 }
 
 fn drawn(trip: Trip, species: Species, size: (Int, Int)) -> Frame {
@@ -174,4 +176,21 @@ test "there's red beside the boat whenever it's under power, and none otherwise"
       }
     }
   }
+}
+
+test "the picture for another depth is the one that the boat has once it's there" (
+  site: Site,
+  species: Species,
+  here: Helm,
+  depth: boat.Depth,
+  ordered: boat.Knots,
+) {
+  var before = settled(site, 1, here), after = settled(site, 1, Helm { ..here, depth })
+  before.obey(:steer(Helm { knots: ordered }))
+  after.obey(:steer(Helm { knots: ordered }))
+  var foreseen = Frame.new((35, 8)), seen = Frame.new((35, 8))
+  section = Section { top: 0, bottom: floor_depth, rows: 7 }
+  draw_picture(edit foreseen, Vantage.at(before, before.boat, depth), species, section)
+  draw_picture(edit seen, Vantage.of(after), species, section)
+  expect foreseen.runs() == seen.runs()
 }
