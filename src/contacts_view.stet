@@ -55,11 +55,10 @@ fn distance_text(meters: F64) -> Text {
 
 fn draw_voice(edit frame: Frame, row: Int, trip: Trip, voice: Voice, is_selected: Bool) {
   heard = trip.logbook.latest(voice) else panic("a listed voice has been heard")
-  bars = ["▂", "▂▄", "▂▄▆", "▂▄▆█"][(heard.strength / 7.0).to_int_clamped(0, 3)]
   signal: (Text, Color) = if minutes_lost(trip, voice) is some(minutes) {
     ("{minutes}min".pad_end(7), paint.quiet)
   } else {
-    (bars.pad_end(7), paint.green)
+    (paint.bars(heard.strength).pad_end(7), paint.green)
   }
 
   color = if is_selected { paint.amber } else { paint.plain }

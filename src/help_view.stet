@@ -5,6 +5,7 @@ import ./paint { ink }
 const steps = [
   ("Listen", "Each streak is a voice. It gives a direction, and never a distance."),
   ("Dive", "Layers bend sound. WATER shows where you can hear from your depth."),
+  ("", "DEPTHS shows where you heard each voice: ★ loudest, – not in 3 minutes."),
   ("Fit", "Mark a voice, hold a course for ten minutes, then turn and hold again."),
   ("", "The violet bars are the distances that fit. Turning narrows them."),
   ("Log", "A track within 150 m earns $1,500, and one 1.5 km off earns nothing."),
@@ -16,6 +17,7 @@ const steps = [
 const boat_keys = [
   ("← → a d", "turn 15°"),
   ("↑ ↓", "rise or dive 20 m"),
+  ("v", "open the DEPTHS page"),
   ("w s", "faster or slower"),
   ("1 2 3 4", "speed of the clock"),
   ("Space", "pause"),

@@ -7,6 +7,7 @@ import server/scenarios {
   HostProcess, becomes_true, read_file, run_command, start_command, write_file,
 }
 import ./boat { Helm }
+import ./readback
 import ./voyages
 
 const file = "game/season.json"
@@ -478,5 +479,32 @@ test "it says so if there's no terminal" with scenarios {
   scenarios.run(main, autostart: false, () => {
     ran = run_command("--folder game")
     expect ran.exit_code == 1 and ran.stderr.contains("can't use the terminal")
+  })
+}
+
+test "a save from before DEPTHS has its page filled in, and q there keeps it" with scenarios {
+  old_save = `{"season":{"seed":3,"grants":[0,0,0,0]},"journal":{"tick":90,"entries":[`
+    + `{"tick":0,"order":{"steer":{"knots":2,"depth":420}}}]}}`
+  scenarios.run(main, autostart: false, files: [(file, old_save)], () => {
+    first = start()
+    press(first, "v", "DEPTHS")
+    before = screen(first)
+    expect readback.depths_with(before, "★") == [80, 100, 340, 380]
+    quit(first)
+
+    second = start()
+    press(second, "v", "DEPTHS")
+    expect screen(second) == before
+  })
+}
+
+test "Esc at the quit's question goes back to DEPTHS" with scenarios {
+  scenarios.run(main, autostart: false, () => {
+    game = start()
+    press(game, "", "BRIEFING")
+    fill_disk()
+    press(game, "\rv", "DEPTHS")
+    press(game, "q", "Quit anyway?")
+    press(game, "\x1b", "choose a depth")
   })
 }

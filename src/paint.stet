@@ -116,6 +116,10 @@ fn braille(pattern: u8) -> Char {
 
 pub fn compass(degrees: F64) -> Text { "{(degrees.round().to_int_clamped() % 360).zero_pad(3)}°" }
 
+pub fn bars(decibels: F64) -> Str {
+  ["▂", "▂▄", "▂▄▆", "▂▄▆█"][(decibels / 7.0).to_int_clamped(0, 3)]
+}
+
 pub fn kilometers(meters: F64) -> Text {
   (meters / 1000.0).to_fixed(if meters < 9950.0 { 1 } else { 0 })
 }

@@ -34,3 +34,28 @@ pub fn dots(frame: Frame, left: Int, top: Int) -> Set<(Int, Int)> {
 pub fn background(frame: Frame, column: Int, row: Int) -> Color {
   frame.runs()[row].flat_map(run => run.text.char_list().map(_ => run.style.background))[column]
 }
+
+// Returns the columns of DEPTHS at 80 by 24, each as its cells from the top, like "60 ▂▄, 80 ▂★".
+pub fn depths_columns(frame: Frame) -> List<Text> {
+  lines = cells(frame).map(row => row.map(cell => "{cell.char}"))
+  var columns = List<Text>()
+  for left in 9..40 {
+    if lines[0][left] is not "·" | "A" | "B" { continue }
+    var filled = List<Text>()
+    for line in lines[1..22] {
+      text = line[left..left + 5].join("")
+      if not text.is_blank() { filled.push("{line[5..8].join("").trim()} {text.trim()}") }
+    }
+
+    columns.push(filled.join(", "))
+  }
+
+  columns
+}
+
+// Returns the depth of each row of DEPTHS that has this text.
+pub fn depths_with(screen: Str, text: Str) -> List<Int> {
+  screen.lines()[1..22]
+    .filter(line => line.contains(text))
+    .map(line => line[4..8].trim().to_int() else panic("the row has no depth"))
+}

@@ -27,6 +27,11 @@ pub fn Finding.is_stale(self, now: Size) -> Bool { now - @tick > stale_after }
 // Returns the row that's at or just above a depth.
 pub fn row_of(depth: Depth) -> Row { depth - depth % row_height }
 
+// Returns the row that's this many further down, and stops at the ends.
+pub fn moved(row: Row, places: Int) -> Row {
+  (row + places * row_height).clamp(shallowest, deepest)
+}
+
 // Returns the last thing that had been learned of a voice by the tick `now`, for each row where
 // anything had been.
 pub fn column(trip: Trip, voice: Voice, now: Size) -> List<Finding> {

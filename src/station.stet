@@ -1,7 +1,8 @@
 // The commander's station during a trip: its controls, and what they do. It doesn't draw anything.
-import ./boat { Nudge }
+import ./boat { Helm, Nudge }
 import ./fit { Candidate, Fit, Rung }
 import ./logbook { Logbook }
+import ./soundings { Row }
 import ./sources { Voice }
 import ./trip { Trip }
 import ./geometry
@@ -33,6 +34,8 @@ pub type Station {
   pub is_zoomed: Bool = false,
   // Whether the player is being asked to confirm the end of the trip.
   pub is_asking: Bool = false,
+  // The row that's chosen on the DEPTHS page, or none while that's closed.
+  pub readonly cursor: Row? = none,
   progress: Int = 0,
 }
   // The aid's answer is from the selected contact's collected bearings alone, and is never stale.
@@ -52,7 +55,7 @@ fn fit_for(logbook: Logbook, voice: Voice?) -> Fit? { fit.solve(logbook.collecte
 pub fn Station.on_beat(edit self) {
   claim @trip.continues(old @trip)
 
-  if @is_paused or @is_asking { return }
+  if @is_paused or @is_asking or @cursor is not none { return }
   heard_before = @trip.logbook.traces.size
   @progress += @pace.rate
   while @progress >= progress_per_tick {
@@ -76,6 +79,20 @@ pub fn Station.toggle_pause(edit self) { @is_paused = not @is_paused }
 
 pub fn Station.nudge(edit self, nudge: Nudge) {
   @trip.obey(:steer(@trip.boat.ordered.nudged(nudge)))
+}
+
+pub fn Station.open_depths(edit self) { @cursor = soundings.row_of(@trip.boat.ordered.depth) }
+
+pub fn Station.close_depths(edit self) { @cursor = none }
+
+pub fn Station.move_cursor(edit self, places: Int) {
+  @cursor = soundings.moved(@cursor else return, places)
+}
+
+pub fn Station.order_cursor_depth(edit self) {
+  depth = @cursor else return
+  @trip.obey(:steer(Helm { ..@trip.boat.ordered, depth }))
+  @close_depths()
 }
 
 // Selects the voice that's this many places down the list, going round at its end.

@@ -4,6 +4,7 @@ import extra/tui { Color, Frame }
 import ./advice
 import ./chart_view
 import ./contacts_view
+import ./depths_view
 import ./paint { Area }
 import ./station { Pace, Station }
 import ./trip { Trip }
@@ -12,14 +13,22 @@ import ./waterfall
 import ./geometry
 
 const keys = [
-  ("←→", "steer"),
-  ("↑↓", "depth"),
+  ("←→↑↓", "steer"),
+  ("v", "depths"),
   ("w/s", "speed"),
   ("Tab", "pick"),
   ("m", "mark"),
   ("[]", "guess"),
   ("l", "log"),
   ("1-4", "clock"),
+  ("?", "help"),
+]
+
+const depths_keys = [
+  ("↑↓", "choose a depth"),
+  ("Enter", "go there"),
+  ("Tab", "pick a voice"),
+  ("Esc", "back"),
   ("?", "help"),
 ]
 
@@ -34,6 +43,8 @@ pub fn handle_keys(edit station: Station) {
     return
   }
 
+  if station.cursor is not none { return handle_depths_keys(edit station) }
+  if ui.is_pressed(:char('v')) { return station.open_depths() }
   if ui.is_pressed(:char('e')) { station.is_asking = true }
   if ui.is_pressed(:left) or ui.is_pressed(:char('a')) { station.nudge(:left) }
   if ui.is_pressed(:right) or ui.is_pressed(:char('d')) { station.nudge(:right) }
@@ -56,7 +67,21 @@ pub fn handle_keys(edit station: Station) {
   }
 }
 
+fn handle_depths_keys(edit station: Station) {
+  if ui.is_pressed(:up) { station.move_cursor(-1) }
+  if ui.is_pressed(:down) { station.move_cursor(1) }
+  if ui.is_pressed(:tab) { station.select_next(1) }
+  if ui.is_pressed(:tab, mods: :shift) { station.select_next(-1) }
+  if ui.is_pressed(:enter) { station.order_cursor_depth() }
+  if ui.is_pressed(:char('v')) or ui.is_pressed(:escape) { station.close_depths() }
+}
+
 pub fn draw(edit frame: Frame, station: Station) {
+  if station.cursor is some(cursor) {
+    depths_view.draw_for_station(edit frame, station, cursor)
+    return paint.key_row(edit frame, depths_keys)
+  }
+
   draw_clock(edit frame, station)
   draw_helm(edit frame, station.trip)
 

@@ -224,13 +224,17 @@ test "a trip lasts three hours, and half an hour more for each grade of battery"
   expect trip.tick * geometry.seconds_per_tick == minutes * 60
 }
 
-// Returns the station's screen, with its colors, for each voice that can be picked.
+// Returns the station's screen and DEPTHS, with their colors, for each voice that can be picked.
 fn screens(trip: Trip) -> List<List<List<Run>>> {
   var station = Station(trip), seen = List<List<List<Run>>>()
   for _ in 0..max(trip.logbook.voices.size, 1) {
-    var frame = Frame.new((80, 24))
-    station_view.draw(edit frame, station)
-    seen.push(frame.runs())
+    for is_on_depths in [false, true] {
+      if is_on_depths { station.open_depths() } else { station.close_depths() }
+      var frame = Frame.new((80, 24))
+      station_view.draw(edit frame, station)
+      seen.push(frame.runs())
+    }
+
     station.select_next(1)
   }
 

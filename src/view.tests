@@ -16,6 +16,7 @@ import ./voyages
 
 const up = "\x1b[A"
 const down = "\x1b[B"
+const left = "\x1b[D"
 const right = "\x1b[C"
 
 type Player { app: App, session: ui.Session }
@@ -586,7 +587,7 @@ test "no key restarts or drops a trip, or leaves its replay unpaid" {
   _ = player.press("\rmd4")
   _ = player.wait(10)
   expect player.press("l").contains("Battery 2:55")
-  _ = player.press(each("", " ", "?", "e", "ey", "ey?"))
+  _ = player.press(each("", " ", "?", "v", "e", "ey", "ey?"))
   for event in player.session.active_events() {
     var pressed = Player { app: player.app, session: ui.Session.new((80, 24)) }
     _ = pressed.screen()
@@ -628,4 +629,95 @@ test "nor a depth for a voice that has no bars left" {
   var player = Player.aboard(trip)
   _ = player.screen()
   expect player.press("\tm").contains(choose_another)
+}
+
+fn Player.escape(edit self) -> Text {
+  @session.send_event(:key(:escape, :plain))
+  @screen()
+}
+
+// Starts with the clock running, and presses these keys.
+fn Player.looking(trip: Trip, keys: Str) -> Player {
+  var player = Player.aboard(trip)
+  _ = player.screen()
+  _ = player.press(keys)
+  player
+}
+
+test "DEPTHS stops the clock and takes the keys, and Esc or v leaves the orders alone" {
+  var player = Player.looking(voyages.dive(15), "v")
+  _ = player.wait(30)
+  expect readback.depths_with(player.press(down), "►") == [420]
+  expect readback.depths_with(player.press(up.repeat(17) + "wme"), "►") == [80]
+  back = if each(true, false) { player.escape() } else { player.press("v") }
+  expect back.contains("Depth 420 m") and back.contains("Speed 2 kn")
+  expect back.contains("Battery 2:45") and player.wait(20).contains("Battery 2:44")
+}
+
+test "Enter on DEPTHS orders the cursor's depth, and the page fills in on the way" {
+  var player = Player.looking(voyages.dive(15), "v{up.repeat(17)}wme")
+  ordered = player.press("\r")
+  expect ordered.contains("Depth 420→80 m") and ordered.contains("Speed 2 kn")
+
+  // The cursor starts at the ordered depth, wherever the boat is.
+  page = player.press("v")
+  expect readback.depths_with(page, "►") == [80] and readback.depths_with(page, "boat") == [420]
+  expect readback.depths_with(player.press(up.repeat(9)), "►") == [20]
+
+  _ = player.press("v4")
+  expect player.wait(20).contains("Battery 2:35")
+  _ = player.press("v")
+  [_, _, beaked, sperm] = readback.depths_columns(player.frame()) else panic("four were heard")
+  expect sperm.starts_with("80 –,") and sperm.contains("280 ▂▄▆★")
+  expect beaked.starts_with("80 ▂,") and beaked.contains("340 ▂▄▆★")
+}
+
+test "Enter on DEPTHS keeps the ordered course and speed, and a pause" {
+  var player = Player.looking(voyages.run(4, 1), " {right}wv{down}")
+  back = player.press("\r")
+  expect ["270→285°", "4→6 kn", "60→80 m", "PAUSED"].all(words => back.contains(words))
+}
+
+test "Tab, Shift-Tab and the help work on DEPTHS" {
+  var player = Player.looking(voyages.dive(15), "v")
+  blue = player.press("\t")
+  expect blue.contains("▸· blue whale") and blue.contains("moans heard")
+  expect player.press("?").contains("v         open the DEPTHS page") and player.escape() == blue
+  expect player.press("\x1b[Z\x1b[Z").contains("▸· sperm whale")
+  expect player.escape().contains("▸· sperm whale")
+}
+
+test "no key on DEPTHS but Enter changes the trip, and the others that it lacks change nothing" {
+  var player = Player.looking(voyages.dive(15), "v{up}")
+  (page, save) = (player.frame().runs(), player.app.save())
+  _ = player.press(" 1234adefklmnswxyz[],.{left}{right}")
+  _ = player.wait(10)
+  expect player.frame().runs() == page and player.app.save() == save
+
+  for event in player.session.active_events() {
+    var pressed = Player { app: player.app, session: ui.Session.new((80, 24)) }
+    _ = pressed.screen()
+    pressed.session.send_event(event)
+    _ = pressed.screen()
+    expect (pressed.app.save() == save) == (event is not :key(:enter, _))
+  }
+}
+
+test "DEPTHS doesn't open over the question before surfacing" {
+  var player = Player.looking(voyages.dive(1), "ev")
+  expect player.screen().contains("end this expedition?")
+  expect player.press("n").contains("LISTENING")
+}
+
+test "looking from another depth leaves the station's screen as it was" {
+  var player = Player.looking(voyages.run(4, 0), "")
+  before = player.frame().runs()
+  _ = player.press("v{down.repeat(12)}v")
+  expect player.frame().runs() == before
+  expect player.screen().contains("v depths") and player.screen().contains("? help")
+}
+
+test "with nothing heard, Enter on DEPTHS still orders a depth" {
+  var player = Player.looking(voyages.ordering(:glass_canyon, [], 0), "v\t{down}{down}")
+  expect player.press("\r").contains("Depth 60→100 m")
 }

@@ -1,0 +1,142 @@
+import ./boat { Helm }
+import ./kit { Kit }
+import ./readback { depths_columns, depths_with }
+import ./sites { Site }
+import ./sonar
+import ./sources { is_disturbing }
+import ./geometry { Point }
+import ./voyages
+
+fn drawn(trip: Trip, cursor: Row = 60, size: (Int, Int) = (80, 24)) -> Frame {
+  var frame = Frame.new(size)
+  draw_for_station(edit frame, Station(trip), cursor)
+  frame
+}
+
+fn style_at(frame: Frame, column: Int, row: Int) -> Style {
+  frame.runs()[row].flat_map(run => run.text.char_list().map(_ => run.style))[column]
+}
+
+test "each voice in CONTACTS has a column, with what was last learned on each row" {
+  frame = drawn(voyages.dive(15))
+  expect frame.text().starts_with("─ DEPTHS ▸A hump · blue · beak · sper─")
+  [humpback, blue, beaked, sperm] = depths_columns(frame) else panic("four were heard")
+  expect humpback == "60 ▂▄▆, 80 ▂▄▆★, 100 ▂▄▆, 120 ▂▄▆, 140 ▂▄, 160 ▂▄, 180 ▂, 420 –"
+  expect sperm == "380 ▂▄★, 400 ▂▄, 420 ▂"
+  expect blue.contains("100 ▂▄▆★") and beaked.contains("340 ▂▄▆★")
+  expect depths_with(frame.text(), "") == soundings.rows.map(row => Int(row))
+}
+
+test "the selected voice stands out, and is named in full" {
+  frame = drawn(voyages.dive(15))
+  expect frame.text().lines()[22].starts_with("▸A humpback")
+  expect style_at(frame, 10, 4).color == paint.amber and style_at(frame, 17, 4).color == paint.green
+}
+
+test "the boat is marked on the row at or just above it" {
+  (seconds, row) = each((0, 60), (10, 60), (20, 80))
+  expect depths_with(drawn(voyages.dive(0, seconds), 200).text(), "boat") == [row]
+}
+
+test "a dash takes three minutes, and a star goes with its call" {
+  expect depths_columns(drawn(voyages.dive(8, 50)))[0].ends_with("180 ▂")
+  columns = depths_columns(drawn(voyages.dive(9)))
+  expect columns[0].ends_with("420 –") and columns[3].ends_with("420 ▂▄▆★")
+}
+
+test "a cell is dimmed once it's over 30 minutes old, but not a dash that the boat is still on" {
+  (fresh, stale) = (drawn(voyages.dive(30, 30)), drawn(voyages.dive(30, 40)))
+  expect depths_columns(stale)[0].contains("80 ▂▄▆★")
+  for column in 10..14 {
+    expect style_at(fresh, column, 4) == ink(paint.amber)
+    expect style_at(stale, column, 4).dim and style_at(stale, column, 4).color != paint.amber
+  }
+
+  late = drawn(voyages.dive(45))
+  expect depths_columns(late)[0].ends_with("420 –") and not style_at(late, 10, 21).dim
+}
+
+test "the propeller doesn't count against a depth, and a cry doesn't count for one" {
+  fast = voyages.run(6, 14)
+  expect fast.logbook.latest(fast.logbook.voices[0]) is some(heard) and heard.strength < 7.0
+  expect depths_columns(drawn(fast))[0] == "60 ▂▄▆★"
+  expect depths_columns(drawn(voyages.run(6, 20)))[1] == "60 ▂▄★"
+  expect depths_columns(drawn(voyages.run(10, 20)))[0] == "60 ▂▄★"
+}
+
+// Returns whether a character of the picture at 80 by 24 is blue. Each is 667 m wide.
+fn is_blue(frame: Frame, depth: Int, across: Int) -> Bool {
+  cell = readback.cells(frame)[depth / 20][49 + across]
+  cell.char != ' ' and cell.color != paint.red
+}
+
+test "the picture is drawn from the cursor's depth" {
+  (near, deep) = (drawn(voyages.run(4, 0), 60), drawn(voyages.run(4, 0), 300))
+  for across in 3..9 { expect is_blue(near, 40, across) }
+  for across in 9..30 { expect not is_blue(deep, 40, across) }
+  [arrow, beside, ..] = readback.cells(deep)[15][48..] else panic("the row is whole")
+  expect arrow.char == '►' and beside == readback.Cell { char: '⢕', color: paint.red }
+}
+
+test "each dot agrees with what the boat would hear and disturb once it's at the cursor's depth" {
+  (knots, ordered, cursor, columns, rows) = each<(boat.Knots, boat.Knots, Row, Int, Int)>(
+    (2, 2, 20, 80, 24),
+    (2, 8, 100, 80, 24),
+    (6, 0, 420, 101, 47),
+  )
+  var trip = Trip(each(Site.all), 1, Kit { propeller: 1 })
+  trip.obey(:steer(Helm { knots, depth: 240 }))
+  for _ in 0..20 { trip.advance() }
+  var there = copy trip
+  there.obey(:steer(Helm { knots, depth: cursor }))
+  while there.boat.actual.depth != cursor { there.advance() }
+  trip.obey(:steer(Helm { knots: ordered, depth: 240 }))
+
+  frame = drawn(trip, cursor, (columns, rows))
+  left = columns / 2 + 9
+  (dots, cells) = (readback.dots(frame, left, 1), readback.cells(frame))
+  voice = trip.logbook.voices.first() else Voice { species: :humpback, pitch: 1 }
+  listener = sonar.Listener { tick: 0, position: Point {}, noise: there.noise(), blur: 1.0 }
+  helm = Helm { knots: max(knots, ordered) }
+  propeller = boat.propeller_noise(helm.knots, 4)
+
+  // The picture is 20 km across, and runs from 10 to 430 m down.
+  (width, height) = (2 * (columns - left - 1), if rows < 45 { 84 } else { 168 })
+  for x in 0..width {
+    for y in 0..height {
+      range = 20_000.0 * (F64(x) + 0.5) / F64(width)
+      depth = 10.0 + 420.0 * (F64(y) + 0.5) / F64(height)
+      distance = range.hypot(depth - F64(cursor))
+      is_beside_boat = cells[1 + y / 4][left - 1 + x / 2].char == '►'
+      if (is_beside_boat and helm.knots > 2)
+          or is_disturbing(helm, propeller, distance, there.field.loss(range, depth)) {
+        expect dots.has((x, y)) == ((x + y) % 2 == 0)
+      } else {
+        position = Point { east: range }
+        call = sources.Call { voice, position, depth, level: voice.species.level, is_alarm: false }
+        expect dots.has((x, y)) == (sonar.strength_of(call, listener, there.field) >= 0.0)
+      }
+    }
+  }
+
+  lines = frame.text().lines()
+  expect lines.any(line => line.contains("►") and line[4..8].trim() == "{cursor}")
+}
+
+test "with nothing heard there are no columns, and the picture is for a humpback" {
+  frame = drawn(voyages.ordering(:glass_canyon, [], 0))
+  expect depths_columns(frame).is_empty()
+  expect frame.text().contains("song heard") and frame.text().contains("Nothing heard yet")
+}
+
+test "five columns and the picture all fit" {
+  frame = drawn(voyages.ordering(:gale_rise, [(0, voyages.to_the_bottom)], 15))
+  expect frame.text().starts_with("─ DEPTHS ▸A fin · blu · fre · bea · spe─")
+  stars = depths_columns(frame).map(column => {
+    starred = column.split_text(", ").first_where(cell => cell.ends_with("★"))
+    starred?.cut(' ').0.to_int()
+  })
+
+  expect stars == [60, 80, 100, 360, 340]
+  expect frame.text().lines()[22].ends_with("4°   12° 0      5       10     15 km")
+}
