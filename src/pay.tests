@@ -11,7 +11,7 @@ test "a fee is the track's share and the recording, and disturbance cuts both" {
 
 test "a track in the right place with the wrong course is marked down" {
   real = Track { tick: 0, position: Point {}, velocity: Point { east: 10.0 } }
-  truth = Truth { voice: singer, path: [real], was_disturbed: false }
+  truth = Truth { voice: singer, path: [real], activity: [], was_disturbed: false }
   expect error_of(real, truth) == 0
   expect error_of(Track { ..real, velocity: Point { east: -10.0 } }, truth) == 600
 }

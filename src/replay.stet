@@ -1,5 +1,7 @@
 // The playback of a finished trip, with the truth in it.
 import ./geometry { ticks_per_minute }
+import ./sonar { Listener }
+import ./sound { Field }
 import ./trip { Trip, Truth }
 import ./pay
 
@@ -33,6 +35,32 @@ pub fn Replay.skip(edit self, minutes: Int) {
 pub fn Replay.toggle(edit self) {
   if @tick == @trip.tick { @tick = 0 }
   @is_playing = not @is_playing
+}
+
+// Why a source was or wasn't on the display.
+pub table Hearing | text: Str {
+  heard           | "heard"
+  silent          | "silent"
+  drowned         | "drowned"
+  out_of_reach    | "out of reach"
+}
+
+// Returns how things stood with this source at the replay's time.
+pub fn Replay.hearing(self, truth: Truth) -> Hearing {
+  if @trip.logbook.traces.any(heard => heard.voice == truth.voice and heard.bearing.tick == @tick) {
+    return :heard
+  }
+
+  call = truth.activity[@tick].call else return :silent
+  stopped = Listener {
+    tick: @tick,
+    position: @trip.wake[@tick],
+    noise: @trip.noise_at(0),
+    blur: @trip.kit.blur(),
+  }
+
+  field = Field(@trip.ocean, @trip.helms[@tick].depth)
+  if sonar.strength_of(call, stopped, field) >= 0.0 { :drowned } else { :out_of_reach }
 }
 
 pub fn Replay.earnings(self) -> Size {

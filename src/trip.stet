@@ -11,7 +11,7 @@ import ./ocean { Ocean }
 import ./sites { Site }
 import ./sonar { Listener, Trace }
 import ./sound { Field }
-import ./sources { Source, Voice, is_disturbing }
+import ./sources { Call, Source, Voice, is_disturbing }
 
 // A close recording takes this many ticks of calls, heard while drifting within this many meters.
 pub const recording_ticks = 12
@@ -24,10 +24,19 @@ pub data Entry { tick: Size, order: Order }
 // All that's needed to bring a trip back to where it was.
 pub data Journal { tick: Size, entries: List<Entry> }
 
-// What a source really did. `path` has its place and velocity at each tick.
-pub data Truth { voice: Voice, path: List<Track>, was_disturbed: Bool }
+// How deep a source was at one tick, and the sound that it was making, if any.
+pub data Activity { depth: F64, call: Call? }
 
-type Subject { source: Source, path: List<Track> }
+// What a source really did. `path` has its place and velocity at each tick, and `activity` the
+// rest.
+pub data Truth { voice: Voice, path: List<Track>, activity: List<Activity>, was_disturbed: Bool }
+
+type Subject { source: Source, path: List<Track> = [], activity: List<Activity> = [] }
+
+fn Subject.note(edit self, tick: Size) {
+  @path.push(@source.track(tick))
+  @activity.push(Activity { depth: @source.depth, call: @source.call() })
+}
 
 pub type Trip {
   pub readonly site: Site,
@@ -54,7 +63,8 @@ pub type Trip {
 pub fn Trip.new(site: Site, seed: Int, kit: Kit) -> Trip {
   var rng = random.stream(seed, Int(site))
   ocean = site.ocean(edit rng)
-  subjects = site.sources(edit rng).map(source => Subject { source, path: [source.track(0)] })
+  var subjects = site.sources(edit rng).map(source => Subject { source })
+  for edit subject in subjects { subject.note(0) }
   var trip = Trip { site, kit, field: Field(ocean, Helm {}.depth), ocean, subjects, rng }
   trip.listen()
   trip
@@ -93,6 +103,7 @@ pub fn Trip.truth(self) -> List<Truth>? {
   @subjects.map(subject => Truth {
     voice: subject.source.voice,
     path: subject.path,
+    activity: subject.activity,
     was_disturbed: subject.source.was_disturbed,
   })
 }
@@ -197,7 +208,7 @@ pub fn Trip.advance(edit self) {
       @boat.position,
       is_disturbing(@boat.actual, propeller, separation(@boat, source), loss),
     )
-    subject.path.push(source.track(@tick))
+    subject.note(@tick)
   }
 
   @listen()

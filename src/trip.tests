@@ -1,10 +1,12 @@
 import extra/tui { Frame, Run }
 import ./advice
 import ./boat { Course, Depth, top_speed }
-import ./geometry { turn_between }
+import ./geometry { ticks_per_minute, turn_between }
+import ./replay { Hearing, Replay }
 import ./sources { Plan, Species }
 import ./station { Station }
 import ./station_view
+import ./voyages
 
 fn Trip.run(edit self, helm: Helm, ticks: Int) {
   @obey(:steer(helm))
@@ -252,7 +254,9 @@ fn Trip.expect_nothing_given_away(self) {
       var source =
         Source(Plan { voice: subject.source.voice, position, course: 10.0, usual_depth }, 7)
       for _ in 0..4 { source.notice(@boat.position, is_bothered) }
-      Subject { source, path: List.filled_by(@tick + 1, tick => source.track(tick)) }
+      var moved = Subject { source }
+      for tick in 0..=@tick { moved.note(tick) }
+      moved
     })
 
     expect screens(Trip { ..self, subjects }) == real
@@ -314,4 +318,70 @@ fn Trip.advice_for(self, voice: Voice) -> advice.Advice {
   var station = Station(self)
   while station.selected != voice { station.select_next(1) }
   advice.for_station(station)
+}
+
+// Says how things stand with a source just now, by really stopping the boat and listening.
+fn Trip.hearing_of(self, source: Source) -> Hearing {
+  var again = Trip { ..self, logbook: Logbook() }, stopped = copy again
+  stopped.boat.actual.knots = 0
+  again.listen()
+  stopped.listen()
+  if again.logbook.voices.has(source.voice) { return :heard }
+  if source.call() is none { return :silent }
+  if stopped.logbook.voices.has(source.voice) { :drowned } else { :out_of_reach }
+}
+
+// Expects the replay to say of each tick what was true in it, and returns all that it said.
+fn expect_true_replay(take trip: Trip, legs: [(Helm, Int)]) -> Set<Hearing> {
+  var facts = List<List<(F64, Hearing)>>(), seen = Set<Hearing>()
+  for (helm, ticks) in legs {
+    for _ in 0..ticks {
+      facts.push(
+        trip.subjects.map(subject => (subject.source.depth, trip.hearing_of(subject.source)))
+      )
+      trip.run(helm, 1)
+    }
+  }
+
+  trip.obey(:surface)
+  var replay = Replay.of(trip) else panic("it's over")
+  for tick in 0..facts.size by ticks_per_minute {
+    expect replay.truths.map(truth => (truth.activity[tick].depth, replay.hearing(truth)))
+      == facts[tick]
+    seen.extend(facts[tick].map(fact => fact.1))
+    replay.skip(1)
+  }
+
+  seen
+}
+
+test "the replay says truly why each source was or wasn't heard" (
+  site: Site,
+  seed: u16,
+  kit: Kit,
+  legs: [(Helm, u8); 3],
+) {
+  _ = expect_true_replay(
+    Trip(site, seed, kit),
+    legs.map(((helm, ticks)) => (helm, Int(ticks % 24))),
+  )
+}
+
+test "a sprint at a whale and a dive have every answer, and a cry counts as heard" {
+  legs = [
+    (Helm { course: 270 }, 60),
+    (Helm { course: 270, knots: 10 }, 60),
+    (Helm { depth: 300 }, 60),
+  ]
+  expect expect_true_replay(Trip(:nursery_bank, 3, Kit {}), legs).size == 4
+
+  var scared = voyages.run(10, 20)
+  scared.obey(:surface)
+  var replay = Replay.of(scared) else panic("it's over")
+  cry = scared.logbook.traces.first_where(heard => heard.is_alarm and heard.bearing.tick % 6 == 0)
+    else panic("it cries for a whole minute")
+  replay.skip(cry.bearing.tick / 6)
+  expect replay.hearing(replay.truths[0]) == :heard
+  replay.skip(1)
+  expect replay.hearing(replay.truths[0]) == :silent
 }
