@@ -3,8 +3,9 @@
 import extra/tui { Color, Frame, Style }
 import ./boat { Boat, deepest, shallowest }
 import ./paint { Area, ink }
+import ./replay { Choice, Replay }
 import ./soundings { Finding, Row, row_count, row_height }
-import ./sources { Voice }
+import ./sources { Species, Voice }
 import ./station { Station }
 import ./trip { Trip }
 import ./water_view { Section, Vantage }
@@ -23,16 +24,43 @@ type Page {
   voices: [Voice],
   selected: Voice?,
   cursor: Row,
+  // The selected source's true distance and depth, which only a replay has.
+  place: (F64, F64)? = none,
 }
 
 pub fn draw_for_station(edit frame: Frame, station: Station, cursor: Row) {
   trip = station.trip
   voices = trip.logbook.voices
   page = Page { trip, tick: trip.tick, boat: trip.boat, voices, selected: station.selected, cursor }
-  draw(edit frame, page)
+  draw(edit frame, page, water_view.legend(page.species()), [("★ loudest  – unheard", paint.quiet)])
 }
 
-fn draw(edit frame: Frame, page: Page) {
+pub fn draw_for_replay(edit frame: Frame, replay: Replay, choice: Choice) {
+  (trip, tick, truth) = (replay.trip, replay.tick, replay.truths[choice.source])
+  boat = trip.boat_at(tick)
+  range = boat.position.distance_to(truth.path[tick].position)
+  depth = truth.activity[tick].depth
+  voices = replay.truths.map(source => source.voice)
+  page = Page {
+    trip,
+    tick,
+    boat,
+    voices,
+    selected: truth.voice,
+    cursor: choice.cursor,
+    place: (range, depth),
+  }
+
+  caption: List<(Text, Color)> = [
+    ("{paint.kilometers(range)} km, {depth.to_fixed(0)} m deep, ", paint.plain),
+    ("{replay.hearing(truth).text} ", paint.amber),
+  ]
+
+  draw(edit frame, page, caption, paint.time_of(tick, trip.tick))
+}
+
+// The caption goes over the picture, and the remark under the columns.
+fn draw(edit frame: Frame, page: Page, caption: [(Text, Color)], remark: [(Text, Color)]) {
   // Each depth is in the middle of its own stretch of the picture, which a tall terminal enlarges.
   section = Section {
     top: shallowest - row_height / 2,
@@ -48,21 +76,23 @@ fn draw(edit frame: Frame, page: Page) {
     draw_column(edit frame, page, section, voice, label_columns + index * width, width)
   }
 
-  species = page.selected?.species else :humpback
-  vantage = Vantage.at(page.trip, page.boat, page.cursor)
   picture = Area { column: half, row: 1, columns: frame.columns - half, rows: section.rows + 1 }
-  paint.within(
-    edit frame,
-    picture,
-    (edit panel) => water_view.draw_picture(edit panel, vantage, species, section),
-  )
-  paint.write(edit frame, half + 8, 0, [(" ", paint.quiet)] + water_view.legend(species))
+  paint.write(edit frame, half + 1, 0, [(" ", paint.quiet)] + caption)
+  paint.within(edit frame, picture, (edit panel) => {
+    vantage = Vantage.at(page.trip, page.boat, page.cursor)
+    water_view.draw_picture(edit panel, vantage, page.species(), section)
+    if page.place is some((range, depth)) {
+      water_view.mark_place(edit panel, section, range, depth)
+    }
+  })
 
   voice =
     page.selected else return frame.put(1, picture.rows, "Nothing heard yet", ink(paint.quiet))
   frame.put(0, picture.rows, page.name(voice), paint.bold(paint.amber))
-  frame.put(widest_column + 1, picture.rows, "★ loudest  – unheard", ink(paint.quiet))
+  paint.write(edit frame, widest_column + 1, picture.rows, remark)
 }
+
+fn Page.species(self) -> Species { @selected?.species else :humpback }
 
 fn line_of(row: Row, section: Section) -> Int { 1 + section.row_at(F64(row)) }
 

@@ -140,3 +140,60 @@ test "five columns and the picture all fit" {
   expect stars == [60, 80, 100, 360, 340]
   expect frame.text().lines()[22].ends_with("4°   12° 0      5       10     15 km")
 }
+
+fn replayed(take trip: Trip, minutes: Int) -> Replay {
+  trip.obey(:surface)
+  var replay = Replay.of(trip) else panic("it's over")
+  replay.skip(minutes)
+  replay
+}
+
+fn drawn_again(replay: Replay, choice: Choice) -> Frame {
+  var frame = Frame.new((80, 24))
+  draw_for_replay(edit frame, replay, choice)
+  frame
+}
+
+test "the replay has the page as it stood then, with that time's speeds" {
+  // The first order at 0:10 is replaced at once.
+  orders = [
+    (0, Helm { course: 270 }),
+    (10, Helm { knots: 0 }),
+    (10, Helm { course: 270, knots: 8, depth: 120 }),
+    (15, Helm { knots: 2, depth: 200 }),
+  ]
+  minutes = each(0, 9, 10, 11, 15, 20, 45, 50)
+  then = drawn(voyages.ordering(:nursery_bank, orders, minutes), 100)
+  replay = replayed(voyages.ordering(:nursery_bank, orders, 50), minutes)
+  again = drawn_again(replay, Choice { cursor: 100, source: 0 })
+  (was, now) = (readback.cells(then), readback.cells(again))
+  for row in 1..22 {
+    for column in 0..80 {
+      expect now[row][column] == was[row][column] or now[row][column].char == '◆'
+    }
+  }
+}
+
+test "the ◆ is in the character nearest to the truth, unless that's 20 km off or more" {
+  trip = voyages.ordering(each(:trade_lane, :gale_rise), [(0, Helm { knots: 8 })], 90)
+  var replay = replayed(trip, 0), seen = Set<Bool>()
+  for _ in 0..9 {
+    for source, truth in replay.truths {
+      range = trip.wake[replay.tick].distance_to(truth.path[replay.tick].position)
+      depth = truth.activity[replay.tick].depth
+      frame = drawn_again(replay, Choice { cursor: 60, source })
+      lines = frame.text().lines()
+      seen.add(range < 20_000.0)
+      expect lines[0].contains("{paint.kilometers(range)} km, {depth.round()} m deep, ")
+      expect frame.text().count("◆") == if range < 20_000.0 { 1 } else { 0 }
+      if range < 20_000.0 {
+        row = max((depth / 20.0).round().to_int_clamped(), 1)
+        expect lines[row].char_list()[49 + (range * 30.0 / 20_000.0).to_int_clamped()] == '◆'
+      }
+    }
+
+    replay.skip(10)
+  }
+
+  expect seen.size == 2
+}

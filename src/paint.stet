@@ -129,6 +129,11 @@ pub fn hours_and_minutes(ticks: Int) -> Text {
   "{minutes / 60}:{(minutes % 60).zero_pad(2)}"
 }
 
+// Says how far a replay has got, as in "0:10 of 0:15".
+pub fn time_of(tick: Int, last_tick: Int) -> List<(Text, Color)> {
+  [("{hours_and_minutes(tick)} ", plain), ("of {hours_and_minutes(last_tick)}", quiet)]
+}
+
 pub fn dollars(amount: Int) -> Text { "${amount.with_commas()}" }
 
 test "dots make Braille characters, and those outside are left out" {

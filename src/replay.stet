@@ -2,16 +2,22 @@
 import ./geometry { ticks_per_minute }
 import ./sonar { Listener }
 import ./sound { Field }
+import ./soundings { Row }
 import ./trip { Trip, Truth }
 import ./pay
 
 const ticks_per_beat = ticks_per_minute
+
+// What's chosen on the DEPTHS page. `source` is a place in the report.
+pub data Choice { cursor: Row, source: Size }
 
 pub type Replay {
   pub readonly trip: Trip,
   pub readonly truths: List<Truth>,
   pub readonly tick: Size = 0,
   pub readonly is_playing: Bool = true,
+  // This is none while DEPTHS is closed.
+  pub readonly choice: Choice? = none,
 }
 
 // Returns none if the trip isn't over.
@@ -35,6 +41,24 @@ pub fn Replay.skip(edit self, minutes: Int) {
 pub fn Replay.toggle(edit self) {
   if @tick == @trip.tick { @tick = 0 }
   @is_playing = not @is_playing
+}
+
+pub fn Replay.open_depths(edit self) {
+  @is_playing = false
+  @choice = Choice { cursor: soundings.row_of(@trip.helms[@tick].depth), source: 0 }
+}
+
+pub fn Replay.close_depths(edit self) { @choice = none }
+
+pub fn Replay.move_cursor(edit self, places: Int) {
+  edit choice = @choice else return
+  choice.cursor = soundings.moved(choice.cursor, places)
+}
+
+// Selects the source that's this many places down the report, going round at its end.
+pub fn Replay.select_next(edit self, places: Int) {
+  edit choice = @choice else return
+  choice.source = (choice.source + places).floor_mod(@truths.size)
 }
 
 // Why a source was or wasn't on the display.

@@ -2,6 +2,7 @@
 import extra/term_ui as ui
 import extra/tui { Color, Frame }
 import ./chart { Chart }
+import ./depths_view
 import ./geometry { Point }
 import ./paint { Area, dollars, ink }
 import ./pay { Mark, look_ahead }
@@ -12,8 +13,17 @@ import ./sources
 const keys = [
   ("Space", "play or pause"),
   ("←→", "step"),
+  ("v", "depths"),
   ("Enter", "collect and return to port"),
   ("q", "quit"),
+]
+
+const depths_keys = [
+  ("↑↓", "choose a depth"),
+  ("←→", "step"),
+  ("Tab", "pick a source"),
+  ("Esc", "back"),
+  ("?", "help"),
 ]
 
 // The map doesn't widen for a guess that's more than this many meters from the truth.
@@ -24,17 +34,29 @@ const old_guess = Color.rgb(130, 100, 50)
 const ship = Color.rgb(84, 92, 104)
 
 pub fn handle_keys(edit replay: Replay) {
-  if ui.is_pressed(:char(' ')) { replay.toggle() }
   if ui.is_pressed(:left) { replay.skip(-5) }
   if ui.is_pressed(:right) { replay.skip(5) }
+  if replay.choice is not none { return handle_depths_keys(edit replay) }
+  if ui.is_pressed(:char(' ')) { replay.toggle() }
+  if ui.is_pressed(:char('v')) { replay.open_depths() }
+}
+
+fn handle_depths_keys(edit replay: Replay) {
+  if ui.is_pressed(:up) { replay.move_cursor(-1) }
+  if ui.is_pressed(:down) { replay.move_cursor(1) }
+  if ui.is_pressed(:tab) { replay.select_next(1) }
+  if ui.is_pressed(:tab, mods: :shift) { replay.select_next(-1) }
+  if ui.is_pressed(:char('v')) or ui.is_pressed(:escape) { replay.close_depths() }
 }
 
 pub fn draw(edit frame: Frame, replay: Replay) {
+  if replay.choice is some(choice) {
+    depths_view.draw_for_replay(edit frame, replay, choice)
+    return paint.key_row(edit frame, depths_keys)
+  }
+
   frame.put(1, 0, replay.trip.site.title, paint.bold(paint.plain))
-  paint.write(edit frame, 19, 0, [
-    ("{paint.hours_and_minutes(replay.tick)} ", paint.plain),
-    ("of {paint.hours_and_minutes(replay.trip.tick)}", paint.quiet),
-  ])
+  paint.write(edit frame, 19, 0, paint.time_of(replay.tick, replay.trip.tick))
 
   map = Area {
     column: 0,

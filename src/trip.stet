@@ -108,6 +108,16 @@ pub fn Trip.truth(self) -> List<Truth>? {
   })
 }
 
+// Returns the boat as it was at a tick so far, once that tick's orders had been given.
+pub fn Trip.boat_at(self, tick: Size) -> Boat {
+  var ordered = Helm {}
+  for entry in @entries {
+    if entry.tick <= tick and entry.order is :steer(helm) { ordered = helm }
+  }
+
+  Boat { position: @wake[tick], actual: @helms[tick], ordered }
+}
+
 pub fn Trip.propeller(self) -> F64 { propeller_noise(@boat.actual.knots, @kit.quieting()) }
 
 pub fn Trip.noise(self) -> F64 { @noise_at(@boat.actual.knots) }

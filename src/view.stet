@@ -56,7 +56,7 @@ fn handle_keys(edit app: App) {
     :below(current) => station_view.handle_keys(edit current)
     :surfaced(replay) => {
       replay_view.handle_keys(edit replay)
-      if ui.is_pressed(:enter) { app.return_to_port() }
+      if replay.choice is none and ui.is_pressed(:enter) { app.return_to_port() }
     }
   }
 

@@ -8,6 +8,7 @@ import ./geometry { ticks_per_minute }
 import ./kit { Kit }
 import ./pay
 import ./readback { Cell }
+import ./season { Season }
 import ./sites { Site }
 import ./sonar { Trace }
 import ./station { Station }
@@ -587,7 +588,7 @@ test "no key restarts or drops a trip, or leaves its replay unpaid" {
   _ = player.press("\rmd4")
   _ = player.wait(10)
   expect player.press("l").contains("Battery 2:55")
-  _ = player.press(each("", " ", "?", "v", "e", "ey", "ey?"))
+  _ = player.press(each("", " ", "?", "v", "e", "ey", "ey?", "eyv"))
   for event in player.session.active_events() {
     var pressed = Player { app: player.app, session: ui.Session.new((80, 24)) }
     _ = pressed.screen()
@@ -720,4 +721,75 @@ test "looking from another depth leaves the station's screen as it was" {
 test "with nothing heard, Enter on DEPTHS still orders a depth" {
   var player = Player.looking(voyages.ordering(:glass_canyon, [], 0), "v\t{down}{down}")
   expect player.press("\r").contains("Depth 60→100 m")
+}
+
+// Surfaces from a trip that's the season's next, and lets the replay play to its end.
+fn Player.after_replay(trip: Trip) -> Player {
+  var player = Player(), season = Season(3)
+  for site in Site.all[..Int(trip.site)] { season.collect(site, 0) }
+  player.app = App.resume(Save { season, journal: trip.journal() })
+  _ = player.press("ey")
+  _ = player.wait(trip.tick / ticks_per_minute + 1)
+  player
+}
+
+test "in the replay, DEPTHS says where each source was and why it wasn't heard" {
+  var player = Player.after_replay(voyages.dive(15))
+  expect player.screen().contains("v depths") and player.screen().contains("q quit")
+  humpback = player.press("v{left}")
+  expect humpback.contains("▸A humpback") and humpback.contains("0:10 of 0:15")
+  expect humpback.contains("6.9 km, 103 m deep, out of reach")
+
+  blue = player.press("\t")
+  expect blue.contains("▸· blue whale") and blue.contains("8.2 km, 121 m deep, silent")
+  start = player.press(left + left)
+  expect start.contains("0:00 of 0:15") and start.contains("8.3 km, 65 m deep, heard")
+  expect readback.depths_with(start, "►") == [420] and readback.depths_with(start, "boat") == [60]
+
+  sperm = player.press("\t")
+  expect sperm.contains("▸· sperm whale") and sperm.contains("7.9 km, 398 m deep, out of reach")
+  expect readback.depths_columns(player.frame())[2..] == ["", ""]
+  expect player.press("\r ") == sperm and player.wait(5) == sperm
+  expect player.press("\x1b[Z".repeat(3)).contains("▸· beaked whale")
+
+  expect player.escape().contains("REPLAY") and player.app.season.grants.size == 4
+  expect player.press("\r").contains("▸6") and player.app.season.grants.size == 5
+}
+
+// Returns the row and the column of each ◆.
+fn diamonds(screen: Str) -> List<(Int, Int)> {
+  var found = List<(Int, Int)>()
+  for row, line in screen.lines() {
+    if line.char_list().find('◆') is some(column) { found.push((row, column)) }
+  }
+
+  found
+}
+
+test "the cursor changes the replay's picture, and not the ◆ or its line" {
+  var player = Player.after_replay(voyages.run(6, 20))
+  first = player.press("v")
+  expect first.contains("2.7 km, 22 m deep, heard") and diamonds(first) == [(1, 52)]
+
+  // That's the character from 2,000 to 2,667 m.
+  :surfaced(replay) = player.app.scene else panic("it surfaced")
+  expect replay.trip.boat.position.distance_to(replay.truths[0].path[120].position) < 2666.0
+
+  second = player.press("\t")
+  expect second.contains("8.9 km, 43 m deep, drowned") and diamonds(second) == [(2, 62)]
+
+  moved = player.press(down.repeat(12))
+  expect readback.depths_with(moved, "►") == [300] and moved.lines()[4] != second.lines()[4]
+  expect moved.lines()[0] == second.lines()[0] and diamonds(moved) == diamonds(second)
+}
+
+test "v pauses the replay, and starts afresh on the boat's row and the first source" {
+  var player = Player.looking(voyages.dive(15), "ey")
+  _ = player.wait(2)
+  page = player.press("v")
+  expect page.contains("0:02 of 0:15") and readback.depths_with(page, "►") == [180]
+  _ = player.press("\t{down}v")
+  back = player.wait(5)
+  expect back.contains("REPLAY") and back.contains("0:02 of 0:15")
+  expect player.press("v") == page
 }

@@ -103,6 +103,17 @@ pub fn draw_picture(edit frame: Frame, vantage: Vantage, species: Species, secti
   }
 }
 
+// Puts a ◆ on a picture that's been drawn, unless it would be past the picture's far end.
+pub fn mark_place(edit frame: Frame, section: Section, range: F64, depth: F64) {
+  if range >= F64(max_range) { return }
+  columns = reach_columns(frame)
+  column = (range * F64(columns) / F64(max_range)).to_int_clamped(0, columns - 1)
+  style = Style { color: paint.green, background: water, bold: true }
+  frame.put(reach_left + column, section.row_at(depth), "◆", style)
+}
+
+fn reach_columns(frame: Frame) -> Size { frame.columns - reach_left - 1 }
+
 fn draw_profile(edit frame: Frame, ocean: Ocean, section: Section) {
   temperatures = ocean.readings.map(reading => reading.celsius)
   coldest = temperatures.min_by(celsius => celsius) else panic("an ocean has readings")
@@ -125,7 +136,7 @@ fn draw_profile(edit frame: Frame, ocean: Ocean, section: Section) {
 }
 
 fn draw_reach(edit frame: Frame, vantage: Vantage, species: Species, section: Section) {
-  var dots = Dots(frame.columns - reach_left - 1, section.rows)
+  var dots = Dots(reach_columns(frame), section.rows)
 
   // This goes from far to near, so that the red by the boat colors its whole character.
   for x in reverse 0..dots.width {
