@@ -55,6 +55,9 @@ fn fit_for(logbook: Logbook, voice: Voice?) -> Fit? { fit.solve(logbook.collecte
 pub fn Station.on_beat(edit self) {
   claim @trip.continues(old @trip)
 
+  // The clock stops for DEPTHS.
+  claim if old @cursor is not none { identical(self, old self) }
+
   if @is_paused or @is_asking or @cursor is not none { return }
   heard_before = @trip.logbook.traces.size
   @progress += @pace.rate
@@ -90,6 +93,11 @@ pub fn Station.move_cursor(edit self, places: Int) {
 }
 
 pub fn Station.order_cursor_depth(edit self) {
+  // It orders that depth, and keeps the ordered course and speed.
+  claim if old @cursor is some(row) and not (old @trip).is_over {
+    @trip.boat.ordered == Helm { ..(old @trip).boat.ordered, depth: row }
+  }
+
   depth = @cursor else return
   @trip.obey(:steer(Helm { ..@trip.boat.ordered, depth }))
   @close_depths()

@@ -37,6 +37,12 @@ const question_keys = [("y", "surface"), ("n", "stay below")]
 pub fn handle_keys(edit station: Station) {
   claim station.trip.continues((old station).trip)
 
+  // Opening DEPTHS leaves the trip alone, and so does every key there but Enter.
+  claim if not (old station).is_asking
+      and ((old station).cursor is not none or station.cursor is not none) {
+    identical(station.trip, (old station).trip) or ui.is_pressed(:enter) returned true
+  }
+
   if station.is_asking {
     if ui.is_pressed(:char('y')) { station.surface() }
     if ui.is_pressed(:char('n')) or ui.is_pressed(:escape) { station.is_asking = false }

@@ -10,6 +10,7 @@ import ./logbook { Logbook }
 import ./ocean { Ocean }
 import ./sites { Site }
 import ./sonar { Listener, Trace }
+import ./soundings
 import ./sound { Field }
 import ./sources { Call, Source, Voice, is_disturbing }
 
@@ -139,13 +140,15 @@ pub fn Trip.has_recorded(self, voice: Voice) -> Bool {
 
 // Nothing that the crew can ask of a trip under way depends on its sources, or on the noise to
 // come.
-pub proof fn gives_nothing_away(trip: Trip, other: Trip, voice: Voice, knots: Knots) {
+pub proof fn gives_nothing_away(trip: Trip, other: Trip, voice: Voice, knots: Knots, tick: Size) {
   require not trip.is_over
 
   claim {
     twin = Trip { ..trip, subjects: other.subjects, rng: other.rng }
     identical(twin.truth(), trip.truth())
       and identical(twin.journal(), trip.journal())
+      and identical(twin.boat_at(tick), trip.boat_at(tick))
+      and identical(soundings.column(twin, voice, tick), soundings.column(trip, voice, tick))
       and identical(twin.propeller(), trip.propeller())
       and identical(twin.noise(), trip.noise())
       and identical(twin.noise_at(knots), trip.noise_at(knots))

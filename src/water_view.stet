@@ -44,6 +44,22 @@ pub fn Vantage.at(trip: Trip, boat: Boat, depth: Depth) -> Vantage {
   Vantage(trip, boat, depth, Field(trip.ocean, depth))
 }
 
+// A picture for another depth goes by the sound paths, the noise and the propeller that a boat has
+// when it's really there, in the same water and at the same speeds.
+pub proof fn foresees_the_real_water(here: Trip, there: Trip) {
+  require identical(here.ocean, there.ocean) and here.kit == there.kit
+  require here.boat.actual.knots == there.boat.actual.knots
+  require here.boat.ordered.knots == there.boat.ordered.knots
+
+  claim if Vantage.at(here, here.boat, there.boat.actual.depth) returns foreseen {
+    identical(foreseen.field, there.field)
+      and identical(foreseen.noise, there.noise())
+      and foreseen.quieting == there.kit.quieting()
+      and foreseen.helm.depth == there.boat.actual.depth
+      and foreseen.helm.knots == max(there.boat.actual.knots, there.boat.ordered.knots)
+  }
+}
+
 // The water that a picture takes in, in meters down, and the rows that it has for that.
 pub data Section { top: Int, bottom: Int, rows: Size }
 
