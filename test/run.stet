@@ -59,5 +59,12 @@ fn main() {
   play(80, 24, [("", "PAUSED"), ("ey", "REPLAY"), ("\r", "▸2 Glass Canyon")])
 
   io.save("state/whales/season.json", longest_save())
-  play(250, 70, [("", "Battery 0:01"), ("4", "of 4:00"), ("\r", "THE SEASON IS OVER")])
+  play(250, 70, [
+    ("", "Battery 0:01"),
+    ("v", "★ loudest"),
+    ("v4", "of 4:00"),
+    ("v" + "\x1b[C".repeat(48), "4:00 of 4:00"),
+    ("\t\t\t\t", "8 m deep"),
+    ("v\r", "THE SEASON IS OVER"),
+  ])
 }
