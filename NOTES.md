@@ -73,6 +73,8 @@ None.
   the voice was first heard. A "–" starts to age only when the boat leaves the row or goes over 2 knots.
 - A dimmed cell can have the ★. A cell's loudness is its newest call's, so a ★ can move or be lost.
 - A faded voice's advice names its ★'s depth, unless it has none or that's the boat's row.
+- On DEPTHS the boat counts as on the row at or just above it, and the cursor starts at the ordered depth,
+  or in the replay on the boat's row. Tab there picks the voice for the station too.
 - A row of DEPTHS' picture is the water within 10 m of its depth, so the picture runs from 10 to 430 m.
   The ◆ is on the nearest row, which for a freighter is the top one. Its distance is over the ground.
 - In the replay, DEPTHS' ordered speed includes any order that was given at that very time. "Drowned"
