@@ -287,7 +287,6 @@ fn Trip.listen(edit self) {
 
   prove @hears_just(new_traces)
   for index, heard in new_traces {
-    invariant @hears_just(new_traces)
     invariant identical(@logbook.traces, (old @logbook).traces + new_traces[..index])
 
     @logbook.record(heard)
