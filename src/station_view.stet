@@ -38,18 +38,17 @@ pub fn handle_keys(edit station: Station) {
   claim station.trip.continues((old station).trip)
 
   // Opening DEPTHS leaves the trip alone, and so does every key there but Enter.
-  claim if not (old station).is_asking
-      and ((old station).cursor is not none or station.cursor is not none) {
+  claim if (old station).cursor is not none or station.cursor is not none {
     identical(station.trip, (old station).trip) or ui.is_pressed(:enter) returned true
   }
 
+  if station.cursor is not none { return handle_depths_keys(edit station) }
   if station.is_asking {
     if ui.is_pressed(:char('y')) { station.surface() }
     if ui.is_pressed(:char('n')) or ui.is_pressed(:escape) { station.is_asking = false }
     return
   }
 
-  if station.cursor is not none { return handle_depths_keys(edit station) }
   if ui.is_pressed(:char('v')) { return station.open_depths() }
   if ui.is_pressed(:char('e')) { station.is_asking = true }
   if ui.is_pressed(:left) or ui.is_pressed(:char('a')) { station.nudge(:left) }
