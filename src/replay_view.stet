@@ -34,6 +34,8 @@ const old_guess = Color.rgb(130, 100, 50)
 const ship = Color.rgb(84, 92, 104)
 
 pub fn handle_keys(edit replay: Replay) {
+  claim identical(replay.trip, (old replay).trip)
+
   if ui.is_pressed(:left) { replay.skip(-5) }
   if ui.is_pressed(:right) { replay.skip(5) }
   if replay.choice is not none { return handle_depths_keys(edit replay) }
