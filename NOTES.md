@@ -22,11 +22,13 @@ None.
 12. A distance that's over three minutes old is always shown with its age.
 13. Once I've seen a trip's replay, no key or crash lets me play that trip again, unless I was told "Not
     saved".
-14. A trip under way is never restarted or dropped, and a replay is left only by collecting its pay.
+14. A trip under way is never restarted or dropped, and its first replay is left only by collecting its
+    pay.
 15. Until the trip is over, DEPTHS shows only what I heard and did, and the water. It never reveals where
     a source is, or whether an unheard one was calling.
 16. DEPTHS' picture for a depth agrees with what I'd hear and disturb there.
 17. Looking at DEPTHS changes nothing about the trip. Only Enter gives an order.
+18. What I watch again is the very replay that I saw when that trip ended.
 
 ## Other rules
 - Every source has its own voice, which tells its species. So a marked contact is picked up again
@@ -83,9 +85,13 @@ None.
   a terminal that's too small.
 - "Not saved. Quit anyway?" stays until it's answered, even if an autosave works meanwhile. `q` doesn't
   ask if nothing has changed since the last save. A failed save's warning moves up a row for a question.
-- A trip's pay is collected on leaving its replay. A crash loses at most the last two seconds of play.
-- A resumed trip is paused, with its first voice picked. It's rebuilt from its orders, so a change to
-  the simulation changes a trip that was saved under way.
+- A trip's pay is collected on leaving its first replay, and that's when it becomes the last replay. A
+  crash loses at most the last two seconds of play.
+- Watching the last replay again pays nothing, so its Enter says "return to port", without "collect". A
+  game that's quit during it opens in port.
+- A resumed trip is paused, with its first voice picked. It's rebuilt from its orders, and so is the last
+  replay, with the equipment that its trip had. So a change to the simulation changes a trip that was
+  saved under way, and a saved last replay, though not what that paid.
 - `--seed` is ignored if the folder already has a season, even one with no dive yet. Each later season
   uses the next seed, and starts with no funds or equipment.
 - A save that can't be read is left alone, and the game doesn't start. Nothing stops a player from
