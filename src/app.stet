@@ -6,7 +6,7 @@ import ./pay
 import ./replay { Replay }
 import ./season { Season }
 import ./station { Station }
-import ./trip { Journal, Trip }
+import ./trip { Journal, PastTrip, Trip }
 
 // In port, `notice` says how the last purchase went.
 pub type Scene = in_port(notice: Text) | below(Station) | surfaced(Replay)
@@ -30,9 +30,11 @@ pub fn App.new(seed: u32) -> App { App { season: Season(seed) } }
 pub spec fn App.follows(self, before: App) -> Bool {
   match (before.scene, @scene) {
     (:in_port(_), _) => @is_on_due_trip()
-    (:below(was), :below(now)) => now.trip.continues(was.trip) and @season == before.season
-    (:below(was), :surfaced(now)) => now.trip.continues(was.trip) and @season == before.season
-    (:surfaced(was), :surfaced(now)) => identical(now.trip, was.trip) and @season == before.season
+    (:below(was), :below(now)) => now.trip.continues(was.trip) and identical(@season, before.season)
+    (:below(was), :surfaced(now)) =>
+      now.trip.continues(was.trip) and identical(@season, before.season)
+    (:surfaced(was), :surfaced(now)) =>
+      identical(now.trip, was.trip) and identical(@season, before.season)
     (:surfaced(was), :in_port(_)) => if before.is_on_due_trip() {
       pay.earnings(was.trip) is some(earned) and @season.grants == before.season.grants + [earned]
     }
@@ -56,7 +58,7 @@ pub data Save { season: Season, journal: Journal? = none }
 pub Save is Json { is_saved = true }
 
 pub fn App.save(self) -> Save {
-  claim result.season == @season
+  claim identical(result.season, @season)
 
   // A trip is saved from the dive until its pay is collected.
   claim match @scene {
@@ -76,7 +78,10 @@ pub fn App.save(self) -> Save {
 
 // A trip that was under way comes back paused.
 pub fn App.resume(save: Save) -> App {
-  claim if succeeds { result.season == save.season and result.is_on_due_trip() }
+  claim if succeeds {
+    identical(result.season, save.season) and result.is_on_due_trip()
+  }
+
   claim succeeds == (save.journal is none or save.season.grants.size < 6)
 
   var app = App { season: save.season }
@@ -132,25 +137,26 @@ pub fn App.surface_if_over(edit self) {
   }
 }
 
-// Leaves the replay, and takes the pay.
+// Leaves the replay, takes the pay, and keeps the trip.
 pub fn App.return_to_port(edit self) {
   // The trip that was due pays all that it earned, and its replay can't be left a second time.
   claim if old @scene is :surfaced(left) and Int(left.trip.site) == (old @season).grants.size {
     pay.earnings(left.trip) is some(earned) and @season.grants == (old @season).grants + [earned]
   } else {
-    @season == old @season
+    identical(@season, old @season)
   }
 
   claim @scene is not :surfaced(_)
 
   :surfaced(replay) = @scene else return
-  @season.collect(replay.trip.site, replay.earnings())
+  finished = PastTrip { kit: replay.trip.kit, journal: replay.trip.journal() }
+  @season.collect(replay.trip.site, replay.earnings(), finished)
   @scene = :in_port("")
 }
 
 // Only a finished season can be replaced.
 pub fn App.start_next_season(edit self) {
-  claim if (old @season).grants.size < 6 { @season == old @season }
+  claim if (old @season).grants.size < 6 { identical(@season, old @season) }
   claim if (old @season).grants.size == 6 { @season.grants.is_empty() and @season.funds() == 0 }
 
   if @season.next_site() is none { self = App(@season.seed +% 1) }
@@ -163,4 +169,23 @@ test "what's bought in port goes on the next trip" {
   expect app.scene is :in_port("Battery upgraded.") and app.season.funds() == 0
   app.dive()
   expect app.scene is :below(station) and station.trip.kit.battery == 1
+}
+
+test "the season keeps just its last trip, with the kit that it had, and the next has none" {
+  var app = App(1)
+  app.season.collect(:nursery_bank, 6000)
+  for batteries in [0, 1, 2, 2, 2] {
+    app.dive()
+    :below(station) = edit app.scene else panic("it dived")
+    for _ in 0..4 * app.season.grants.size { station.on_beat() }
+    station.surface()
+    journal = station.trip.journal()
+    app.surface_if_over()
+    app.return_to_port()
+    app.buy(:battery)
+    expect app.season.last_trip == PastTrip { kit: kit.Kit { battery: batteries }, journal }
+  }
+
+  app.start_next_season()
+  expect app.season.last_trip is none
 }

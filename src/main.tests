@@ -233,6 +233,7 @@ test "however the game ends, in any scene, the file has the season and its trip"
     save = read_save()
     expect save.season.seed == 1 and save.season.grants.size == trips_paid
     expect (save.journal is not none) == has_trip
+    expect (save.season.last_trip is not none) == (trips_paid > 0)
   })
 }
 
@@ -274,6 +275,9 @@ test "a file that isn't a fair season is left alone" with scenarios {
     `{"season":{"seed":1,"grants":[100],"kit":{"battery":1}}}`,
     `{"season":{"seed":1,"grants":[0,0,0,0,0,0,0]}}`,
     `{"season":{"seed":1,"grants":[0,0,0,0,0,0]},"journal":{"tick":0,"entries":[]}}`,
+    // The first has a last trip before any was paid, and the second one that's a tick short.
+    `{"season":{"seed":1,"last_trip":{"kit":{},"journal":{"tick":1080,"entries":[]}}}}`,
+    `{"season":{"seed":1,"grants":[0],"last_trip":{"kit":{},"journal":{"tick":1079,"entries":[]}}}}`,
   )
 
   scenarios.run(main, autostart: false, files: [(file, contents)], () => {

@@ -2,6 +2,7 @@
 import json { Json }
 import ./kit { Gear, Grade, Kit, top_grade }
 import ./sites { Site }
+import ./trip { PastTrip }
 
 // What one expedition paid. The limit is far above what any site's whales are worth.
 pub type Grant = Int where 0 <= it <= 1_000_000
@@ -11,8 +12,11 @@ pub type Season {
   pub readonly seed: u32,
   pub readonly grants: List<Grant> = [],
   pub readonly kit: Kit = Kit {},
+  // The expedition that paid the last grant. Saves from earlier versions don't have it.
+  pub readonly last_trip: PastTrip? = none,
 }
   claim @grants.size <= Site.all.size
+  claim @last_trip is none or not @grants.is_empty()
   // The crew is never in debt.
   claim cost_of(@kit) <= @grants.sum()
 
@@ -51,13 +55,13 @@ pub fn Season.price(self, gear: Gear) -> Int? {
 
 pub fn Season.buy(edit self, gear: Gear) {
   claim succeeds == ((old self).price(gear) is some(asked) and asked <= (old self).funds())
-  claim if fails { self == old self }
+  claim if fails { identical(self, old self) }
   claim if succeeds {
     (old self).price(gear) == (old self).funds() - @funds()
       and @kit.grade(gear) == (old @kit).grade(gear) + 1
   }
 
-  claim @grants == old @grants
+  claim @grants == old @grants and identical(@last_trip, old @last_trip)
   claim every other in Gear.all {
     if other != gear { @kit.grade(other) == (old @kit).grade(other) }
   }
@@ -71,12 +75,15 @@ pub fn Season.buy(edit self, gear: Gear) {
   }
 }
 
-// Takes the pay for the expedition to this site, unless that isn't the one that's due.
-pub fn Season.collect(edit self, site: Site, grant: Grant) {
+// Takes the pay for the expedition to this site, and keeps its trip in place of the last one,
+// unless that isn't the one that's due.
+pub fn Season.collect(edit self, site: Site, grant: Grant, take finished: PastTrip? = none) {
   claim @grants == if Int(site) == (old @grants).size { old @grants + [grant] } else { old @grants }
   claim @kit == old @kit
 
-  if @next_site() == site { @grants.push(grant) }
+  if @next_site() != site { return }
+  @grants.push(grant)
+  @last_trip = finished
 }
 
 pub fn Season.standing(self) -> Str { standing_for(@earned()) }

@@ -25,6 +25,11 @@ pub data Entry { tick: Size, order: Order }
 // All that's needed to bring a trip back to where it was.
 pub data Journal { tick: Size, entries: List<Entry> }
 
+// What's kept of a finished trip. It has its own kit, since more may have been bought since.
+pub data PastTrip { kit: Kit, journal: Journal }
+  where journal.tick >= kit.trip_ticks() or journal.entries.any(entry => entry.order is :surface),
+    "the trip isn't finished"
+
 // How deep a source was at one tick, and the sound that it was making, if any.
 pub data Activity { depth: F64, call: Call? }
 
