@@ -5,11 +5,13 @@ import ./kit { Gear }
 import ./pay
 import ./replay { Replay }
 import ./season { Season }
+import ./sites { Site }
 import ./station { Station }
 import ./trip { Journal, PastTrip, Trip }
 
-// In port, `notice` says how the last purchase went.
-pub type Scene = in_port(notice: Text) | below(Station) | surfaced(Replay)
+// In port, `notice` says how the last purchase went. A trip's first replay is `surfaced`, and is
+// the only one that pays.
+pub type Scene = in_port(notice: Text) | below(Station) | surfaced(Replay) | rewatching(Replay)
 
 pub type App {
   pub readonly season: Season,
@@ -26,9 +28,15 @@ pub type App {
 
 pub fn App.new(seed: u32) -> App { App { season: Season(seed) } }
 
-// A trip under way is never restarted or dropped, and a replay is left only by collecting its pay.
+// A trip under way is never restarted or dropped, and its first replay is left only by collecting
+// its pay. Watching it again starts and ends in port, and changes nothing.
 pub spec fn App.follows(self, before: App) -> Bool {
   match (before.scene, @scene) {
+    (:in_port(_), :rewatching(_)) | (:rewatching(_), :in_port(_)) =>
+      identical(@season, before.season)
+    (:rewatching(was), :rewatching(now)) =>
+      identical(now.trip, was.trip) and identical(@season, before.season)
+    (:rewatching(_), _) | (_, :rewatching(_)) => false
     (:in_port(_), _) => @is_on_due_trip()
     (:below(was), :below(now)) => now.trip.continues(was.trip) and identical(@season, before.season)
     (:below(was), :surfaced(now)) =>
@@ -42,10 +50,10 @@ pub spec fn App.follows(self, before: App) -> Bool {
   }
 }
 
-// Any trip that it has is the season's next, which is the only one that can be paid.
+// Any unpaid trip that it has is the season's next, which is the only one that can be paid.
 spec fn App.is_on_due_trip(self) -> Bool {
   match @scene {
-    :in_port(_) => true
+    :in_port(_) | :rewatching(_) => true
     :below(station) => Int(station.trip.site) == @season.grants.size
     :surfaced(replay) => Int(replay.trip.site) == @season.grants.size
   }
@@ -62,13 +70,13 @@ pub fn App.save(self) -> Save {
 
   // A trip is saved from the dive until its pay is collected.
   claim match @scene {
-    :in_port(_) => result.journal is none
+    :in_port(_) | :rewatching(_) => result.journal is none
     :below(station) => identical(result.journal, some(station.trip.journal()))
     :surfaced(replay) => identical(result.journal, some(replay.trip.journal()))
   }
 
   journal: Journal? = match @scene {
-    :in_port(_) => none
+    :in_port(_) | :rewatching(_) => none
     :below(station) => station.trip.journal()
     :surfaced(replay) => replay.trip.journal()
   }
@@ -104,7 +112,7 @@ pub fn App.on_beat(edit self) {
   match edit @scene {
     :in_port(_) => {}
     :below(station) => station.on_beat()
-    :surfaced(replay) => replay.on_beat()
+    :surfaced(replay) | :rewatching(replay) => replay.on_beat()
   }
 
   @surface_if_over()
@@ -151,6 +159,22 @@ pub fn App.return_to_port(edit self) {
   :surfaced(replay) = @scene else return
   finished = PastTrip { kit: replay.trip.kit, journal: replay.trip.journal() }
   @season.collect(replay.trip.site, replay.earnings(), finished)
+  @scene = :in_port("")
+}
+
+// The trip is rebuilt here, and not as the game starts, since a long one can take a second.
+pub fn App.rewatch(edit self) {
+  proved require @scene is :in_port(_)
+
+  past = @season.last_trip else return
+  var rebuilt = Trip(Site.all[@season.grants.size - 1], @season.seed, past.kit)
+  rebuilt.catch_up(past.journal)
+  @scene = :rewatching(Replay.of(rebuilt) else panic("a past trip is finished"))
+}
+
+pub fn App.stop_rewatching(edit self) {
+  proved require @scene is :rewatching(_)
+
   @scene = :in_port("")
 }
 

@@ -19,12 +19,22 @@ const whale = [
   `             ''-\_/                  `,
 ]
 
-const keys = [("Enter", "dive"), ("1-3", "buy"), ("?", "how to play"), ("q", "quit")]
-const final_keys = [("n", "start a new season"), ("q", "quit")]
+fn keys_for(season: Season) -> List<(Str, Str)> {
+  var keys: List<(Str, Str)> = if season.next_site() is none {
+    [("n", "start a new season")]
+  } else {
+    [("Enter", "dive"), ("1-3", "buy"), ("?", "how to play")]
+  }
+
+  if season.last_trip is not none { keys.push(("r", "last replay")) }
+  keys.push(("q", "quit"))
+  keys
+}
 
 pub fn handle_keys(edit app: App) {
   proved require app.scene is :in_port(_)
 
+  if ui.is_pressed(:char('r')) { return app.rewatch() }
   if app.season.next_site() is none {
     if ui.is_pressed(:char('n')) { app.start_next_season() }
     return
@@ -46,7 +56,7 @@ pub fn draw(edit frame: Frame, season: Season, notice: Str) {
   }
 
   paint.within(edit frame, page, (edit inner) => draw_page(edit inner, season, notice))
-  paint.key_row(edit frame, if season.next_site() is none { final_keys[..] } else { keys[..] })
+  paint.key_row(edit frame, keys_for(season))
 }
 
 fn draw_page(edit frame: Frame, season: Season, notice: Str) {

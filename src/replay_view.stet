@@ -10,14 +10,6 @@ import ./replay { Replay }
 import ./trip { Truth }
 import ./sources
 
-const keys = [
-  ("Space", "play or pause"),
-  ("←→", "step"),
-  ("v", "depths"),
-  ("Enter", "collect and return to port"),
-  ("q", "quit"),
-]
-
 const depths_keys = [
   ("↑↓", "choose a depth"),
   ("←→", "step"),
@@ -51,7 +43,8 @@ fn handle_depths_keys(edit replay: Replay) {
   if ui.is_pressed(:char('v')) or ui.is_pressed(:escape) { replay.close_depths() }
 }
 
-pub fn draw(edit frame: Frame, replay: Replay) {
+// `leaving` says what Enter does.
+pub fn draw(edit frame: Frame, replay: Replay, leaving: Str) {
   if replay.choice is some(choice) {
     depths_view.draw_for_replay(edit frame, replay, choice)
     return paint.key_row(edit frame, depths_keys)
@@ -70,7 +63,13 @@ pub fn draw(edit frame: Frame, replay: Replay) {
   report = Area { ..map, column: map.columns + 1, columns: report_columns }
   paint.within(edit frame, map, (edit panel) => draw_map(edit panel, replay))
   paint.within(edit frame, report, (edit panel) => draw_report(edit panel, replay))
-  paint.key_row(edit frame, keys)
+  paint.key_row(edit frame, [
+    ("Space", "play or pause"),
+    ("←→", "step"),
+    ("v", "depths"),
+    ("Enter", leaving),
+    ("q", "quit"),
+  ])
 }
 
 fn draw_map(edit frame: Frame, replay: Replay) {

@@ -58,6 +58,10 @@ fn handle_keys(edit app: App) {
       replay_view.handle_keys(edit replay)
       if replay.choice is none and ui.is_pressed(:enter) { app.return_to_port() }
     }
+    :rewatching(replay) => {
+      replay_view.handle_keys(edit replay)
+      if replay.choice is none and ui.is_pressed(:enter) { app.stop_rewatching() }
+    }
   }
 
   app.surface_if_over()
@@ -69,7 +73,8 @@ fn draw(edit frame: Frame, app: App) {
   match app.scene {
     :in_port(notice) => port_view.draw(edit frame, app.season, notice)
     :below(current) => station_view.draw(edit frame, current)
-    :surfaced(replay) => replay_view.draw(edit frame, replay)
+    :surfaced(replay) => replay_view.draw(edit frame, replay, "collect and return to port")
+    :rewatching(replay) => replay_view.draw(edit frame, replay, "return to port")
   }
 }
 

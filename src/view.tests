@@ -793,3 +793,138 @@ test "v pauses the replay, and starts afresh on the boat's row and the first sou
   expect back.contains("REPLAY") and back.contains("0:02 of 0:15")
   expect player.press("v") == page
 }
+
+// Starts in port with seed 3, where each expedition before this site has paid $3,000.
+fn Player.bound_for(site: Site) -> Player {
+  var player = Player(), season = Season(3)
+  for earlier in Site.all[..Int(site)] { season.collect(earlier, 3000) }
+  player.app = App.resume(Save { season })
+  _ = player.screen()
+  player
+}
+
+fn key_row(screen: Str) -> Str { screen.lines()[23].trim() }
+
+test "with no last replay the port doesn't offer one, and r does nothing" {
+  var player = Player.bound_for(each(:nursery_bank, :ice_edge))
+  port = player.screen()
+  expect key_row(port) == "Enter dive   1-3 buy   ? how to play   q quit"
+  expect player.press("r") == port
+  below = player.press("\r")
+  expect below.contains("LISTENING") and player.press("r") == below
+}
+
+// At the fastest pace, a minute of a trip takes this many beats.
+const beats_per_minute = 2
+
+// Runs west and then south, logs the guess at 0:20, and surfaces at 0:25.
+fn Player.at_nursery_replay() -> Player {
+  var player = Player.bound_for(:nursery_bank)
+  _ = player.press("\rm4{left.repeat(6)}")
+  for (minutes, keys) in [(10, left.repeat(6)), (10, "l"), (5, "ey")] {
+    _ = player.wait(minutes * beats_per_minute)
+    _ = player.press(keys)
+  }
+
+  player
+}
+
+// Returns all but the row of keys, with its colors, now and after each of these beats.
+fn Player.watch(edit self, beats: Int) -> List<List<List<Cell>>> {
+  var seen = List<List<List<Cell>>>()
+  for beat in 0..=beats {
+    if beat > 0 { @session.advance(station.beat) }
+    seen.push(copy readback.cells(@frame())[..23])
+  }
+
+  seen
+}
+
+test "r plays the last replay again as it was, as often as it's asked, and pays nothing" {
+  var player = Player.at_nursery_replay()
+  first = player.watch(25)
+  port = player.press("\r")
+  expect key_row(port) == "Enter dive   1-3 buy   ? how to play   r last replay   q quit"
+
+  for _ in 0..2 {
+    start = player.press("r")
+    expect start.contains("Nursery Bank") and start.contains("0:00 of 0:25")
+    expect key_row(start)
+      == "Space play or pause   ←→ step   v depths   Enter return to port   q quit"
+    expect player.watch(25) == first
+
+    end = player.screen()
+    expect end.contains("0:25 of 0:25") and dollars_after(end, "A humpback") == 1500
+    expect end.lines()[4].contains("17 m off") and end.lines()[7].contains("no track")
+    expect player.press("\r") == port and player.app.season.grants == [1500]
+  }
+}
+
+test "the next trip replaces the last replay" {
+  var player = Player.at_nursery_replay()
+  _ = player.press("\r\rm4")
+  _ = player.wait(5 * beats_per_minute)
+  expect player.press("ey").contains("Enter collect and return to port")
+  expect player.press("\rr").contains("Glass Canyon") and player.wait(5).contains("0:05 of 0:05")
+}
+
+test "r does nothing during a trip or a replay, even with a last replay" {
+  var player = Player.at_nursery_replay()
+  _ = player.press("\r" + each("\r", "\rv", "\re", "\rey", "\reyv", "r", "rv", "?"))
+  before = player.wait(3)
+  save = player.app.save()
+  expect player.press("r") == before and player.app.save() == save
+}
+
+test "a replay that's watched again has its usual keys" {
+  var player = Player.at_nursery_replay()
+  _ = player.press("\rr")
+  expect player.press(right + right + left).contains("0:05 of 0:25")
+  _ = player.press(" ")
+  expect player.wait(2).contains("0:07 of 0:25")
+  page = player.press("v")
+  expect page.contains("▸A humpback") and player.press("\r") == page
+  expect player.escape().contains("REPLAY") and player.press("\r").contains("▸2")
+}
+
+test "a propeller that's bought later doesn't change what was drowned" {
+  var player = Player.bound_for(:two_waters)
+  _ = player.press("\rm4s")
+  _ = player.wait(25 * beats_per_minute)
+  _ = player.press("ey")
+  _ = player.wait(25)
+  first = player.press("v\t\t\t")
+  expect first.contains("▸· beaked whale") and first.contains("4.6 km, 376 m deep, drowned")
+
+  _ = player.press("v\r22r")
+  _ = player.wait(25)
+  expect player.app.season.kit.propeller == 2 and player.press("v\t\t\t") == first
+}
+
+test "a battery that's bought later doesn't lengthen a trip that ran flat" {
+  var player = Player.bound_for(:two_waters)
+  _ = player.press("\rm4s")
+  expect player.wait(180 * beats_per_minute).contains("0:00 of 3:00")
+  _ = player.press("\r3r")
+  end = player.wait(181)
+  expect player.app.season.kit.battery == 1 and end.contains("3:00 of 3:00")
+  expect dollars_after(end, "beaked whale") == 1500
+  expect end.lines()[12].contains("beaked whale") and end.lines()[13].contains("no track, recorded")
+}
+
+test "the last replay outlasts the season's end, but not the start of the next" {
+  var player = Player.bound_for(:gale_rise)
+  _ = player.press("\rm4s{down.repeat(18)}")
+  _ = player.wait(15 * beats_per_minute)
+  over = player.press("ey\r")
+  expect over.contains("THE SEASON IS OVER")
+  expect key_row(over) == "n start a new season   r last replay   q quit"
+
+  replay = player.press("r")
+  expect replay.contains("Gale Rise") and replay.contains("0:00 of 0:15")
+  expect replay.count("no track") == 4 and replay.count("not a whale") == 1
+  expect player.press("n") == replay and player.press("\r") == over
+
+  fresh = player.press("n")
+  expect fresh.contains("▸1") and not fresh.contains("r last replay") and player.press("r") == fresh
+}
