@@ -12,6 +12,7 @@ const steps = [
   ("Drift", "Two minutes of calls within 600 m, at 2 knots or less, earn $1,500."),
   ("Hush", "Over 2 knots, you disturb any whale within 150 m, and farther if loud."),
   ("", "A disturbed whale flees. Its track pays half, and a recording nothing."),
+  ("Learn", "In port, r plays the replay of your last expedition again."),
 ]
 
 const boat_keys = [
@@ -48,7 +49,7 @@ pub fn draw(edit frame: Frame) {
 }
 
 fn draw_keys(edit frame: Frame, column: Int, title: Str, keys: [(Str, Str)]) {
-  top = steps.size + 4
+  top = steps.size + 3
   frame.put(column, top, title, paint.bold(paint.sea))
   for index, (key, action) in keys {
     paint.write(edit frame, column, top + 1 + index, [

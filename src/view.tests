@@ -928,3 +928,10 @@ test "the last replay outlasts the season's end, but not the start of the next" 
   fresh = player.press("n")
   expect fresh.contains("▸1") and not fresh.contains("r last replay") and player.press("r") == fresh
 }
+
+test "the help mentions r, and still leaves a row for a warning" {
+  var player = Player()
+  help = player.press("?")
+  expect help.contains("In port, r plays the replay of your last expedition again.")
+  expect help.lines()[21].contains("save and quit") and help.lines()[22].is_blank()
+}
