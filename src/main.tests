@@ -214,6 +214,8 @@ test "however the game ends, in any scene, the file has the season and its trip"
     ("\re", "Surface,", 0, true),
     ("\rey", "REPLAY", 0, true),
     ("\rey\r", "▸2", 1, false),
+    ("\rey\rr", "Enter return to port", 1, false),
+    ("\rey\r\r", "LISTENING", 1, true),
   )
 
   scenarios.run(main, autostart: false, () => {
@@ -265,6 +267,7 @@ test "an earlier version's save, with every kind of order, is resumed and paid" 
     game = start()
     press(game, "", " km off")
     press(game, "\r", "▸2")
+    press(game, "r", " km off")
     quit(game)
   })
 }
@@ -362,6 +365,7 @@ test "on any screen, a q that can't save stops the game until it's answered" wit
     ("\r4", 80, "LISTENING"),
     ("\r4e", 80, "Surface,"),
     ("\r4ey", 80, "REPLAY"),
+    ("\r4ey\rr", 80, "Enter return to port"),
     ("\r4", 60, "at least 80 by 24"),
     ("\rey\r".repeat(6)[..], 80, "THE SEASON IS OVER"),
   )
@@ -510,5 +514,50 @@ test "Esc at the quit's question goes back to DEPTHS" with scenarios {
     press(game, "\rv", "DEPTHS")
     press(game, "q", "Quit anyway?")
     press(game, "\x1b", "choose a depth")
+  })
+}
+
+test "a save from before r keeps its funds, and has no last replay until the next trip's"
+    with scenarios {
+  old_save =
+    `{"season":{"seed":3,"grants":[3000,3000],"kit":{"hydrophones":0,"propeller":0,"battery":0}}}`
+  scenarios.run(main, autostart: false, files: [(file, old_save)], () => {
+    game = start()
+    press(game, "", "$6,000 to spend")
+    expect not screen(game).contains("r last replay")
+    press(game, "r\rey\r", "r last replay")
+    press(game, "r", "REPLAY")
+    expect screen(game).contains("The Ice Edge")
+  })
+}
+
+// Waits for a replay of 25 minutes to end, and returns all but its row of keys.
+fn end_of_replay(game: HostProcess) -> List<Text> {
+  expect becomes_true(3s, () => screen(game).contains("0:25 of 0:25"))
+  screen(game).lines()[..23].map(line => copy line)
+}
+
+test "the last replay is there another day, and a quit during it comes back to port"
+    with scenarios {
+  var station = voyages.after(3, [(Helm { course: 270 }, 10), (Helm { course: 180 }, 10)])
+  station.log_guess()
+  var trip = station.trip
+  for _ in 0..30 { trip.advance() }
+  saved = json.encode(Save { season: App(3).season, journal: trip.journal() })
+  scenarios.run(main, autostart: false, files: [(file, saved)], () => {
+    first = start()
+    press(first, "ey", "REPLAY")
+    seen = end_of_replay(first)
+    expect screen(first).contains("17 m off")
+    press(first, "\r", "r last replay")
+    quit(first)
+
+    for _ in 0..2 {
+      later = start()
+      press(later, "", "$1,500 to spend")
+      press(later, "r", "REPLAY")
+      expect first_replay_screen(later).contains("0:00 of 0:25") and end_of_replay(later) == seen
+      quit(later)
+    }
   })
 }

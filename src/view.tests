@@ -8,6 +8,7 @@ import ./geometry { ticks_per_minute }
 import ./kit { Kit }
 import ./pay
 import ./readback { Cell }
+import ./replay { Replay }
 import ./season { Season }
 import ./sites { Site }
 import ./sonar { Trace }
@@ -934,4 +935,42 @@ test "the help mentions r, and still leaves a row for a warning" {
   help = player.press("?")
   expect help.contains("In port, r plays the replay of your last expedition again.")
   expect help.lines()[21].contains("save and quit") and help.lines()[22].is_blank()
+}
+
+fn Player.replay(self) -> Replay {
+  (:surfaced(replay) | :rewatching(replay)) = @app.scene else panic("there's no replay")
+  replay
+}
+
+test "after any play, purchases and a restart, r gives the very replay that ended the trip" (
+  site: Site,
+  seed: u32,
+  purchases: [[kit.Gear; 2]; 2],
+  moves: [u8; 12],
+) {
+  var player = Player(), season = Season(seed)
+  for earlier in Site.all[..Int(site)] { season.collect(earlier, 20_000) }
+  player.app = App.resume(Save { season })
+  for gear in purchases[0] { player.app.buy(gear) }
+  _ = player.screen()
+  _ = player.press("\rm4")
+  choices = ["a", "ddd", "w", "s", up, down, "\tm", "x", "l", "]]]l", "[[[l", "v{down}\r"]
+  for move in moves {
+    _ = player.wait(1)
+    _ = player.press(choices[move % choices.size])
+  }
+
+  _ = player.press("ley")
+  first = player.replay()
+  start = player.watch(0)
+  _ = player.press("\r")
+  for gear in purchases[1] { player.app.buy(gear) }
+  player.app = App.resume(json.decode_saved<Save>(json.encode(player.app.save())))
+  _ = player.press("r")
+  again = player.replay()
+  expect again.truths == first.truths and again.earnings() == first.earnings()
+  (now, was) = (again.trip, first.trip)
+  expect now.site == was.site and now.kit == was.kit and now.journal() == was.journal()
+  expect now.logbook == was.logbook and now.wake == was.wake and now.helms == was.helms
+  expect player.watch(0) == start
 }

@@ -67,4 +67,11 @@ fn main() {
     ("\t\t\t\t", "8 m deep"),
     ("v\r", "THE SEASON IS OVER"),
   ])
+
+  play(250, 70, [
+    ("", "r last replay"),
+    ("r", "of 4:00"),
+    ("v" + "\x1b[C".repeat(48), "4:00 of 4:00"),
+    ("v\r", "THE SEASON IS OVER"),
+  ])
 }
