@@ -37,14 +37,18 @@ pub spec fn App.follows(self, before: App) -> Bool {
     (:rewatching(was), :rewatching(now)) =>
       identical(now.trip, was.trip) and identical(@season, before.season)
     (:rewatching(_), _) | (_, :rewatching(_)) => false
-    (:in_port(_), _) => @is_on_due_trip()
+    (:in_port(_), _) => @is_on_due_trip() and @season.keeps_last_trip(before.season)
     (:below(was), :below(now)) => now.trip.continues(was.trip) and identical(@season, before.season)
     (:below(was), :surfaced(now)) =>
       now.trip.continues(was.trip) and identical(@season, before.season)
     (:surfaced(was), :surfaced(now)) =>
       identical(now.trip, was.trip) and identical(@season, before.season)
     (:surfaced(was), :in_port(_)) => if before.is_on_due_trip() {
-      pay.earnings(was.trip) is some(earned) and @season.grants == before.season.grants + [earned]
+      pay.earnings(was.trip) is some(earned)
+        and @season.grants == before.season.grants + [earned]
+        and @season.last_trip is some(past)
+        and past.kit == was.trip.kit
+        and identical(past.journal, was.trip.journal())
     }
     (:below(_), :in_port(_)) | (:surfaced(_), :below(_)) => false
   }
@@ -166,6 +170,17 @@ pub fn App.return_to_port(edit self) {
 pub fn App.rewatch(edit self) {
   proved require @scene is :in_port(_)
 
+  // It plays from the start, at the site that paid last, with the kit that the trip had.
+  claim if (old @season).last_trip is some(kept) {
+    @scene is :rewatching(replay)
+      and replay.tick == 0
+      and replay.is_playing
+      and Int(replay.trip.site) + 1 == @season.grants.size
+      and replay.trip.kit == kept.kit
+  } else {
+    identical(self, old self)
+  }
+
   past = @season.last_trip else return
   var rebuilt = Trip(Site.all[@season.grants.size - 1], @season.seed, past.kit)
   rebuilt.catch_up(past.journal)
@@ -181,7 +196,9 @@ pub fn App.stop_rewatching(edit self) {
 // Only a finished season can be replaced.
 pub fn App.start_next_season(edit self) {
   claim if (old @season).grants.size < 6 { identical(@season, old @season) }
-  claim if (old @season).grants.size == 6 { @season.grants.is_empty() and @season.funds() == 0 }
+  claim if (old @season).grants.size == 6 {
+    @season.grants.is_empty() and @season.funds() == 0 and @season.last_trip is none
+  }
 
   if @season.next_site() is none { self = App(@season.seed +% 1) }
 }

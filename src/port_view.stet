@@ -20,6 +20,8 @@ const whale = [
 ]
 
 fn keys_for(season: Season) -> List<(Str, Str)> {
+  claim result.has(("r", "last replay")) == (season.last_trip is not none)
+
   var keys: List<(Str, Str)> = if season.next_site() is none {
     [("n", "start a new season")]
   } else {

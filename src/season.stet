@@ -29,6 +29,13 @@ pub fn Season.new(seed: u32) -> Season { Season { seed } }
 // Returns none when the season is over.
 pub fn Season.next_site(self) -> Site? { Site.all.get(@grants.size) }
 
+// The last trip and the seed that it's rebuilt from are as they were, unless a finished season has
+// made way for one that has none.
+pub spec fn Season.keeps_last_trip(self, before: Season) -> Bool {
+  (identical(@last_trip, before.last_trip) and @seed == before.seed and @grants == before.grants)
+    or (before.grants.size == 6 and @grants.is_empty() and @last_trip is none)
+}
+
 pub fn Season.earned(self) -> Int { @grants.sum() }
 
 pub fn Season.funds(self) -> Int {
