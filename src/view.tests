@@ -498,6 +498,62 @@ test "WATER shows red beside the boat at 4 knots, and none while it drifts" {
   expect player.press(" w").contains("PAUSED") and player.is_red_beside_boat()
 }
 
+// Gives one order at the dive, and holds it for this many ticks.
+fn straight_run(site: Site, seed: Int, helm: Helm, ticks: Int) -> Trip {
+  var trip = Trip(site, seed, Kit {})
+  trip.obey(:steer(helm))
+  for _ in 0..ticks { trip.advance() }
+  trip
+}
+
+// Returns the red characters on a row of a picture, by their distance from the boat's column.
+fn reds_in(row: [Cell]) -> List<Int> {
+  List.filled_by(row.size, place => place).filter(place => is_red(row[place]))
+}
+
+// Returns a row of DEPTHS' picture at 80 by 24, with the boat's column first.
+fn Player.depths_row(edit self, depth: Int) -> List<Cell> {
+  copy readback.cells(@frame())[depth / 20][48..79]
+}
+
+test "WATER's red reaches as far as the propeller disturbs" {
+  helm = Helm { course: 300, knots: 8, depth: 100 }
+  var player = Player.aboard(straight_run(:two_waters, 2, helm, 12 * ticks_per_minute))
+  row = player.water()[1]
+  expect row[0].char == '►' and reds_in(row) == [1, 2, 3, 4, 5, 6, 7]
+}
+
+test "so does DEPTHS' red" {
+  helm = Helm { course: 90, knots: 8, depth: 60 }
+  var player = Player.looking(straight_run(:two_waters, 6, helm, 14 * ticks_per_minute), "v")
+  row = player.depths_row(60)
+  expect row[0].char == '►' and [1, 2, 4, 5, 6].all(place => is_red(row[place]))
+  expect row[7].char != ' ' and not is_red(row[7])
+}
+
+test "water that's out of hearing is red where the propeller disturbs a whale" {
+  helm = Helm { course: 210, knots: 10, depth: 320 }
+  var trip = straight_run(:ice_edge, 5, helm, 7 * ticks_per_minute - 1)
+  var player = Player.looking(trip, "")
+  expect is_red(player.water()[3][12])
+  _ = player.press("v")
+  expect is_red(player.depths_row(240)[14])
+
+  for _ in 0..4 { trip.advance() }
+  trip.obey(:surface)
+  truths = trip.truth() else panic("it's over")
+  expect truths.any(truth => truth.voice.species is :blue and truth.was_disturbed)
+}
+
+test "at 4 knots, WATER is red on each row that has water within 150 m" {
+  (knots, rows) = each<(boat.Knots, Int)>((4, 4), (2, 0))
+  helm = Helm { course: 270, knots }
+  var player = Player.aboard(straight_run(:nursery_bank, 3, helm, 5 * ticks_per_minute))
+  for index, row in player.water() {
+    expect reds_in(row) == if index < rows { [1] } else { [] }
+  }
+}
+
 test "the help says how near a boat under power disturbs a whale" {
   var player = Player()
   expect player.press("?")
