@@ -1,8 +1,10 @@
 import ./boat { Helm }
 import ./kit { Kit }
 import ./readback { depths_columns, depths_with }
+import ./red_water { Intruder, expect_red_where_disturbing }
 import ./sites { Site }
 import ./sonar
+import ./sound
 import ./sources { is_disturbing }
 import ./geometry { Point }
 import ./voyages
@@ -121,6 +123,39 @@ test "each dot agrees with what the boat would hear and disturb once it's at the
 
   lines = frame.text().lines()
   expect lines.any(line => line.contains("►") and line[4..8].trim() == "{cursor}")
+}
+
+test "at any size, and in the replay, a character is red just where a whale would be disturbed" (
+  site: Site,
+  kit: Kit,
+  ordered: boat.Knots,
+  cursor: Row,
+  extra_columns: u8,
+  extra_rows: u8,
+  is_replay: Bool,
+) {
+  var trip = Trip(site, 1, kit)
+  trip.obey(:steer(Helm { knots: ordered }))
+  size = (80 + extra_columns % 150, 24 + extra_rows % 50)
+  var frame = drawn(trip, cursor, size), cells = readback.cells(frame)
+  if is_replay {
+    frame = Frame.new(size)
+    draw_for_replay(edit frame, replayed(trip, 0), Choice { cursor, source: 0 })
+    for row, line in readback.cells(frame) {
+      for column, cell in line {
+        // The ◆ is put over the picture, so the station's character stands in for that one.
+        if cell.char != '◆' { cells[row][column] = cell }
+      }
+    }
+  }
+
+  // The boat dives at 4 knots.
+  helm = Helm { knots: max(ordered, 4), depth: cursor }
+  propeller = boat.propeller_noise(helm.knots, kit.quieting())
+  intruder = Intruder { field: sound.Field(trip.ocean, cursor), helm, propeller }
+  rows = (frame.rows - 3) / 21 * 21
+  picture = cells[1..=rows].map(row => copy row[frame.columns / 2 + 9..frame.columns - 1])
+  expect_red_where_disturbing(picture, 10, 430, intruder)
 }
 
 test "with nothing heard there are no columns, and the picture is for a humpback" {

@@ -2,6 +2,7 @@ import random
 import ./geometry { Point }
 import ./kit { Kit }
 import ./readback
+import ./red_water { Intruder, expect_red_where_disturbing }
 import ./sites { Site }
 import ./sonar
 
@@ -135,6 +136,53 @@ test "each dot of the picture is lit just when a call from its range and depth i
       }
     }
   }
+}
+
+// Returns the characters of WATER's picture that are right of the boat.
+fn reach_of(frame: Frame) -> List<List<readback.Cell>> {
+  readback.cells(frame)[1..frame.rows - 1].map(row => copy row[13..frame.columns - 1])
+}
+
+test "at any size, a character is red just when a whale somewhere in its water is disturbed" (
+  site: Site,
+  seed: u32,
+  kit: Kit,
+  helm: Helm,
+  extra_columns: u8,
+  extra_rows: u8,
+) {
+  var trip = Trip(site, seed, kit)
+  trip.obey(:steer(helm))
+  while trip.boat.actual != helm { trip.advance() }
+  frame = drawn(trip, :humpback, (39 + extra_columns % 90, 9 + extra_rows % 24))
+  intruder = Intruder { field: trip.field, helm, propeller: trip.propeller() }
+  expect_red_where_disturbing(reach_of(frame), 0, 480, intruder)
+}
+
+test "every whale that's scared on a fast run was in the red for all the time that it took" {
+  site = each(Site.all)
+  var scared = 0
+  for (course, knots, depth) in [(30, 10, 50), (120, 8, 100), (210, 10, 240), (300, 8, 320)] {
+    var trip = Trip(site, 30, Kit {}), pictures = List<List<List<readback.Cell>>>()
+    trip.obey(:steer(Helm { course, knots, depth }))
+    for _ in 0..120 {
+      pictures.push(reach_of(drawn(trip, :humpback, (39, 9))))
+      trip.advance()
+    }
+
+    trip.obey(:surface)
+    for truth in trip.truth() else panic("it's over") {
+      cry = truth.activity[..120].find_where(done => done.call?.is_alarm == true) else continue
+      scared += 1
+      for tick in cry - 3..=cry {
+        range = trip.wake[tick].distance_to(truth.path[tick].position)
+        row = (truth.activity[tick].depth * 7.0 / 480.0).to_int_clamped()
+        expect pictures[tick][row][(range * 25.0 / 20_000.0).to_int_clamped()].color == paint.red
+      }
+    }
+  }
+
+  expect scared > 0
 }
 
 test "the depths, the ranges and the boat are marked where they are in the picture" {
