@@ -29,6 +29,7 @@ None.
 16. DEPTHS' picture for a depth agrees with what I'd hear and disturb there.
 17. Looking at DEPTHS changes nothing about the trip. Only Enter gives an order.
 18. What I watch again is the very replay that I saw when that trip ended.
+19. My propeller never disturbs a whale in water that the picture shows as anything but red.
 
 ## Other rules
 - Every source has its own voice, which tells its species. So a marked contact is picked up again
@@ -37,6 +38,9 @@ None.
   shows the loudest that it was in the two minutes that the row's dots cover.
 - A streak's brightness shows its strength. That and a recording's progress may hint at distance.
 - Nothing is heard from 20 km or more.
+- In WATER and DEPTHS, red wins over blue, and a red character is always a whole ⢕. One whose water falls
+  short of disturbing a whale by under 0.1 dB may be red too. The replay's ◆ is put over the picture, and
+  is green even in red water.
 - A bearing is collected only from the moment its streak is marked, so a voice that's marked while it's
   silent starts with none. The aid knows nothing else, not even how fast a whale can swim, so a distance
   where only a track at 60 knots fits is still offered.

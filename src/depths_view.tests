@@ -5,7 +5,6 @@ import ./red_water { Intruder, expect_red_where_disturbing }
 import ./sites { Site }
 import ./sonar
 import ./sound
-import ./sources { is_disturbing }
 import ./geometry { Point }
 import ./voyages
 
@@ -99,7 +98,7 @@ test "each dot agrees with what the boat would hear and disturb once it's at the
   (dots, cells) = (readback.dots(frame, left, 1), readback.cells(frame))
   voice = trip.logbook.voices.first() else Voice { species: :humpback, pitch: 1 }
   listener = sonar.Listener { tick: 0, position: Point {}, noise: there.noise(), blur: 1.0 }
-  helm = Helm { knots: max(knots, ordered) }
+  helm = Helm { knots: max(knots, ordered), depth: cursor }
   propeller = boat.propeller_noise(helm.knots, 4)
 
   // The picture is 20 km across, and runs from 10 to 430 m down.
@@ -108,10 +107,7 @@ test "each dot agrees with what the boat would hear and disturb once it's at the
     for y in 0..height {
       range = 20_000.0 * (F64(x) + 0.5) / F64(width)
       depth = 10.0 + 420.0 * (F64(y) + 0.5) / F64(height)
-      distance = range.hypot(depth - F64(cursor))
-      is_beside_boat = cells[1 + y / 4][left - 1 + x / 2].char == '►'
-      if (is_beside_boat and helm.knots > 2)
-          or is_disturbing(helm, propeller, distance, there.field.loss(range, depth)) {
+      if cells[1 + y / 4][left + x / 2].color == paint.red {
         expect dots.has((x, y)) == ((x + y) % 2 == 0)
       } else {
         position = Point { east: range }
@@ -120,6 +116,9 @@ test "each dot agrees with what the boat would hear and disturb once it's at the
       }
     }
   }
+
+  picture = cells[1..=height / 4].map(row => copy row[left..columns - 1])
+  expect_red_where_disturbing(picture, 10, 430, Intruder { field: there.field, helm, propeller })
 
   lines = frame.text().lines()
   expect lines.any(line => line.contains("►") and line[4..8].trim() == "{cursor}")

@@ -91,13 +91,62 @@ pub fn Field.loss(self, range: F64, depth: F64) -> F64 {
 
   if range >= F64(max_range) { return F64.infinity() }
 
-  distance = max(range.hypot(depth - F64(@depth)), 1.0)
+  loss_over(range.hypot(depth - F64(@depth)), @energy_at(range, depth))
+}
+
+// The loss rises with the distance, and falls with the energy of the rays that arrive.
+fn loss_over(meters: F64, energy: F64) -> F64 {
+  distance = max(meters, 1.0)
   shadow = min(shadow_per_km * distance / 1000.0, deepest_shadow)
   scattered = intensity(-shadow) / (distance * distance)
 
   // The cells are too coarse for the first stretch, where nothing has had room to bend.
-  carried = @energy_at(range, depth) / (max(distance, F64(cell_width)) * F64(cell_height))
+  carried = energy / (max(distance, F64(cell_width)) * F64(cell_height))
   absorption_per_km * distance / 1000.0 - decibels(max(carried, scattered))
+}
+
+// All the water between two ranges and two depths, in meters.
+pub data Patch { near: F64, far: F64, top: F64, bottom: F64 }
+
+// Returns the distances of its nearest and farthest places from a listener at this depth.
+pub fn Patch.distances_from(self, depth: F64) -> (F64, F64) {
+  (@near.hypot(depth - depth.clamp(@top, @bottom)), @far.hypot(max(depth - @top, @bottom - depth)))
+}
+
+// Cuts it across its longer side.
+pub fn Patch.halves(self) -> [Patch; 2] {
+  (range, depth) = ((@near + @far) / 2.0, (@top + @bottom) / 2.0)
+  if @far - @near > @bottom - @top {
+    [Patch { ..self, far: range }, Patch { ..self, near: range }]
+  } else {
+    [Patch { ..self, bottom: depth }, Patch { ..self, top: depth }]
+  }
+}
+
+// Returns two figures that the least loss anywhere in a patch lies between, the lower one first.
+// They close in as the patch shrinks. It has to be within `max_range`.
+pub fn Field.least_loss_bounds(self, patch: Patch) -> (F64, F64) {
+  // The energy runs straight between the cells' centers, so it peaks at a center or at an edge.
+  depths = ends_and_centers(patch.top, patch.bottom, cell_height)
+  var peak = 0.0
+  for range in ends_and_centers(patch.near, patch.far, cell_width) {
+    for depth in depths { peak = max(peak, @energy_at(range, depth)) }
+  }
+
+  (nearest, farthest) = patch.distances_from(F64(@depth))
+  (loss_over(nearest, peak), loss_over(farthest, peak))
+}
+
+// Returns both ends of a stretch, and the centers of the cells of this size that lie between them.
+fn ends_and_centers(from: F64, to: F64, cell_size: Int) -> List<F64> {
+  size = F64(cell_size)
+  var places: List<F64> = [from, to], center = ((from / size).round() + 0.5) * size
+  while center < to {
+    places.push(center)
+    center += size
+  }
+
+  places
 }
 
 // Blends the four nearest cells, so that a sound fades and doesn't jump as its source moves.

@@ -1,3 +1,5 @@
+import ./boat
+
 // A well-mixed warm layer, over water that gets quickly colder.
 fn layered() -> Ocean {
   Ocean([(0.0, 20.0), (100.0, 20.0), (180.0, 11.0), (480.0, 6.0)], 60.0)
@@ -58,6 +60,25 @@ test "every place in range loses something, and nothing comes from beyond" (
 ) {
   loss = Field(layered(), 60).loss(F64(range), F64(Int(depth) % (floor_depth + 1)))
   expect loss >= 0.0 and loss.is_finite() == (range < max_range)
+}
+
+test "no place in a patch loses less than its lower bound, and some place meets the upper" (
+  depth: boat.Depth,
+  ranges: [u16; 2],
+  depths: [u16; 2],
+) {
+  // The places are 50 m by 2 m apart, which takes in each cell's center.
+  field = Field(each(layered(), channeled()), depth)
+  (near, top) = (Int(ranges[0]) % 360 * 50, Int(depths[0]) % 200 * 2)
+  (far, bottom) = (near + Int(ranges[1]) % 40 * 50, top + Int(depths[1]) % 41 * 2)
+  var least = F64.infinity()
+  for range in near..=far by 50 {
+    for down in top..=bottom by 2 { least = min(least, field.loss(F64(range), F64(down))) }
+  }
+
+  patch = Patch { near: F64(near), far: F64(far), top: F64(top), bottom: F64(bottom) }
+  (low, high) = field.least_loss_bounds(patch)
+  expect low - 1e-9 <= least <= high + 1e-9
 }
 
 test "two equal sounds are three decibels louder than one" {

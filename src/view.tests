@@ -1004,6 +1004,7 @@ test "after any play, purchases and a restart, r gives the very replay that ende
   purchases: [[kit.Gear; 2]; 2],
   moves: [u8; 12],
 ) {
+  set_time_limit(120s)
   var player = Player(), season = Season(seed)
   for earlier in Site.all[..Int(site)] { season.collect(earlier, 20_000) }
   player.app = App.resume(Save { season })

@@ -5,7 +5,7 @@ import extra/tui { Color, Frame, Style }
 import ./boat { Boat, Depth, Helm, propeller_noise }
 import ./ocean { Ocean, floor_depth }
 import ./paint { Area, Dots, ink }
-import ./sound { Field, max_range }
+import ./sound { Field, Patch, max_range }
 import ./sources { Species, is_disturbing }
 import ./trip { Trip }
 
@@ -15,6 +15,9 @@ const label_columns = 4
 // A picture has the profile, a column for the boat, and then the water around it.
 const profile_columns = 8
 const reach_left = profile_columns + 1
+
+// Water that falls short of disturbing a whale by less than this many decibels may be red too.
+const red_margin = 0.1
 
 const cold = Color.rgb(90, 140, 255)
 const warm = Color.rgb(255, 150, 70)
@@ -44,6 +47,17 @@ pub fn Vantage.at(trip: Trip, boat: Boat, depth: Depth) -> Vantage {
   Vantage(trip, boat, depth, Field(trip.ocean, depth))
 }
 
+// Returns whether a whale anywhere in the patch would be disturbed. Sound can be focused on a small
+// part of one, so trying a few of its places wouldn't do.
+fn Vantage.disturbs(self, patch: Patch) -> Bool {
+  propeller = propeller_noise(@helm.knots, @quieting)
+  (nearest, _) = patch.distances_from(F64(@helm.depth))
+  (low, high) = @field.least_loss_bounds(patch)
+  if not is_disturbing(@helm, propeller, nearest, low) { return false }
+  if is_disturbing(@helm, propeller, nearest, high - red_margin) { return true }
+  patch.halves().any(half => @disturbs(half))
+}
+
 // A picture for another depth goes by the sound paths, the noise and the propeller that a boat has
 // when it's really there, in the same water and at the same speeds.
 pub proof fn foresees_the_real_water(here: Trip, there: Trip) {
@@ -70,6 +84,16 @@ pub fn Section.row_at(self, depth: F64) -> Int {
 
 fn Section.depth_at(self, y: Int, dots: Dots) -> F64 {
   F64(@top) + (F64(y) + 0.5) * F64(@bottom - @top) / F64(dots.height)
+}
+
+// Returns the water that one character stands for, in a picture with this many columns.
+fn Section.patch_at(self, column: Int, row: Int, columns: Size) -> Patch {
+  Patch {
+    near: F64(column * max_range) / F64(columns),
+    far: F64((column + 1) * max_range) / F64(columns),
+    top: F64(@top) + F64(row * (@bottom - @top)) / F64(@rows),
+    bottom: F64(@top) + F64((row + 1) * (@bottom - @top)) / F64(@rows),
+  }
 }
 
 pub fn legend(species: Species) -> List<(Text, Color)> {
@@ -110,13 +134,9 @@ pub fn draw(edit frame: Frame, trip: Trip, species: Species) {
 pub fn draw_picture(edit frame: Frame, vantage: Vantage, species: Species, section: Section) {
   draw_profile(edit frame, vantage.ocean, section)
   draw_reach(edit frame, vantage, species, section)
+  draw_red(edit frame, vantage, section)
   boat_row = section.row_at(F64(vantage.helm.depth))
   frame.put(reach_left - 1, boat_row, "►", paint.bold(paint.plain))
-
-  // The nearest whales that are disturbed can be too near for any dot to show.
-  if not vantage.helm.is_drifting() {
-    frame.put(reach_left, boat_row, "⢕", Style { color: paint.red, background: water })
-  }
 }
 
 // Puts a ◆ on a picture that's been drawn, unless it would be past the picture's far end.
@@ -154,14 +174,12 @@ fn draw_profile(edit frame: Frame, ocean: Ocean, section: Section) {
 fn draw_reach(edit frame: Frame, vantage: Vantage, species: Species, section: Section) {
   var dots = Dots(reach_columns(frame), section.rows)
 
-  // This goes from far to near, so that the red by the boat colors its whole character.
+  // This goes from far to near, so that a character has the shade of its nearer half.
   for x in reverse 0..dots.width {
     range = (F64(x) + 0.5) * F64(max_range) / F64(dots.width)
     for y in 0..dots.height {
       color = color_at(vantage, species, range, section.depth_at(y, dots)) else continue
-
-      // The red is checkered, so that it stands out on a terminal without colors too.
-      if color != paint.red or (x + y) % 2 == 0 { dots.plot(x, y, color) }
+      dots.plot(x, y, color)
     }
   }
 
@@ -172,16 +190,21 @@ fn draw_reach(edit frame: Frame, vantage: Vantage, species: Species, section: Se
   }
 }
 
-// Returns none for a place that's out of hearing both ways.
+// Returns none for a place that's out of hearing.
 fn color_at(vantage: Vantage, species: Species, range: F64, depth: F64) -> Color? {
-  loss = vantage.field.loss(range, depth)
-  helm = vantage.helm
-  distance = range.hypot(depth - F64(helm.depth))
-  if is_disturbing(helm, propeller_noise(helm.knots, vantage.quieting), distance, loss) {
-    return paint.red
-  }
-
-  strength = species.level - loss - vantage.noise
+  strength = species.level - vantage.field.loss(range, depth) - vantage.noise
   if strength < 0.0 { return none }
   paint.mix(barely_heard, paint.sea, strength / 20.0)
+}
+
+// The red covers whole characters. It's checkered, so that it stands out without colors too.
+fn draw_red(edit frame: Frame, vantage: Vantage, section: Section) {
+  columns = reach_columns(frame)
+  for row in 0..section.rows {
+    for column in 0..columns {
+      if vantage.disturbs(section.patch_at(column, row, columns)) {
+        frame.put(reach_left + column, row, "⢕", Style { color: paint.red, background: water })
+      }
+    }
+  }
 }

@@ -33,7 +33,7 @@ test "the picture is lit just where the sonar would hear a call" (
 
     color = color_at(Vantage.of(trip), species, call.position.east, call.depth)
     is_heard = not sonar.listen([call], listener, trip.field, edit rng).is_empty()
-    expect color == paint.red or is_heard == (color is not none)
+    expect is_heard == (color is not none)
   }
 }
 
@@ -44,11 +44,15 @@ test "the warm layer is lit from inside it, and dark from below" {
   expect color_at(below, :humpback, 8000.0, 40.0) is none
 }
 
+fn spot(range: F64, depth: F64) -> Patch {
+  Patch { near: range, far: range, top: depth, bottom: depth }
+}
+
 test "ordering a sprint turns the water red at once" {
   var trip = settled(:nursery_bank, 1, Helm {})
-  expect color_at(Vantage.of(trip), :humpback, 3000.0, 40.0) != paint.red
+  expect not Vantage.of(trip).disturbs(spot(3000.0, 40.0))
   trip.obey(:steer(Helm { knots: 12 }))
-  expect color_at(Vantage.of(trip), :humpback, 3000.0, 40.0) == paint.red
+  expect Vantage.of(trip).disturbs(spot(3000.0, 40.0))
 }
 
 test "the profile is labeled with this ocean's temperatures" {
@@ -59,8 +63,8 @@ test "the profile is labeled with this ocean's temperatures" {
 
 test "a slow boat crowds only what's near its own depth" {
   trip = settled(:nursery_bank, 1, Helm {})
-  expect color_at(Vantage.of(trip), :humpback, 100.0, 60.0) == paint.red
-  expect color_at(Vantage.of(trip), :humpback, 100.0, 400.0) != paint.red
+  expect Vantage.of(trip).disturbs(spot(100.0, 60.0))
+  expect not Vantage.of(trip).disturbs(spot(100.0, 400.0))
 }
 
 fn drawn(trip: Trip, species: Species, size: (Int, Int)) -> Frame {
@@ -108,17 +112,12 @@ test "each dot of the picture is lit just when a call from its range and depth i
 
   // The picture is 20 km across and 480 m down.
   (width, height) = (2 * (columns - 14), 4 * rows)
-  var disturbed = Map<(Int, Int), Int>()
   for x in 0..width {
     for y in 0..height {
       range = 20_000.0 * (F64(x) + 0.5) / F64(width)
       depth = 480.0 * (F64(y) + 0.5) / F64(height)
-      distance = range.hypot(depth - F64(helm.depth))
-      is_beside_boat = cells[1 + y / 4][12 + x / 2].char == '►'
-      if (is_beside_boat and helm.knots > 2)
-          or is_disturbing(helm, trip.propeller(), distance, trip.field.loss(range, depth)) {
+      if cells[1 + y / 4][13 + x / 2].color == paint.red {
         expect dots.has((x, y)) == ((x + y) % 2 == 0)
-        disturbed.increment((x / 2, y / 4))
       } else {
         position = Point { east: range }
         call = sources.Call { voice, position, depth, level: species.level, is_alarm: false }
@@ -127,15 +126,8 @@ test "each dot of the picture is lit just when a call from its range and depth i
     }
   }
 
-  // A character has only one color, so one that lies across the edge of the red may have either.
-  for row in 0..rows {
-    for column in 0..width / 2 {
-      count = disturbed.get((column, row)) else 0
-      if count is 0 | 8 {
-        expect (cells[1 + row][13 + column].color == paint.red) == (count == 8)
-      }
-    }
-  }
+  intruder = Intruder { field: trip.field, helm, propeller: trip.propeller() }
+  expect_red_where_disturbing(reach_of(frame), 0, 480, intruder)
 }
 
 // Returns the characters of WATER's picture that are right of the boat.
