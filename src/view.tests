@@ -1031,3 +1031,50 @@ test "after any play, purchases and a restart, r gives the very replay that ende
   expect now.logbook == was.logbook and now.wake == was.wake and now.helms == was.helms
   expect player.watch(0) == start
 }
+
+fn advice_on(screen: Str) -> Str { screen.lines()[22].trim() }
+
+const log_it = "The distance is firm. Press l to log the track, or [ and ] to adjust it first."
+const all_done = "You're done with this one. Tab picks another voice, and e ends the trip."
+
+// Plays on at the fastest pace until this minute of the trip.
+fn Player.until(edit self, minute: Int) -> Text {
+  :below(current) = @app.scene else panic("it's still below")
+  @wait((minute - current.trip.tick / ticks_per_minute) * beats_per_minute)
+}
+
+// Marks the first voice and runs west, presses these keys at 0:05, and turns south at 0:10.
+fn Player.turning_after(keys: Str) -> Player {
+  var player = Player.bound_for(:nursery_bank)
+  _ = player.press("\rm4{left.repeat(6)}")
+  _ = player.until(5)
+  _ = player.press(keys)
+  _ = player.until(10)
+  _ = player.press(left.repeat(6))
+  player
+}
+
+// Quits and starts again, and sets the fastest pace.
+fn Player.restart(edit self) -> Text {
+  @app = App.resume(json.decode_saved<Save>(json.encode(@app.save()))) catch _ {
+    panic("it's a fair save")
+  }
+
+  @press("4")
+}
+
+test "a track that was logged while it was uncertain doesn't count for the advice" {
+  var player = Player.turning_after("l")
+  expect advice_on(player.until(20)) == log_it
+  _ = player.press(right.repeat(7))
+  _ = player.until(40)
+  _ = player.press("s")
+  recorded = player.until(48)
+  expect recorded.contains("● rec") and advice_on(recorded) == log_it
+  expect advice_on(player.restart()) == log_it
+
+  _ = player.press("l")
+  expect advice_on(player.until(52)) == all_done and advice_on(player.restart()) == all_done
+  _ = player.press("ey\r")
+  expect player.app.season.grants == [3000]
+}
