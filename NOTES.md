@@ -30,6 +30,7 @@ None.
 17. Looking at DEPTHS changes nothing about the trip. Only Enter gives an order.
 18. What I watch again is the very replay that I saw when that trip ended.
 19. My propeller never disturbs a whale in water that the picture shows as anything but red.
+20. The advice never tells me that I'm done while my last logged track was uncertain or a misfit.
 
 ## Other rules
 - Every source has its own voice, which tells its species. So a marked contact is picked up again
@@ -78,6 +79,9 @@ None.
   the voice's last calm call there if that's later. A cry doesn't restart them. They count even before
   the voice was first heard. A "–" starts to age only when the boat leaves the row or goes over 2 knots.
 - A dimmed cell can have the ★. A cell's loudness is its newest call's, so a ★ can move or be lost.
+- The advice counts a whale as logged only if, at its last log, the aid said "firm" and the guess wasn't a
+  "misfit". Otherwise it says what it would with nothing logged, after three minutes of "Track logged". A
+  track in a save from before this was noted doesn't count. CONTACTS' "log" and the pay go by any track.
 - A faded voice's advice names its ★'s depth, unless it has none or that's the boat's row.
 - On DEPTHS the boat counts as on the row at or just above it, and the cursor starts at the ordered depth,
   or in the replay on the boat's row. Tab there picks the voice for the station too.

@@ -68,14 +68,13 @@ fn for_voice(station: Station, voice: Voice) -> Advice {
   if not voice.species.is_whale() { return :not_whale }
   contact = trip.logbook.contact(voice) else return :mark
   if is_crowding(station) { return :too_close }
-  last_logged = contact.logged.last()
-  if last_logged is some(track) and trip.tick - track.tick < news_ticks { return :logged }
+  if contact.logged.last() is some(track) and trip.tick - track.tick < news_ticks { return :logged }
   is_recording_over = trip.has_recorded(voice) or trip.logbook.has_cried_out(voice)
   if trip.boat.actual.is_drifting() and trip.recorded_ticks(voice) > 0 and not is_recording_over {
     return :recording
   }
 
-  if last_logged is not none and is_recording_over { return :move_on }
+  if contact.has_firm_log and is_recording_over { return :move_on }
 
   if trip.logbook.latest(voice) is some(heard) and trip.tick - heard.bearing.tick > lost_ticks {
     return :lost
@@ -84,7 +83,7 @@ fn for_voice(station: Station, voice: Voice) -> Advice {
   found = station.fit else return :hold
   if found.is_strained() { return :poor_fit }
   if found.is_firm() {
-    return if last_logged is none { :log } else { :approach }
+    return if contact.has_firm_log { :approach } else { :log }
   }
 
   if trip.tick - contact.since < leg_ticks or has_just_turned(trip) { :hold } else { :turn }

@@ -11,7 +11,13 @@ const kept_when_dropping = 4 * ticks_per_minute
 
 // A voice that the player marked. Its bearings are collected from the tick `since`. `logged` has
 // each track that was logged for it, of which the last counts.
-pub data Contact { voice: Voice, since: Int, logged: List<Track> = [] }
+pub data Contact {
+  voice: Voice,
+  since: Int,
+  logged: List<Track> = [],
+  // Whether the aid said "firm" when the last track was logged, and that wasn't a misfit.
+  has_firm_log: Bool = false,
+}
 
 pub type Logbook {
   pub readonly traces: List<Trace> = [],
@@ -81,9 +87,10 @@ pub fn Logbook.drop_old_bearings(edit self, voice: Voice) {
 }
 
 // A track can only be logged for a contact.
-pub fn Logbook.log(edit self, voice: Voice, track: Track) {
+pub fn Logbook.log(edit self, voice: Voice, track: Track, is_firm: Bool) {
   edit contact = @contacts.first_where(marked => marked.voice == voice) else return
   contact.logged.push(track)
+  contact.has_firm_log = is_firm
 }
 
 // Returns the bearings that the aid may use for this voice, oldest first.

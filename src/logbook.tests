@@ -84,7 +84,7 @@ test "the collected bearings are those that a clerk would have kept" (steps: Lis
         kept[Int(singer)].retain(earlier => newest - earlier <= 24)
       }
       :log(singer) => {
-        book.log(voices[Int(singer)], Track { tick, position: Point {}, velocity: Point {} })
+        book.log(voices[Int(singer)], Track { tick, position: Point {}, velocity: Point {} }, false)
       }
     }
 

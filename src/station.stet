@@ -128,6 +128,12 @@ pub fn Station.guessed_rung(self) -> Rung? { @picked else @fit?.suggestion() }
 // Returns the guessed track for the selected contact.
 pub fn Station.guess(self) -> Candidate? { (try @fit).candidates[try @guessed_rung()] }
 
+// Returns whether the aid says "firm", which a poor fit never is, and the guess isn't a misfit.
+fn Station.has_firm_guess(self) -> Bool {
+  (some(found), some(guess)) = (@fit, @guess()) else return false
+  found.is_firm() and not found.is_strained() and found.is_plausible(guess)
+}
+
 // Moves the guess nearer or farther, and stops at the ends of the ladder.
 pub fn Station.slide_guess(edit self, rungs: Int) {
   rung = @guessed_rung() else return
@@ -138,7 +144,10 @@ pub fn Station.follow_aid(edit self) { @picked = none }
 
 pub fn Station.log_guess(edit self) {
   guess = @guess() else return
-  @trip.obey(:log(@selected else return, guess.track))
+  voice = @selected else return
+  @trip.obey(
+    if @has_firm_guess() { :log_firm(voice, guess.track) } else { :log(voice, guess.track) }
+  )
 }
 
 pub fn Station.surface(edit self) { @trip.obey(:surface) }

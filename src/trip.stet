@@ -18,7 +18,14 @@ import ./sources { Call, Source, Voice, is_disturbing }
 pub const recording_ticks = 12
 pub const close_range = 600.0
 
-pub type Order = steer(Helm) | mark(Voice) | drop_old_bearings(Voice) | log(Voice, Track) | surface
+pub type Order =
+  | steer(Helm)
+  | mark(Voice)
+  | drop_old_bearings(Voice)
+  | log(Voice, Track)
+  // The same, for a guess that fits while the aid says "firm". Earlier versions saved only `log`.
+  | log_firm(Voice, Track)
+  | surface
 
 pub data Entry { tick: Size, order: Order }
 
@@ -181,11 +188,10 @@ pub fn Trip.obey(edit self, order: Order) {
     :steer(helm) => @boat.ordered = helm
     :mark(voice) => @logbook.mark(voice, @tick)
     :drop_old_bearings(voice) => @logbook.drop_old_bearings(voice)
-    :log(voice, track) => @logbook.log(voice, Track {
-      tick: @tick,
-      position: track.at(@tick),
-      velocity: track.velocity,
-    })
+    :log(voice, track) | :log_firm(voice, track) => {
+      now = Track { tick: @tick, position: track.at(@tick), velocity: track.velocity }
+      @logbook.log(voice, now, is_firm: order is :log_firm(_, _))
+    }
     :surface => @is_over = true
   }
 }
