@@ -1035,6 +1035,8 @@ test "after any play, purchases and a restart, r gives the very replay that ende
 fn advice_on(screen: Str) -> Str { screen.lines()[22].trim() }
 
 const log_it = "The distance is firm. Press l to log the track, or [ and ] to adjust it first."
+const follow_aid = "Your guess doesn't fit the bearings. Press f to follow the aid."
+const get_ahead = "Get ahead of it and near its depth, then drift at 2 knots within 0.6 km."
 const all_done = "You're done with this one. Tab picks another voice, and e ends the trip."
 
 // Plays on at the fastest pace until this minute of the trip.
@@ -1077,4 +1079,24 @@ test "a track that was logged while it was uncertain doesn't count for the advic
   expect advice_on(player.until(52)) == all_done and advice_on(player.restart()) == all_done
   _ = player.press("ey\r")
   expect player.app.season.grants == [3000]
+}
+
+test "while the guess is a misfit, the advice is to follow the aid" {
+  var player = Player.turning_after("][")
+  stale = player.until(21)
+  expect stale.contains("Yours 1.9 km") and stale.contains("misfit")
+  expect advice_on(stale) == follow_aid
+
+  _ = player.press("l")
+  :below(current) = player.app.scene else panic("it's still below")
+  expect current.trip.logbook.contacts[0].logged.size == 1
+  later = player.until(25)
+  expect later.contains("Yours 1.9 km") and advice_on(later) == follow_aid
+  expect advice_on(player.press("f")) == log_it
+
+  _ = player.press("l")
+  expect advice_on(player.until(29)) == get_ahead
+  expect advice_on(player.press("[".repeat(14))) == follow_aid
+  _ = player.press("ey\r")
+  expect player.app.season.grants == [1500]
 }
