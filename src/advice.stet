@@ -29,6 +29,15 @@ const lost_ticks = 5 * ticks_per_minute
 const noisy_knots = 8
 
 pub fn for_station(station: Station) -> Advice {
+  // It never has the player log or chase a guess that doesn't fit, or one that isn't firm.
+  claim if result is :log | :approach {
+    station.fit is some(found)
+      and station.guess() is some(guess)
+      and found.fits(guess)
+      and found.is_firm()
+      and not found.is_strained()
+  }
+
   trip = station.trip
   if trip.logbook.traces.any(
     heard => heard.is_alarm and trip.tick - heard.bearing.tick < news_ticks
