@@ -30,7 +30,8 @@ None.
 17. Looking at DEPTHS changes nothing about the trip. Only Enter gives an order.
 18. What I watch again is the very replay that I saw when that trip ended.
 19. My propeller never disturbs a whale in water that the picture shows as anything but red.
-20. The advice never tells me that I'm done while my last logged track was uncertain or a misfit.
+20. The advice never tells me to log a misfit, or that I'm done while my last logged track was uncertain or
+    a misfit.
 
 ## Other rules
 - Every source has its own voice, which tells its species. So a marked contact is picked up again
@@ -82,6 +83,8 @@ None.
 - The advice counts a whale as logged only if, at its last log, the aid said "firm" and the guess wasn't a
   "misfit". Otherwise it says what it would with nothing logged, after three minutes of "Track logged". A
   track in a save from before this was noted doesn't count. CONTACTS' "log" and the pay go by any track.
+- While the guess is a "misfit", the advice says to press `f` in place of "The distance is firm" and "Get
+  ahead of it", and of nothing else. The guess stays where it was put, and `l` still logs it.
 - A faded voice's advice names its ★'s depth, unless it has none or that's the boat's row.
 - On DEPTHS the boat counts as on the row at or just above it, and the cursor starts at the ordered depth,
   or in the replay on the boat's row. Tab there picks the voice for the station too.

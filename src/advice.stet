@@ -18,6 +18,7 @@ pub table Advice | is_urgent: Bool | text: Str {
   hold           | false           | "Hold your course for ten minutes, best across the bearing. 3 speeds the clock."
   turn           | false           | "Many distances fit. Turn sharply, at 4 knots or more, and hold the new course."
   poor_fit       | false           | "No straight track fits, so it may have turned. x drops the old bearings."
+  misfit         | false           | "Your guess doesn't fit the bearings. Press f to follow the aid."
   log            | false           | "The distance is firm. Press l to log the track, or [ and ] to adjust it first."
   approach       | false           | "Get ahead of it and near its depth, then drift at 2 knots within 0.6 km."
   move_on        | false           | "You're done with this one. Tab picks another voice, and e ends the trip."
@@ -92,6 +93,7 @@ fn for_voice(station: Station, voice: Voice) -> Advice {
   found = station.fit else return :hold
   if found.is_strained() { return :poor_fit }
   if found.is_firm() {
+    if station.has_misfit() { return :misfit }
     return if contact.has_firm_log { :approach } else { :log }
   }
 

@@ -63,6 +63,10 @@ fn expect_advice_by_last_log(voyage: Voyage, turns: [Turn]) {
     }
 
     (given, plain, aid) = (for_station(station), for_station(unlogged), aid_on_screen(station))
+    if given is :log | :approach | :misfit {
+      expect aid.contains("km  firm") and aid.contains("misfit") == (given is :misfit)
+    }
+
     if plain is :too_close {
       expect given == plain
     } else if logged_at is some(then) and minute - then < 3 {

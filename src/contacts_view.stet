@@ -112,7 +112,7 @@ fn draw_aid(edit frame: Frame, top: Int, station: Station, found: Fit, minutes_o
       "{paint.compass(guess.track.velocity.direction())} at {speed_text(guess.track.knots())} kn",
       paint.amber,
     ),
-    (if found.is_plausible(guess) { "" } else { " misfit" }, paint.red),
+    (if station.has_misfit() { " misfit" } else { "" }, paint.red),
   ])
 }
 

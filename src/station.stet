@@ -128,10 +128,14 @@ pub fn Station.guessed_rung(self) -> Rung? { @picked else @fit?.suggestion() }
 // Returns the guessed track for the selected contact.
 pub fn Station.guess(self) -> Candidate? { (try @fit).candidates[try @guessed_rung()] }
 
+// Returns whether the guess is one that CONTACTS marks "misfit".
+pub fn Station.has_misfit(self) -> Bool {
+  @fit is some(found) and @guess() is some(guess) and not found.is_plausible(guess)
+}
+
 // Returns whether the aid says "firm", which a poor fit never is, and the guess isn't a misfit.
 fn Station.has_firm_guess(self) -> Bool {
-  (some(found), some(guess)) = (@fit, @guess()) else return false
-  found.is_firm() and not found.is_strained() and found.is_plausible(guess)
+  @fit is some(found) and found.is_firm() and not found.is_strained() and not @has_misfit()
 }
 
 // Moves the guess nearer or farther, and stops at the ends of the ladder.
