@@ -561,3 +561,56 @@ test "the last replay is there another day, and a quit during it comes back to p
     }
   })
 }
+
+const two_trips = `{"season":{"seed":3,"grants":[3000,3000]}}`
+const other_season = `{"season":{"seed":9,"grants":[100]}}`
+const changed = "Not saved: something else changed the save file. Move it away to save."
+
+test "a save that's deleted in port is written again, by q or by the next save" with scenarios {
+  scenarios.run(main, autostart: false, files: [(file, two_trips)], () => {
+    game = start()
+    press(game, "", "$6,000 to spend")
+    scenarios.remove_file(file)
+    if each(true, false) { quit(game) } else { _ = tasks.sleep(2050ms) }
+    expect read_save().season.grants == [3000, 3000]
+    expect not game.terminal_output().contains("Not saved")
+  })
+}
+
+test "q asks if the save's whole folder is gone" with scenarios {
+  scenarios.run(main, autostart: false, files: [(file, two_trips)], () => {
+    game = start()
+    press(game, "", "$6,000 to spend")
+    scenarios.remove_file(file)
+    scenarios.main_host().edit_disk(disk => _ = disk.folders.swap_remove("game"))
+    press(game, "q", question)
+  })
+}
+
+// Starts on `two_trips`, puts another season in its place, and buys hydrophones.
+fn start_and_replace() -> HostProcess {
+  game = start()
+  press(game, "", "$6,000 to spend")
+  write_file(file, other_season)
+  press(game, "1", "Hydrophones upgraded")
+  expect becomes_true(2050ms, () => screen(game).contains(changed))
+  game
+}
+
+test "a season that's restored during play is left alone, however the game ends" with scenarios {
+  scenarios.run(main, autostart: false, files: [(file, two_trips)], () => {
+    game = start_and_replace()
+    press(game, "q", question)
+    game.type_text(each("y", "\x03"))
+    expect game.wait_for_exit(1s) == 1 and read_file(file) == other_season
+  })
+}
+
+test "once it's moved away, the game's own season is saved" with scenarios {
+  scenarios.run(main, autostart: false, files: [(file, two_trips)], () => {
+    game = start_and_replace()
+    scenarios.remove_file(file)
+    expect becomes_true(2050ms, () => not screen(game).contains("Not saved"))
+    expect read_save().season.grants == [3000, 3000] and read_save().season.kit.hydrophones == 1
+  })
+}
