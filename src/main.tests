@@ -614,3 +614,74 @@ test "once it's moved away, the game's own season is saved" with scenarios {
     expect read_save().season.grants == [3000, 3000] and read_save().season.kit.hydrophones == 1
   })
 }
+
+// What can happen between two tries at saving. `put_back` is the last that the game read or wrote.
+type Meddling = play | delete | other | empty | first_save | put_back | wait
+
+// The file as the test last left it, what the game last read or wrote, and the orders given so far.
+data Watch { left: Text?, own: Text, orders: Int = 0 }
+
+fn Watch.look(edit self) {
+  if read_file(file) is some(found) and found != @left { (@own, @left) = (copy found, found) }
+}
+
+fn Watch.put(edit self, contents: Text?) {
+  if contents is some(text) { write_file(file, text) } else { scenarios.remove_file(file) }
+  @left = contents
+}
+
+fn Watch.is_foreign(self) -> Bool { @left is not none and @left != @own }
+
+// After a try at saving, a foreign file is as it was, and any other has all the play.
+fn Watch.expect_tried(self) {
+  if @is_foreign() {
+    expect read_file(file) == @left
+  } else {
+    expect read_file(file) is not none and read_save().journal?.entries.size == @orders
+  }
+}
+
+test "whatever is done to the file, each try saves the season or leaves a foreign file alone" (
+  steps: [Meddling; 6],
+  exit: Exit,
+) with scenarios {
+  first_save = `{"season":{"seed":3},"journal":{"tick":0,"entries":[]}}`
+  scenarios.run(main, autostart: false, files: [(file, first_save)], () => {
+    game = start()
+    press(game, "", "PAUSED")
+    var watch = Watch { left: first_save, own: first_save }
+    for step in steps {
+      match step {
+        :play => {
+          watch.orders += 1
+          press(game, "d", "→{(15 * watch.orders).zero_pad(3)}°")
+        }
+        :delete => watch.put(none)
+        :other => watch.put(other_season)
+        :empty => watch.put("")
+        :first_save => watch.put(first_save)
+        :put_back => watch.put(copy watch.own)
+        :wait => {
+          _ = tasks.sleep(2050ms)
+          watch.expect_tried()
+          expect screen(game).contains(changed) == watch.is_foreign()
+        }
+      }
+
+      watch.look()
+    }
+
+    match exit {
+      :quit => if watch.is_foreign() { press(game, "q", question) } else { quit(game) }
+      :interrupt => game.type_text("\x03")
+      :hangup => game.signal(:hup)
+      :crash => {
+        _ = tasks.sleep(2050ms)
+        game.signal(:kill)
+      }
+    }
+
+    _ = game.wait_for_exit(1s)
+    watch.expect_tried()
+  })
+}
