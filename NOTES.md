@@ -32,6 +32,7 @@ None.
 19. My propeller never disturbs a whale in water that the picture shows as anything but red.
 20. The advice never tells me to log a misfit, or that I'm done while my last logged track was uncertain or
     a misfit.
+21. `q` quits without asking only if the file then holds my season.
 
 ## Other rules
 - Every source has its own voice, which tells its species. So a marked contact is picked up again
@@ -95,7 +96,7 @@ None.
 - The clock stops for the help page and DEPTHS, for the questions before surfacing and quitting, and in
   a terminal that's too small.
 - "Not saved. Quit anyway?" stays until it's answered, even if an autosave works meanwhile. `q` doesn't
-  ask if nothing has changed since the last save. A failed save's warning moves up a row for a question.
+  ask if the file already has all the play. A failed save's warning moves up a row for a question.
 - A trip's pay is collected on leaving its first replay, and that's when it becomes the last replay. A
   crash loses at most the last two seconds of play.
 - Watching the last replay again pays nothing, so its Enter says "return to port", without "collect". A
@@ -105,5 +106,7 @@ None.
   saved under way, and a saved last replay, though not what that paid.
 - `--seed` is ignored if the folder already has a season, even one with no dive yet. Each later season
   uses the next seed, and starts with no funds or equipment.
+- The save file counts as changed unless it has the very bytes that this game last read or wrote, so an
+  older copy of the same season does too. A missing folder isn't made again while the game runs.
 - A save that can't be read is left alone, and the game doesn't start. Nothing stops a player from
   copying a save, or editing it into another that can be read.

@@ -2,6 +2,7 @@
 //
 // Runs the game on the terminal, and keeps the season saved as it changes.
 import cli
+import file_changes
 import io
 import json
 import screen_io { ScreenIo }
@@ -28,8 +29,28 @@ Failure is Shown {
   fn text(self) -> LogLine { @message }
 }
 
-// `saved` is what the file holds, if there is one, and `warning` says why the last save failed.
-type State { app: App, saved: Save? = none, warning: Text = "" }
+const changed_elsewhere = Failure {
+  message: "something else changed the save file. Move it away to save.",
+}
+
+// What the game may find in its file. Anything else there isn't its own to replace.
+type OwnFile {
+  // What it last read or wrote.
+  contents: List<u8>? = none,
+  // The play that those contents have, unless a write has failed since.
+  saved: Save? = none,
+  // What that write had, since one can fail after it has replaced the file.
+  attempt: List<u8>? = none,
+}
+
+type State {
+  app: App,
+  own: OwnFile = OwnFile {},
+  // Why the last save failed.
+  warning: Text = "",
+  // What `q` saved, if that's how the game ended.
+  saved_by_quit: Save? = none,
+}
 
 fn choose_folder(options: Options) -> Path {
   if options.folder is some(chosen) { return chosen.path() }
@@ -53,14 +74,26 @@ fn load(file: Path, seed: u32?) -> State {
     fail Failure { message: "{file.display()} isn't a saved season, and was left alone: {reason}" }
   }
 
-  State { saved: resumed.save(), app: resumed }
+  State { own: OwnFile { contents, saved: resumed.save() }, app: resumed }
 }
 
 fn save_changes(file: Path, edit state: State) {
   current = state.app.save()
-  if current == state.saved { return }
-  io.save(file, json.encode(current))
-  state.saved = current
+  found = file_changes.snapshot(file)
+  edit own = state.own
+  if found.bytes is some(held) {
+    if held == own.attempt { own.contents = held }
+    if held != own.contents { fail changed_elsewhere }
+    if current == own.saved { return }
+  }
+
+  contents = json.encode(current).into_bytes()
+  own = OwnFile { contents: own.contents, attempt: contents }
+  found.replace_if_unchanged(file, contents) catch io.Error { reason: :changed, .. } {
+    fail changed_elsewhere
+  }
+
+  own = OwnFile { contents, saved: current }
 }
 
 // Play goes on after a failure, and the save is tried again.
@@ -78,9 +111,14 @@ fn handle_quit_keys(file: Path, edit state: State) {
 
   if ui.is_pressed(:char('q')) {
     save_or_warn(file, edit state)
-    if state.warning.is_empty() { ui.quit() } else { state.app.is_asking_to_quit = true }
+    if state.warning.is_empty() {
+      state.saved_by_quit = state.app.save()
+      ui.quit()
+    } else {
+      state.app.is_asking_to_quit = true
+    }
   } else if state.app.is_asking_to_quit {
-    // `play` tries the save once more, however the game ends.
+    // `play` tries the save once more.
     if ui.is_pressed(:char('y')) { ui.quit() }
     if ui.is_pressed(:char('n')) or ui.is_pressed(:escape) { state.app.is_asking_to_quit = false }
   }
@@ -132,6 +170,9 @@ fn play(options: Options) -> ui.Ending {
   file: Path = "{folder}/season.json"
   var state = load(file, options.seed)
   ending = run_on_screen(file, edit state)
+
+  // After `q` has saved, another try could only fail when it's too late to ask.
+  if state.app.save() == state.saved_by_quit { return ending }
   save_changes(file, edit state) catch e { fail Failure { message: "can't save the season: {e}" } }
   ending
 }

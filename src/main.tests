@@ -7,6 +7,7 @@ import server/scenarios {
   HostProcess, becomes_true, read_file, run_command, start_command, write_file,
 }
 import ./boat { Helm }
+import ./kit
 import ./readback
 import ./voyages
 
@@ -683,5 +684,51 @@ test "whatever is done to the file, each try saves the season or leaves a foreig
 
     _ = game.wait_for_exit(1s)
     watch.expect_tried()
+  })
+}
+
+test "a write that fails at any point isn't mistaken for something else's" with scenarios {
+  scenarios.run(main, autostart: false, files: [(file, two_trips)], () => {
+    game = start()
+    press(game, "1", "Hydrophones upgraded")
+    simulate(only: [:error], () => {
+      game.type_text("q")
+      _ = game.wait_for_exit(1s)
+    })
+
+    if game.exit_code() is not none { return }
+    press(game, "n3", "Battery upgraded")
+    quit(game)
+    expect read_save().season.kit == kit.Kit { hydrophones: 1, battery: 1 }
+  })
+}
+
+test "a signal at any point of a save still leaves the season saved" with scenarios {
+  scenarios.run(main, autostart: false, files: [(file, two_trips)], () => {
+    game = start()
+    press(game, "1", "Hydrophones upgraded")
+    operation = each(1..=20)
+    (_, signaled) =
+      sim.pause_at_file_operation(operation, 1s, () => tasks.sleep(3s), _ => game.signal(:term))
+    if operation == 20 { expect signaled is none }  // So no operation is left out.
+    if signaled is none { return }
+    expect game.wait_for_exit(5s) is not none and read_save().season.kit.hydrophones == 1
+    expect not game.terminal_output().contains("can't save")
+  })
+}
+
+// The game looks again once its new file is on the disk. Only the rename comes after that.
+test "a season that's restored while a save is being written is left alone" with scenarios {
+  scenarios.run(main, autostart: false, files: [(file, two_trips)], () => {
+    game = start()
+    press(game, "1", "Hydrophones upgraded")
+    (_, restored) = sim.pause_at_file_operation(
+      each(1..=10),
+      1s,
+      () => press(game, "q", question),
+      _ => write_file(file, other_season),
+    )
+    expect restored is not none and read_file(file) == other_season
+    expect screen(game).contains(changed)
   })
 }
