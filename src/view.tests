@@ -959,6 +959,7 @@ test "a propeller that's bought later doesn't change what was drowned" {
 }
 
 test "a battery that's bought later doesn't lengthen a trip that ran flat" {
+  set_time_limit(120s)
   var player = Player.bound_for(:two_waters)
   _ = player.press("\rm4s")
   expect player.wait(180 * beats_per_minute).contains("0:00 of 3:00")
@@ -1004,7 +1005,6 @@ test "after any play, purchases and a restart, r gives the very replay that ende
   purchases: [[kit.Gear; 2]; 2],
   moves: [u8; 12],
 ) {
-  set_time_limit(120s)
   var player = Player(), season = Season(seed)
   for earlier in Site.all[..Int(site)] { season.collect(earlier, 20_000) }
   player.app = App.resume(Save { season })
