@@ -1100,3 +1100,14 @@ test "while the guess is a misfit, the advice is to follow the aid" {
   _ = player.press("ey\r")
   expect player.app.season.grants == [1500]
 }
+
+test "a number under the bars that the ▲ would cover is left out whole" {
+  (steps, guess, scale) = each(
+    (49, "Yours 22 km", ".2    .5    1    2     5     10   ▲"),
+    (46, "Yours 19 km", ".2    .5    1    2     5     10  ▲20"),
+    (37, "Yours 12 km", ".2    .5    1    2     5      ▲   20"),
+  )
+  var player = Player.looking(open_voyage(1), "")
+  screen = player.press("]".repeat(steps))
+  expect screen.contains(guess) and screen.lines()[20].ends_with(scale)
+}
