@@ -74,6 +74,35 @@ test "the kilometers and the guess are marked under their own bars" {
   }
 }
 
+fn scale_of(station: Station, bars: Int) -> List<Char> {
+  var frame = Frame.new((bars + 3, height(station)))
+  draw(edit frame, station)
+  readback.cells(frame)[frame.rows - 2].map(cell => cell.char)
+}
+
+test "wherever the ▲ is, each number is whole and in its place, or else gone from under it" {
+  var station = after(1, each(stages))
+  bars = each(37, 38, 47, 61, 100)
+
+  // On the first bar, the ▲ is clear of them all.
+  station.slide_guess(-100)
+  numbers = scale_of(station, bars).map(char => if char == '▲' { ' ' } else { char })
+  expect numbers.map(char => "{char}").join("").words().count() == 7
+
+  for rung in 0..100 {
+    marked = 2 + rung * bars / 100
+    var due = copy numbers
+    if numbers[marked] != ' ' {
+      // No number is over two characters long, and none touches the next.
+      for column in marked - 1..min(marked + 2, due.size) { due[column] = ' ' }
+    }
+
+    due[marked] = '▲'
+    expect scale_of(station, bars) == due
+    station.slide_guess(1)
+  }
+}
+
 test "at every step, the narrowest panel shows the whole guess, and whether it fits" {
   var station = after(each(1..12), each(stages))
   found = (copy station.fit) else panic("there are enough bearings")
