@@ -57,6 +57,7 @@ None.
   they're all under 22 km. Otherwise the guess is a middle one.
 - The bars, and the keys that move the guess, go from 150 m to 22 km in steps of 5%. A step stands for
   the distances closest to it, so the first offers a nearer track when that's what fits.
+- A number under the bars that the ▲ would cover, even in part, is left out whole.
 - A position that fits is where a step's offered track would be by now, if that track fits. So the chart
   can widen while a contact is silent, and close in again as its positions pass 30 km.
 - A chart's bottom row holds only its legend, in the replay too. Its grid's steps are 0.5, 1, 2, 5, 10,

@@ -153,6 +153,7 @@ fn draw_ladder(edit frame: Frame, row: Int, found: Fit, guessed_rung: Int) {
     }
   }
 
+  marked = 2 + guessed_rung * columns / rung_count
   for (meters, label) in [
     (200.0, ".2"),
     (500.0, ".5"),
@@ -163,10 +164,15 @@ fn draw_ladder(edit frame: Frame, row: Int, found: Fit, guessed_rung: Int) {
     (20_000.0, "20"),
   ] {
     rung = found.candidates.partition_point(candidate => candidate.distance < meters)
-    frame.put(2 + rung * columns / rung_count, row + 1, label, ink(paint.quiet))
+    start = 2 + rung * columns / rung_count
+
+    // A part of a number would read as another number.
+    if not (start <= marked < start + label.size) {
+      frame.put(start, row + 1, label, ink(paint.quiet))
+    }
   }
 
-  frame.put(2 + guessed_rung * columns / rung_count, row + 1, "▲", paint.bold(paint.amber))
+  frame.put(marked, row + 1, "▲", paint.bold(paint.amber))
 }
 
 // When there are fewer columns than rungs, each bar stands for several.
