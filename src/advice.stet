@@ -39,6 +39,11 @@ pub fn for_station(station: Station) -> Advice {
       and not found.is_strained()
   }
 
+  // It says that the player is done, or has just the recording left, only after a firm log.
+  claim if result is :move_on | :approach {
+    station.selected is some(voice) and station.trip.logbook.contact(voice)?.has_firm_log == true
+  }
+
   trip = station.trip
   if trip.logbook.traces.any(
     heard => heard.is_alarm and trip.tick - heard.bearing.tick < news_ticks

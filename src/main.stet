@@ -42,6 +42,7 @@ type OwnFile {
   // What that write had, since one can fail after it has replaced the file.
   attempt: List<u8>? = none,
 }
+  claim @saved is none or @attempt is none
 
 type State {
   app: App,
@@ -78,6 +79,28 @@ fn load(file: Path, seed: u32?) -> State {
 }
 
 fn save_changes(file: Path, edit state: State) {
+  claim never uses files except [file_changes.snapshot, file_changes.Snapshot.replace_if_unchanged]
+
+  // It replaces only a file that's missing, or was just found to be the game's own.
+  claim before file_changes.Snapshot.replace_if_unchanged(replaced, _, _, _) {
+    last file_changes.snapshot returned seen
+      and seen.bytes == replaced.bytes
+      and (seen.bytes is none
+        or seen.bytes == (old state).own.contents
+        or seen.bytes == (old state).own.attempt)
+  }
+
+  // It works only by writing the play, or by finding the bytes that are known to have it.
+  claim if succeeds {
+    (last file_changes.Snapshot.replace_if_unchanged(_, _, written, _) returned _
+        and written == json.encode(state.app.save()).bytes
+        and state.own.contents == written)
+      or (last file_changes.snapshot returned seen
+        and seen.bytes is not none
+        and seen.bytes == (old state).own.contents
+        and (old state).own.saved == state.app.save())
+  }
+
   current = state.app.save()
   found = file_changes.snapshot(file)
   edit own = state.own

@@ -147,6 +147,15 @@ pub fn Station.slide_guess(edit self, rungs: Int) {
 pub fn Station.follow_aid(edit self) { @picked = none }
 
 pub fn Station.log_guess(edit self) {
+  // The log is firm exactly when the aid is, without a poor fit, and the guess fits.
+  claim if old @fit is some(found)
+      and (old self).guess() is some(offered)
+      and @selected is some(chosen)
+      and @trip.logbook.contact(chosen) is some(contact)
+      and not (old @trip).is_over {
+    contact.has_firm_log == (found.is_firm() and not found.is_strained() and found.fits(offered))
+  }
+
   guess = @guess() else return
   voice = @selected else return
   @trip.obey(
