@@ -79,7 +79,11 @@ fn load(file: Path, seed: u32?) -> State {
 }
 
 fn save_changes(file: Path, edit state: State) {
-  claim never uses files except [file_changes.snapshot, file_changes.Snapshot.replace_if_unchanged]
+  claim never uses files except [
+    io.stat,
+    file_changes.snapshot,
+    file_changes.Snapshot.replace_if_unchanged,
+  ]
 
   // It replaces only a file that's missing, or was just found to be the game's own.
   claim before file_changes.Snapshot.replace_if_unchanged(replaced, _, _, _) {
@@ -100,6 +104,9 @@ fn save_changes(file: Path, edit state: State) {
         and seen.bytes == (old state).own.contents
         and (old state).own.saved == state.app.save())
   }
+
+  // A pipe in its place would never finish being read.
+  if io.stat(file) is some(details) and details.kind is not :file { fail changed_elsewhere }
 
   current = state.app.save()
   found = file_changes.snapshot(file)

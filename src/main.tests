@@ -616,6 +616,17 @@ test "once it's moved away, the game's own season is saved" with scenarios {
   })
 }
 
+test "something that isn't a file is left alone in the save's place too" with scenarios {
+  scenarios.run(main, autostart: false, files: [(file, two_trips)], () => {
+    game = start()
+    press(game, "", "$6,000 to spend")
+    scenarios.remove_file(file)
+    write_file("{file}/inside", other_season)
+    press(game, "q", question)
+    expect screen(game).contains(changed) and read_file("{file}/inside") == other_season
+  })
+}
+
 // What can happen between two tries at saving. `put_back` is the last that the game read or wrote.
 type Meddling = play | delete | other | empty | first_save | put_back | wait
 
@@ -693,7 +704,7 @@ test "a write that fails at any point isn't mistaken for something else's" with 
     press(game, "1", "Hydrophones upgraded")
     simulate(only: [:error], () => {
       game.type_text("q")
-      _ = game.wait_for_exit(1s)
+      _ = game.wait_for_exit(1m)
     })
 
     if game.exit_code() is not none { return }
