@@ -1,7 +1,8 @@
 # Notes
 
 ## Open questions
-None.
+- Should the replay's ◆ turn red in red water? It's taken to be a mark on the picture, and not its water,
+  since a red character always has a dot. So it stays green, and hides the one character under it.
 
 ## What must always hold
 1. Every streak on my display comes from something in the water that was making a sound just then.
@@ -42,8 +43,7 @@ None.
 - A streak's brightness shows its strength. That and a recording's progress may hint at distance.
 - Nothing is heard from 20 km or more.
 - In WATER and DEPTHS, red wins over blue, and a red character is always a whole ⢕. One whose water falls
-  short of disturbing a whale by under 0.1 dB may be red too. The replay's ◆ is put over the picture, and
-  is green even in red water.
+  short of disturbing a whale by under 0.1 dB may be red too.
 - A bearing is collected only from the moment its streak is marked, so a voice that's marked while it's
   silent starts with none. The aid knows nothing else, not even how fast a whale can swim, so a distance
   where only a track at 60 knots fits is still offered.
