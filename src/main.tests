@@ -743,3 +743,11 @@ test "a season that's restored while a save is being written is left alone" with
     expect screen(game).contains(changed)
   })
 }
+
+test "with no home and no --folder, it asks where to save" with scenarios {
+  scenarios.run(main, autostart: false, () => {
+    ran = run_command("")
+    expect ran.exit_code == 1
+    expect ran.stderr == "whales: HOME isn't set, so say where to save with --folder\n"
+  })
+}

@@ -1111,3 +1111,116 @@ test "a number under the bars that the ▲ would cover is left out whole" {
   screen = player.press("]".repeat(steps))
   expect screen.contains(guess) and screen.lines()[20].ends_with(scale)
 }
+
+// Marks the first voice and runs west, turns south at 0:10, and plays on until 0:20.
+fn Player.after_the_turn() -> Player {
+  var player = Player.turning_after("")
+  _ = player.until(20)
+  player
+}
+
+test "the full stop and the comma move the guess farther and nearer" {
+  var player = Player.after_the_turn()
+  expect player.press(" ").contains("Guess 4.1 km")
+  farther = player.press("...")
+  expect farther.contains("Yours 4.9 km") and farther.contains("misfit")
+  nearer = player.press(",,,,,,")
+  expect nearer.contains("Yours 3.6 km") and nearer.contains("misfit")
+}
+
+test "choosing a pace starts a paused clock" {
+  (key, clock) = each(("1", "×10 ▸"), ("2", "×30 ▸▸"), ("3", "×100 ▸▸▸"))
+  var player = Player.after_the_turn()
+  expect player.press(" ").contains("PAUSED")
+  expect player.press(key).lines()[0].trim().ends_with("Clock {clock}")
+}
+
+test "a misfit that's logged after a firm track undoes it for the advice" {
+  (keys, due) = each(("l...lf", log_it), ("l...f", get_ahead))
+  var player = Player.after_the_turn()
+  _ = player.press(keys)
+  expect advice_on(player.until(24)) == due
+}
+
+test "a voice has its age shown for two minutes before the advice says that it has faded" {
+  var player = Player.after_the_turn()
+  _ = player.until(30)
+  _ = player.press(down.repeat(12))
+  aged = player.until(43)
+  expect aged.contains("4min ago 4.1–4.8 km") and advice_on(aged) == log_it
+  faded = player.until(44)
+  expect faded.contains("5min ago")
+  expect advice_on(faded) == "It has faded. Slow down, or try 60 m, where you heard it best."
+}
+
+// Logs the guess after the turn, and charges at the whale until 0:25.
+fn Player.after_a_charge() -> Player {
+  var player = Player.after_the_turn()
+  _ = player.press("l{right.repeat(8)}www")
+  _ = player.until(25)
+  player
+}
+
+test "a charge is deafening, scares the whale and halves its track's pay" {
+  var player = Player.after_a_charge()
+  screen = player.screen()
+  expect screen.contains("deafening")
+  expect screen.lines().any(line => line.contains("▸A") and line.trim().ends_with("log scared"))
+  expect advice_on(screen) == "A cry of alarm! You disturbed a whale, and it's fleeing."
+
+  report = player.press("ey")
+  expect report.contains("17 m off, disturbed") and dollars_after(report, "A humpback") == 750
+}
+
+test "the replay's ◆ stays green in red water" {
+  var player = Player.after_a_charge()
+  _ = player.press("ey")
+  _ = player.wait(25)
+  _ = player.press("v")
+  expect player.depths_row(20)[6] == Cell { char: '◆', color: paint.green }
+  _ = player.press("\t")
+  expect player.depths_row(20)[6] == Cell { char: '⢕', color: paint.red }
+}
+
+test "the advice warns of a close guess even while the aid says POOR FIT" {
+  var player = Player.looking(voyage(:trade_lane, 2, [(0, 90, 4), (30, 180, 4)], 45), "")
+  close = player.screen()
+  expect close.contains("0.2–0.4 km  POOR FIT")
+  expect advice_on(close).starts_with("By your guess it's less than a kilometer off.")
+  expect advice_on(player.press("s")).starts_with("No straight track fits")
+}
+
+test "dropping a poor fit's old bearings opens every distance again" {
+  var player = Player.looking(voyage(:trade_lane, 1, [(0, 150, 4), (30, 240, 2)], 85), "")
+  poor = player.screen()
+  expect poor.contains("POOR FIT") and poor.contains("CHART guess is drawing away")
+  dropped = player.press("x")
+  expect dropped.contains("0.0–23+ km  UNCERTAIN")
+  expect advice_on(dropped).starts_with("Hold your course")
+}
+
+test "the shop sells two grades of battery, and then has nothing better" {
+  var player = Player.bound_for(:ice_edge)
+  expect player.screen().contains("$6,000 to spend")
+  shop = player.press("33")
+  expect shop.contains("$0 to spend")
+  expect shop.lines().any(line => ["Battery", "●●", "the best"].all(words => line.contains(words)))
+  expect player.press("3").contains("There's nothing better to buy.")
+}
+
+test "a finished season is ranked by what it earned, to the dollar" {
+  (earned, rank) = each(
+    (7999, "Deckhand"),
+    (8000, "Field assistant"),
+    (17_999, "Field assistant"),
+    (18_000, "Research fellow"),
+    (29_999, "Research fellow"),
+    (30_000, "Chief scientist"),
+    (41_999, "Chief scientist"),
+    (42_000, "Whale whisperer"),
+  )
+  var player = Player()
+  saved = `{"season":{"seed":1,"grants":[0,0,0,0,0,` + "{earned}]}}"
+  player.app = App.resume(json.decode_saved<Save>(saved))
+  expect player.screen().contains("you: {rank}.")
+}
