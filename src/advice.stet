@@ -14,7 +14,7 @@ pub table Advice | is_urgent: Bool | text: Str {
   search         | false           | "Nothing heard. Try other depths: WATER shows where you can hear from each."
   mark           | false           | "Press m to mark this voice and collect its bearings. Tab picks another."
   not_whale      | false           | "That's a ship, and nobody pays for those. Tab picks another voice."
-  lost           | false           | "It has faded. Slow down, or press v to choose another depth."
+  faded          | false           | "It has faded. Slow down, or press v to choose another depth."
   hold           | false           | "Hold your course for ten minutes, best across the bearing. 3 speeds the clock."
   turn           | false           | "Many distances fit. Turn sharply, at 4 knots or more, and hold the new course."
   poor_fit       | false           | "No straight track fits, so it may have turned. x drops the old bearings."
@@ -26,7 +26,7 @@ pub table Advice | is_urgent: Bool | text: Str {
 
 const news_ticks = 3 * ticks_per_minute
 const leg_ticks = 10 * ticks_per_minute
-const lost_ticks = 5 * ticks_per_minute
+const faded_ticks = 5 * ticks_per_minute
 const noisy_knots = 8
 
 pub fn for_station(station: Station) -> Advice {
@@ -35,8 +35,8 @@ pub fn for_station(station: Station) -> Advice {
     station.fit is some(found)
       and station.guess() is some(guess)
       and found.fits(guess)
-      and found.is_firm()
-      and not found.is_strained()
+      and found.has_narrow_range()
+      and not found.is_poor()
   }
 
   // It says that the player is done, or has just the recording left, only after a firm log.
@@ -57,7 +57,7 @@ pub fn for_station(station: Station) -> Advice {
 
 // Returns the words for this advice. For a faded voice, they name a better depth if one is known.
 pub fn Advice.words(self, station: Station) -> Text {
-  if self is :lost
+  if self is :faded
       and station.selected is some(voice)
       and better_row(station.trip, voice) is some(row) {
     return "It has faded. Slow down, or try {row} m, where you heard it best."
@@ -91,13 +91,13 @@ fn for_voice(station: Station, voice: Voice) -> Advice {
 
   if contact.has_firm_log and is_recording_over { return :move_on }
 
-  if trip.logbook.latest(voice) is some(heard) and trip.tick - heard.bearing.tick > lost_ticks {
-    return :lost
+  if trip.logbook.latest(voice) is some(heard) and trip.tick - heard.bearing.tick > faded_ticks {
+    return :faded
   }
 
   found = station.fit else return :hold
-  if found.is_strained() { return :poor_fit }
-  if found.is_firm() {
+  if found.is_poor() { return :poor_fit }
+  if found.has_narrow_range() {
     if station.has_misfit() { return :misfit }
     return if contact.has_firm_log { :approach } else { :log }
   }
@@ -110,7 +110,7 @@ fn is_crowding(station: Station) -> Bool {
   guess = station.guess() else return false
   boat = station.trip.boat
   room = if boat.ordered.knots > 4 { 1000.0 } else { 450.0 }
-  station.fit?.is_firm() == true
+  station.fit?.has_narrow_range() == true
     and not boat.ordered.is_drifting()
     and boat.position.distance_to(guess.track.at(station.trip.tick)) < room
 }

@@ -28,7 +28,7 @@ pub fn draw(edit frame: Frame, station: Station) {
   paint.heading(edit frame, "CHART", approach_remark(station))
   var chart = Chart.around(places_to_show(station), frame.columns, frame.rows - 1)
   if station.selected is some(voice) { draw_bearings(edit chart, trip, voice) }
-  if station.fit is some(found) { draw_plausible(edit chart, found, trip.tick) }
+  if station.fit is some(found) { draw_fitting(edit chart, found, trip.tick) }
 
   for place in trip.wake { chart.plot(place, wake_color) }
   ahead = boat.position.plus(boat.ordered.velocity().times(F64(lead)))
@@ -52,7 +52,7 @@ pub fn draw(edit frame: Frame, station: Station) {
   chart.show(edit frame, if is_anything_off(chart, station) { "off chart" } else { "" })
 }
 
-// The chart takes in the plausible positions, so it closes in as the fit gets better.
+// The chart takes in the positions that fit, so it closes in as the fit gets better.
 fn places_to_show(station: Station) -> List<Point> {
   // It takes in the guess and each position that fits within 30 km, and any guess if it's zoomed.
   claim if station.fit is some(found) and not station.is_zoomed {
@@ -97,7 +97,7 @@ fn surroundings(trip: Trip) -> List<Point> {
   [trip.boat.position.plus(margin), trip.boat.position.minus(margin)] + trip.wake.last_items(trail)
 }
 
-// Returns where each plausible track and the guess are now.
+// Returns where each track that fits and the guess are now.
 fn contact_positions(station: Station) -> List<Point> {
   found = station.fit else return []
   guess = station.guess() else panic("a fit has a guess")
@@ -126,10 +126,10 @@ fn draw_bearings(edit chart: Chart, trip: Trip, voice: sources.Voice) {
   }
 }
 
-// Draws where each plausible track is now, and for some of them, how it got there.
-fn draw_plausible(edit chart: Chart, found: Fit, tick: Size) {
+// Draws where each track that fits is now, and for some of them, how it got there.
+fn draw_fitting(edit chart: Chart, found: Fit, tick: Size) {
   for rung, candidate in found.candidates {
-    if rung % 4 == 0 and found.is_plausible(candidate) {
+    if rung % 4 == 0 and found.is_fitting(candidate) {
       chart.line(candidate.track.at(tick - trail), candidate.track.at(tick), ghost_color)
     }
   }

@@ -9,8 +9,8 @@ import ./trip { Trip, recording_ticks }
 
 const aid_rows = 4
 
-// A voice is shown as lost after this long.
-const lost_after = 3 * ticks_per_minute
+// A bearing is old after this long, and what was worked out from it is then shown with its age.
+const old_after = 3 * ticks_per_minute
 
 pub fn height(station: Station) -> Size { 1 + max(station.trip.logbook.voices.size, 2) + aid_rows }
 
@@ -23,7 +23,7 @@ pub fn draw(edit frame: Frame, station: Station) {
   voice = station.selected else return frame.put(2, 1, "Nothing heard yet", ink(paint.quiet))
   top = frame.rows - aid_rows
   if station.fit is some(found) {
-    draw_aid(edit frame, top, station, found, minutes_lost(station.trip, voice))
+    draw_aid(edit frame, top, station, found, minutes_old(station.trip, voice))
   } else if station.trip.logbook.contact(voice) is none {
     frame.put(2, top + 1, "Not marked, so no bearings are kept", ink(paint.quiet))
   } else {
@@ -32,30 +32,30 @@ pub fn draw(edit frame: Frame, station: Station) {
   }
 }
 
-// Returns how long ago a lost voice was last heard, or none if it isn't lost.
-fn minutes_lost(trip: Trip, voice: Voice) -> Int? {
+// Returns the age of a voice's newest bearing, or none if that isn't old.
+fn minutes_old(trip: Trip, voice: Voice) -> Int? {
   heard = trip.logbook.latest(voice) else panic("a listed voice has been heard")
   age = trip.tick - heard.bearing.tick
-  if age > lost_after { age / ticks_per_minute } else { none }
+  if age > old_after { age / ticks_per_minute } else { none }
 }
 
 // The aid's distances are as at the newest bearing. Once that's old, this gives the present one.
 fn guess_remark(station: Station) -> List<(Text, Color)> {
   trip = station.trip
   guess = station.guess() else return []
-  if minutes_lost(trip, station.selected else return []) is none { return [] }
+  if minutes_old(trip, station.selected else return []) is none { return [] }
   meters = trip.boat.position.distance_to(guess.track.at(trip.tick))
   [("guess now ", paint.quiet), ("{distance_text(meters)} km ", paint.amber)]
 }
 
-// A guess can swim any distance while its voice is lost.
+// A guess can swim any distance while no bearings come in.
 fn distance_text(meters: F64) -> Text {
   if meters > 999_000.0 { "999+" } else { kilometers(meters) }
 }
 
 fn draw_voice(edit frame: Frame, row: Int, trip: Trip, voice: Voice, is_selected: Bool) {
   heard = trip.logbook.latest(voice) else panic("a listed voice has been heard")
-  signal: (Text, Color) = if minutes_lost(trip, voice) is some(minutes) {
+  signal: (Text, Color) = if minutes_old(trip, voice) is some(minutes) {
     ("{minutes}min".pad_end(7), paint.quiet)
   } else {
     (paint.bars(heard.strength).pad_end(7), paint.green)
@@ -88,17 +88,17 @@ fn recording_status(trip: Trip, voice: Voice) -> (Text, Color) {
   }
 }
 
-fn draw_aid(edit frame: Frame, top: Int, station: Station, found: Fit, minutes_old: Int?) {
-  (verdict, color): (Str, Color) = if found.is_strained() {
+fn draw_aid(edit frame: Frame, top: Int, station: Station, found: Fit, age: Int?) {
+  (verdict, color): (Str, Color) = if found.is_poor() {
     ("POOR FIT", paint.red)
-  } else if found.is_firm() {
+  } else if found.has_narrow_range() {
     ("firm", paint.green)
   } else {
     ("UNCERTAIN", paint.violet)
   }
 
   paint.write(edit frame, 2, top, [
-    (if minutes_old is some(minutes) { "{minutes}min ago " } else { "Distance " }, paint.quiet),
+    (if age is some(minutes) { "{minutes}min ago " } else { "Distance " }, paint.quiet),
     ("{range_text(found.distance_bounds())} km  {verdict}", color),
   ])
 
@@ -134,14 +134,13 @@ fn last_figure(meters: F64) -> F64 {
   if meters < 10_000.0 { 100.0 } else { 1000.0 }
 }
 
-// A bar for each distance, as tall as that distance fits. Every plausible one is at least half
-// tall.
+// A bar for each distance, as tall as its best track matches. One that fits is at least half tall.
 fn draw_ladder(edit frame: Frame, row: Int, found: Fit, guessed_rung: Int) {
   columns = min(frame.columns - 3, rung_count)
   for column in 0..columns {
     best = best_in_column(found, column, columns)
-    excess = (best.misfit - found.best_misfit) / found.tolerance()
-    if found.is_plausible(best) {
+    excess = (best.chi_square - found.best_chi_square) / found.tolerance()
+    if found.is_fitting(best) {
       frame.put(
         2 + column,
         row,
@@ -193,5 +192,5 @@ fn best_in_column(found: Fit, column: Int, columns: Int) -> Candidate {
   shown = found.ladder[
     (column * rung_count).ceil_div(columns)..((column + 1) * rung_count).ceil_div(columns)
   ]
-  shown.min_by(candidate => candidate.misfit) else panic("each column has a rung")
+  shown.min_by(candidate => candidate.chi_square) else panic("each column has a rung")
 }

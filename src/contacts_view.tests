@@ -31,7 +31,7 @@ test "the tall violet bars are the distances that fit, and they agree with the p
 
   var due = Set<Int>()
   for rung, candidate in found.candidates {
-    if found.is_plausible(candidate) { due.add(rung * bars / 100) }
+    if found.is_fitting(candidate) { due.add(rung * bars / 100) }
   }
 
   for bar, cell in readback.cells(frame)[frame.rows - 3][2..2 + bars] {
@@ -111,7 +111,7 @@ test "at every step, the narrowest panel shows the whole guess, and whether it f
     var frame = Frame.new((40, height(station)))
     draw(edit frame, station)
     line = frame.text().lines()[frame.rows - 1]
-    expect line.ends_with(if found.is_plausible(candidate) { " kn" } else { " kn misfit" })
+    expect line.ends_with(if found.is_fitting(candidate) { " kn" } else { " kn misfit" })
     station.slide_guess(1)
   }
 }

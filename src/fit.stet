@@ -1,7 +1,7 @@
 // The track-fitting aid. Its only input is a list of bearings.
 //
 // It tries a ladder of distances, and for each finds the straight, steady track that best matches
-// the bearings. Every distance that matches nearly as well as the best is reported as plausible.
+// the bearings. Every distance that matches nearly as well as the best is said to fit.
 // Until the boat turns or changes speed that's all of them, since a near, slow whale and a far,
 // fast one then give just the same bearings.
 //
@@ -29,19 +29,17 @@ const first_distances = below_ladder + List.filled_by(rung_count, distance_of) +
 // The most distances that are tried between those, which keeps the clock's pace.
 const max_insertions = 100
 
-// Each end of the plausible distances is found to within this factor.
+// Each end of the distances that fit is found to within this factor.
 const edge_ratio = 1.03
 
 // A track has four unknowns, so fewer bearings than this say next to nothing.
 pub const fewest_bearings = 6
 
-// A distance is plausible if its misfit is within this of the best, which is three standard
-// deviations.
+// A track fits if its chi-square is within this of the best, which is three standard deviations.
 const usual_tolerance = 9.0
 
-// The distance counts as found when the farthest plausible one is within this factor of the
-// nearest.
-const firm_ratio = 1.6
+// The distance is pinned down when the farthest that fits is within this factor of the nearest.
+const pinned_ratio = 1.6
 
 // A track at up to this many knots is offered as it is, however slow a one would also fit.
 const modest_knots = 20.0
@@ -57,8 +55,8 @@ const max_refinements = 20
 // starts take turns at putting it this many times as far at the oldest bearing as at the newest.
 const start_ratios = [0.002, 0.016, 0.125, 1.0, 8.0, 64.0, 512.0]
 
-// `misfit` is the sum of the squared errors of the bearings, each measured in its own spread.
-pub data Candidate { distance: F64, track: Track, misfit: F64 }
+// `chi_square` is the sum of the squared errors of the bearings, each measured in its own spread.
+pub data Candidate { distance: F64, track: Track, chi_square: F64 }
 
 // Distances are from the place of the newest bearing.
 pub type Fit {
@@ -67,7 +65,7 @@ pub type Fit {
   // The track that each rung offers to the player.
   pub readonly candidates: List<Candidate>,
   pub readonly bearing_count: Size,
-  pub readonly best_misfit: F64,
+  pub readonly best_chi_square: F64,
   // The best track at each distance that was tried, nearest first.
   tried: List<Candidate>,
 }
@@ -103,7 +101,7 @@ pub fn solve(bearings: [Bearing]) -> Fit? uses nothing {
     ladder,
     candidates: ladder,
     bearing_count: bearings.size,
-    best_misfit: least_misfit(tried),
+    best_chi_square: least_chi_square(tried),
     tried: tried.map(estimate => problem.candidate(estimate)),
   }
 
@@ -136,9 +134,9 @@ fn midway(near: F64, far: F64) -> F64 {
 // A rung stands for all the distances that are closest to it. If its own doesn't fit and another
 // does, it offers the best of those, or the nearest if they're above the ladder.
 fn Fit.offer_what_fits(edit self) {
-  for other in @tried.sorted_by(other => (max(other.distance, farthest), other.misfit)) {
+  for other in @tried.sorted_by(other => (max(other.distance, farthest), other.chi_square)) {
     rung = rung_of(other.distance)
-    if @is_plausible(other) and not @is_plausible(@candidates[rung]) { @put_on_ladder(other) }
+    if @is_fitting(other) and not @is_fitting(@candidates[rung]) { @put_on_ladder(other) }
   }
 
   if @pinned_track() is some(best) { @put_on_ladder(best) }
@@ -164,7 +162,7 @@ fn Fit.offer_slower_tracks(edit self, problem: Problem) {
 fn Fit.slowed(self, best: Candidate, neighbor: Candidate, problem: Problem) -> Candidate {
   claim identical(result.distance, best.distance) and @fits(result) == @fits(best)
 
-  if not @is_plausible(best) or best.track.knots() <= modest_knots { return best }
+  if not @is_fitting(best) or best.track.knots() <= modest_knots { return best }
   var limits = speed_limits.filter(knots => knots < best.track.knots())
 
   // What was too slow for the neighbor is usually too slow here, and then so is every lower limit.
@@ -193,7 +191,7 @@ fn Fit.fitting_under(self, knots: F64, distance: F64, problem: Problem) -> Candi
     motion = limit.closest_to(problem.motion_for(angle.to_degrees(), ratio))
     estimate = problem.refine(Estimate { distance, angle, motion }, limit)
     candidate = problem.candidate(estimate)
-    if @is_plausible(candidate) { return candidate }
+    if @is_fitting(candidate) { return candidate }
     angle = estimate.angle
   }
 
@@ -210,31 +208,34 @@ fn rung_of(distance: F64) -> Rung {
 }
 
 // When even the best track matches badly, the aid is that much less sure of everything.
-fn tolerance_for(best_misfit: F64, bearing_count: Size) -> F64 {
-  usual_tolerance * max(best_misfit / F64(bearing_count), 1.0)
+fn tolerance_for(best_chi_square: F64, bearing_count: Size) -> F64 {
+  usual_tolerance * max(best_chi_square / F64(bearing_count), 1.0)
 }
 
-pub fn Fit.tolerance(self) -> F64 { tolerance_for(@best_misfit, @bearing_count) }
+pub fn Fit.tolerance(self) -> F64 { tolerance_for(@best_chi_square, @bearing_count) }
 
-pub fn Fit.is_plausible(self, candidate: Candidate) -> Bool {
+pub fn Fit.is_fitting(self, candidate: Candidate) -> Bool {
   claim result == @fits(candidate)
 
   // Whatever the tolerance, a track that matches as well as the best is never ruled out.
-  claim if @bearing_count > 0 and candidate.misfit <= @best_misfit and 0.0 <= @best_misfit <= 1e12 {
+  claim if @bearing_count > 0
+      and candidate.chi_square <= @best_chi_square
+      and 0.0 <= @best_chi_square <= 1e12 {
     result
   }
 
-  candidate.misfit <= @best_misfit + @tolerance()
+  candidate.chi_square <= @best_chi_square + @tolerance()
 }
 
-// Its misfit is within three standard deviations of the best. If the best track's errors are larger
-// than the bearings' spreads, a standard deviation is taken from those errors.
+// What `is_fitting` has to work out, kept apart from it for the claims. The track's chi-square is
+// within three standard deviations of the best. If the best track's errors are larger than
+// the bearings' spreads, a standard deviation is taken from those errors.
 pub spec fn Fit.fits(self, candidate: Candidate) -> Bool {
-  variance = max(@best_misfit / F64(@bearing_count), 1.0)
-  candidate.misfit <= @best_misfit + 9.0 * variance
+  variance = max(@best_chi_square / F64(@bearing_count), 1.0)
+  candidate.chi_square <= @best_chi_square + 9.0 * variance
 }
 
-// Returns where each plausible rung's track is at this tick.
+// Returns where each offered track that fits is at this tick.
 pub fn Fit.positions_at(self, tick: Size) -> List<Point> {
   // No track that fits is left out, and no other is let in.
   claim every candidate in @candidates {
@@ -249,12 +250,10 @@ pub fn Fit.positions_at(self, tick: Size) -> List<Point> {
     }
   }
 
-  @candidates
-    .filter(candidate => @is_plausible(candidate))
-    .map(candidate => candidate.track.at(tick))
+  @candidates.filter(candidate => @is_fitting(candidate)).map(candidate => candidate.track.at(tick))
 }
 
-// Returns the indexes of the first and the last that are plausible.
+// Returns the indexes of the first and the last that fit.
 fn Fit.span_of(self, candidates: [Candidate]) -> (Int, Int) {
   claim every index, candidate in candidates {
     if @fits(candidate) { result.0 <= index <= result.1 }
@@ -265,12 +264,12 @@ fn Fit.span_of(self, candidates: [Candidate]) -> (Int, Int) {
     and @fits(candidates[result.1])
 
   (
-    candidates.find_where(candidate => @is_plausible(candidate)) else panic("the best fits"),
-    candidates.find_last_where(candidate => @is_plausible(candidate)) else panic("the best fits"),
+    candidates.find_where(candidate => @is_fitting(candidate)) else panic("the best fits"),
+    candidates.find_last_where(candidate => @is_fitting(candidate)) else panic("the best fits"),
   )
 }
 
-// Returns the bounds of the plausible distances. They reach to the next distances that were tried
+// Returns the bounds of the distances that fit. They reach to the next distances that were tried
 // and didn't fit, or to 0 and infinity where there are none.
 pub fn Fit.distance_bounds(self) -> (F64, F64) {
   // No distance that was tried and fits is left out.
@@ -297,11 +296,11 @@ pub fn Fit.distance_bounds(self) -> (F64, F64) {
 fn Fit.pinned_track(self) -> Candidate? {
   (first, last) = @span_of(@tried)
   if first == 0 or last == @tried.size - 1 { return none }
-  if @tried[last].distance / @tried[first].distance > firm_ratio { return none }
-  @tried.min_by(candidate => candidate.misfit)
+  if @tried[last].distance / @tried[first].distance > pinned_ratio { return none }
+  @tried.min_by(candidate => candidate.chi_square)
 }
 
-pub fn Fit.is_firm(self) -> Bool {
+pub fn Fit.has_narrow_range(self) -> Bool {
   // It's never firm while a distance beyond 22 km fits.
   claim if result {
     every candidate in @tried {
@@ -319,40 +318,40 @@ pub fn Fit.is_firm(self) -> Bool {
 }
 
 // Returns whether no straight track explains the bearings, as happens after a whale turns.
-pub fn Fit.is_strained(self) -> Bool {
-  // Noise alone gives a misfit of n for n bearings, with a variance of 2n. The limit is four
+pub fn Fit.is_poor(self) -> Bool {
+  // Noise alone gives a chi-square of n for n bearings, with a variance of 2n. The limit is four
   // standard deviations above that.
-  claim if 1 <= @bearing_count <= 1_000_000 and 0.0 <= @best_misfit <= 1e12 {
-    deviations = (@best_misfit - F64(@bearing_count)) / (2.0 * F64(@bearing_count)).sqrt()
+  claim if 1 <= @bearing_count <= 1_000_000 and 0.0 <= @best_chi_square <= 1e12 {
+    deviations = (@best_chi_square - F64(@bearing_count)) / (2.0 * F64(@bearing_count)).sqrt()
     if result { deviations > 3.999 } else { deviations < 4.001 }
   }
 
   count = F64(@bearing_count)
-  @best_misfit > count + 4.0 * (2.0 * count).sqrt()
+  @best_chi_square > count + 4.0 * (2.0 * count).sqrt()
 }
 
 // Returns the best track's rung once that's pinned down. Until then the best would jump about among
-// many that fit equally, so it returns the middle plausible rung.
+// many that fit equally, so it returns the middle rung of those.
 pub fn Fit.suggestion(self) -> Rung {
   if @pinned_track() is some(best) { return rung_of(best.distance) }
-  var plausible = List<Rung>()
+  var fitting = List<Rung>()
   for rung, candidate in @candidates {
-    if @is_plausible(candidate) { plausible.push(rung) }
+    if @is_fitting(candidate) { fitting.push(rung) }
   }
 
-  plausible[plausible.size / 2]
+  fitting[fitting.size / 2]
 }
 
 // The search is done as seen from a boat that had made its whole run, `drift`, in a straight line,
 // and in units of the distance that's being tried. Only the boat's `swerve` from that steady run
-// depends on the distance, so with no swerve every rung gets the same misfit.
+// depends on the distance, so with no swerve every rung gets the same chi-square.
 type Problem { sights: List<Sight>, newest: Bearing, ticks: F64, drift: Point }
 
 // `time` runs from -1 at the oldest bearing to 0 at the newest, and `line` is a unit step along it.
 type Sight { time: F64, swerve: Point, line: Point, weight: F64 }
 
 // The source lies at `angle`, in radians, at time 0, and moves by `motion` in one unit of time.
-type Estimate { distance: F64, angle: F64, motion: Point, misfit: F64 = F64.infinity() }
+type Estimate { distance: F64, angle: F64, motion: Point, chi_square: F64 = F64.infinity() }
 
 fn Estimate.corrected(self, angle: F64, motion: Point) -> Estimate {
   Estimate { distance: @distance, angle: @angle + angle, motion: @motion.plus(motion) }
@@ -371,11 +370,11 @@ fn SpeedLimit.closest_to(self, motion: Point) -> Point {
 }
 
 fn better(first: Estimate, second: Estimate) -> Estimate {
-  if second.misfit < first.misfit { second } else { first }
+  if second.chi_square < first.chi_square { second } else { first }
 }
 
-fn least_misfit(estimates: [Estimate]) -> F64 {
-  estimates.min_by(estimate => estimate.misfit)?.misfit else panic("the ladder has rungs")
+fn least_chi_square(estimates: [Estimate]) -> F64 {
+  estimates.min_by(estimate => estimate.chi_square)?.chi_square else panic("the ladder has rungs")
 }
 
 fn Problem.new(bearings: [Bearing]) -> Problem {
@@ -432,7 +431,7 @@ fn Problem.candidate(self, estimate: Estimate) -> Candidate {
     velocity: estimate.motion.times(distance).plus(@drift).times(1.0 / @ticks),
   }
 
-  Candidate { distance, track, misfit: estimate.misfit }
+  Candidate { distance, track, chi_square: estimate.chi_square }
 }
 
 // Tries each of the first distances, starting from its neighbor's answer. A search can stick in a
@@ -461,34 +460,34 @@ fn Problem.walk(self) -> List<Estimate> {
   estimates
 }
 
-fn Problem.worst_plausible(self, tried: [Estimate]) -> F64 {
-  best = least_misfit(tried)
+fn Problem.worst_fitting(self, tried: [Estimate]) -> F64 {
+  best = least_chi_square(tried)
   best + tolerance_for(best, @sights.size)
 }
 
 // A distance that fits better than both its neighbors may have a better one beside it. Finds the
 // best such hollow whose floor could matter, and returns where its wider gap starts.
 fn Problem.gap_at_hollow(self, tried: [Estimate]) -> Int? {
-  limit = @worst_plausible(tried)
+  limit = @worst_fitting(tried)
   var gap: Int? = none, lowest = F64.infinity()
   for index in 1..tried.size - 1 {
     (near, hollow, far) = (tried[index - 1], tried[index], tried[index + 1])
-    if hollow.misfit > min(min(near.misfit, far.misfit), lowest) { continue }
+    if hollow.chi_square > min(min(near.chi_square, far.chi_square), lowest) { continue }
 
     // The floor is no lower than one side's slope would reach, if it ran on across the other gap.
     near_width = (hollow.distance / near.distance).ln()
     far_width = (far.distance / hollow.distance).ln()
     drop = max(
-      (near.misfit - hollow.misfit) * far_width / near_width,
-      (far.misfit - hollow.misfit) * near_width / far_width,
+      (near.chi_square - hollow.chi_square) * far_width / near_width,
+      (far.chi_square - hollow.chi_square) * near_width / far_width,
     )
 
     // A hollow beside a sheer step never levels out, so there's a limit to how narrow a gap gets.
-    if drop > 0.2 + @slack(hollow.misfit)
-        and hollow.misfit - drop <= limit
+    if drop > 0.2 + @slack(hollow.chi_square)
+        and hollow.chi_square - drop <= limit
         and max(near_width, far_width) > 1e-6 {
       gap = if near_width > far_width { index - 1 } else { index }
-      lowest = hollow.misfit
+      lowest = hollow.chi_square
     }
   }
 
@@ -497,18 +496,20 @@ fn Problem.gap_at_hollow(self, tried: [Estimate]) -> Int? {
 
 // Returns the start of a wide gap between a distance that fits and one that doesn't.
 fn Problem.gap_at_edge(self, tried: [Estimate]) -> Int? {
-  limit = @worst_plausible(tried)
+  limit = @worst_fitting(tried)
   for gap in 0..tried.size - 1 {
     (near, far) = (tried[gap], tried[gap + 1])
-    is_edge = (near.misfit <= limit) != (far.misfit <= limit)
+    is_edge = (near.chi_square <= limit) != (far.chi_square <= limit)
     if is_edge and far.distance / near.distance > edge_ratio { return gap }
   }
 
   none
 }
 
-// Returns how exactly a misfit has to be found. Time isn't spent on one that's far too large.
-fn Problem.slack(self, misfit: F64) -> F64 { 0.01 * max(misfit - 2.0 * F64(@sights.size), 0.1) }
+// Returns how exactly a chi-square has to be found. Time isn't spent on one that's far too large.
+fn Problem.slack(self, chi_square: F64) -> F64 {
+  0.01 * max(chi_square - 2.0 * F64(@sights.size), 0.1)
+}
 
 // Finds the best track at a distance. Small steps can't take a track across the boat's own path,
 // so after a close pass they may leave it on the wrong side, and it takes a leap to get over.
@@ -524,15 +525,15 @@ fn Problem.refine(self, start: Estimate, limit: SpeedLimit? = none) -> Estimate 
   claim identical(result.distance, start.distance)
 
   var equations = @linearize(start), damping = 1e-9
-  var best = Estimate { ..start, misfit: equations.misfit }
+  var best = Estimate { ..start, chi_square: equations.chi_square }
   for _ in 0..max_refinements {
     [angle, east, north] = equations.correction_under(limit, best, damping)
     promised = angle * equations.pull[0] + east * equations.pull[1] + north * equations.pull[2]
-    if promised < @slack(best.misfit) { break }
+    if promised < @slack(best.chi_square) { break }
     trial = best.corrected(angle, Point { east, north })
     next = @linearize(trial)
-    if next.misfit < best.misfit {
-      best = Estimate { ..trial, misfit: next.misfit }
+    if next.chi_square < best.chi_square {
+      best = Estimate { ..trial, chi_square: next.chi_square }
       equations = next
       damping /= 10.0
     } else {
@@ -568,7 +569,7 @@ fn Sight.offset(self, estimate: Estimate, toward: Point) -> Point {
 type Equations {
   matrix: [[F64; 3]; 3] = [[0.0; 3]; 3],
   pull: [F64; 3] = [0.0; 3],
-  misfit: F64 = 0.0,
+  chi_square: F64 = 0.0,
 }
 
 fn Problem.linearize(self, estimate: Estimate) -> Equations {
@@ -588,7 +589,7 @@ fn Problem.linearize(self, estimate: Estimate) -> Equations {
 // `line` points at the source, and its length is 1 over the range.
 inline fn Equations.add(edit self, sight: Sight, toward: Point, line: Point, error: F64) {
   slopes = [line.dot(toward), line.north * sight.time, -line.east * sight.time]
-  @misfit += sight.weight * error * error
+  @chi_square += sight.weight * error * error
   for row in 0..3 {
     @pull[row] += sight.weight * slopes[row] * error
     for column in 0..=row {

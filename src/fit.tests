@@ -43,7 +43,7 @@ test "a handful of bearings gives no fit" {
 
 test "on one straight run, every distance fits" (seed: u16) {
   fit = solved(observe(any_whale(seed), [90.0], 1.0, seed))
-  expect fit.candidates.all(candidate => fit.is_plausible(candidate)) and not fit.is_firm()
+  expect fit.candidates.all(candidate => fit.is_fitting(candidate)) and not fit.has_narrow_range()
 }
 
 test "a boat that lies still learns nothing of distance, even from one steady bearing" {
@@ -54,14 +54,14 @@ test "a boat that lies still learns nothing of distance, even from one steady be
     spread: 1.0,
   }))
 
-  expect fit.candidates.count(candidate => fit.is_plausible(candidate)) == rung_count
+  expect fit.candidates.count(candidate => fit.is_fitting(candidate)) == rung_count
 }
 
 test "a turn finds the distance, the course and the speed" {
   bearings = observe(northern, [90.0, 270.0], 0.0, 0)
   fit = solved(bearings)
   guess = fit.candidates[fit.suggestion()]
-  expect fit.is_firm() and not fit.is_strained()
+  expect fit.has_narrow_range() and not fit.is_poor()
   expect (guess.distance / true_distance(northern, bearings) - 1.0).abs() < 0.06
   expect turn_between(guess.track.velocity.direction(), 70.0).abs() < 10.0
   expect (guess.track.knots() - 3.0).abs() < 0.4
@@ -76,29 +76,32 @@ test "the true distance is almost always among those that are shown" {
     fit = solved(bearings)
     (low, high) = fit.distance_bounds()
     if not low <= true_distance(whale, bearings) <= high { misses += 1 }
-    if fit.is_firm() { firm += 1 }
+    if fit.has_narrow_range() { firm += 1 }
   }
 
   expect misses <= 3
   expect firm > 60
 }
 
-test "each candidate's misfit is that of the track that's drawn for it" (seed: u16, rung: Rung) {
+test "each candidate's chi-square is that of the track that's drawn for it" (
+  seed: u16,
+  rung: Rung,
+) {
   bearings = observe(any_whale(seed), [0.0, 120.0], 1.0, seed)
   candidate = solved(bearings).candidates[rung]
-  misfit = bearings.sum(bearing => {
+  chi_square = bearings.sum(bearing => {
     turn_between(bearing.from.bearing_to(candidate.track.at(bearing.tick)), bearing.degrees).powi(2)
   })
 
-  expect (misfit / candidate.misfit - 1.0).abs() < 1e-4
+  expect (chi_square / candidate.chi_square - 1.0).abs() < 1e-4
 }
 
-test "bearings of a whale that turned are called strained" {
+test "bearings of a whale that turned are a poor fit" {
   before = observe(northern, [90.0, 270.0, 90.0], 1.0, 1)
   turned = Track { tick: 108, position: northern.at(108), velocity: step(270.0, 7.0 * knot) }
   after = observe(turned, [90.0, 270.0, 90.0], 1.0, 1)
-  expect not solved(before).is_strained()
-  expect solved(before[..54] + after[54..]).is_strained()
+  expect not solved(before).is_poor()
+  expect solved(before[..54] + after[54..]).is_poor()
 }
 
 test "a fit turns poor at four standard deviations above what noise gives" {
@@ -114,7 +117,7 @@ test "a fit turns poor at four standard deviations above what noise gives" {
     Bearing { ..exact[index], degrees, spread }
   })
 
-  expect solved(jittered).is_strained() == is_poor
+  expect solved(jittered).is_poor() == is_poor
 }
 
 test "bearings that make no sense still give a finite answer" (directions: [u8; 8], runs: [i8; 8]) {
@@ -124,11 +127,11 @@ test "bearings that make no sense still give a finite answer" (directions: [u8; 
   }))
 
   expect fit.candidates.all(candidate => candidate.track.knots().is_finite())
-  expect fit.is_plausible(fit.candidates[fit.suggestion()])
+  expect fit.is_fitting(fit.candidates[fit.suggestion()])
 }
 
-// Returns a track's misfit, without any of the aid's own arithmetic.
-fn misfit_of(track: Track, bearings: [Bearing]) -> F64 {
+// Returns a track's chi-square, without any of the aid's own arithmetic.
+fn chi_square_of(track: Track, bearings: [Bearing]) -> F64 {
   bearings.sum(bearing => {
     error = turn_between(bearing.from.bearing_to(track.at(bearing.tick)), bearing.degrees)
     (error / bearing.spread).powi(2)
@@ -173,7 +176,7 @@ fn encounter(seed: Int) -> (Track, List<Bearing>) {
 test "a whale that holds its course is never a poor fit, however near or far" {
   set_time_limit(120s)
   (_, bearings) = encounter(each(0..200))
-  expect not solved(bearings).is_strained()
+  expect not solved(bearings).is_poor()
 }
 
 // Returns the track that's this many times as far from a boat that runs along `run`.
@@ -197,7 +200,7 @@ test "the range takes in every track that fits, however near or far" {
   run = Track { tick: newest.tick, position: newest.from, velocity }
   for power in -20..=20 {
     track = scaled(whale, run, 1.001.powi(power * power * power))
-    if misfit_of(track, bearings) <= fit.best_misfit + fit.tolerance() {
+    if chi_square_of(track, bearings) <= fit.best_chi_square + fit.tolerance() {
       expect low <= true_distance(track, bearings) <= high
     }
   }
@@ -209,9 +212,9 @@ test "a firm guess explains the bearings as well as the whale's own track does" 
   for seed in 400..600 {
     (whale, bearings) = encounter(seed)
     fit = solved(bearings)
-    if not fit.is_firm() { continue }
+    if not fit.has_narrow_range() { continue }
     guess = fit.candidates[fit.suggestion()]
-    expect misfit_of(guess.track, bearings) <= misfit_of(whale, bearings) + 0.5
+    expect chi_square_of(guess.track, bearings) <= chi_square_of(whale, bearings) + 0.5
     if true_distance(whale, bearings) < 150.0 { near += 1 } else { far += 1 }
   }
 
@@ -224,22 +227,22 @@ test "a track that's pinned down beyond the ladder is the guess" {
     observe(whale, [90.0, 270.0], 0.0, 0).map(bearing => Bearing { ..bearing, spread: 0.1 })
   fit = solved(bearings)
   guess = fit.candidates[fit.suggestion()]
-  expect not fit.is_strained() and not fit.is_firm()
+  expect not fit.is_poor() and not fit.has_narrow_range()
   expect (guess.distance / true_distance(whale, bearings) - 1.0).abs() < 0.01
 }
 
 test "each distance that fits is offered by the rung that's closest to it" {
   (_, bearings) = encounter(each(600..640))
   fit = solved(bearings)
-  expect fit.best_misfit == fit.tried.min_by(candidate => candidate.misfit)?.misfit
+  expect fit.best_chi_square == fit.tried.min_by(candidate => candidate.chi_square)?.chi_square
   steps = List.filled_by(rung_count, distance_of)
-  for candidate in fit.tried.filter(candidate => fit.is_plausible(candidate)) {
+  for candidate in fit.tried.filter(candidate => fit.is_fitting(candidate)) {
     // The search halves its gaps, so a distance can be just as close to two rungs.
     gaps = steps.map(meters => (meters / candidate.distance).ln().abs())
     least = gaps.min_by(gap => gap) else panic("there are rungs")
     var is_offered = false
     for rung, gap in gaps {
-      if gap <= least + 1e-12 and fit.is_plausible(fit.candidates[rung]) { is_offered = true }
+      if gap <= least + 1e-12 and fit.is_fitting(fit.candidates[rung]) { is_offered = true }
     }
 
     expect is_offered
@@ -289,28 +292,29 @@ test "on real trips at every site, the aid agrees with the replay's truth" {
       fit = solved(bearings)
       if sample.first.velocity == sample.last.velocity {
         straight += 1
-        true_misfit = misfit_of(sample.last, bearings)
-        expect not fit.is_strained() and fit.best_misfit <= true_misfit + 0.5
+        true_chi_square = chi_square_of(sample.last, bearings)
+        expect not fit.is_poor() and fit.best_chi_square <= true_chi_square + 0.5
 
         // The range may miss the whale only when noise has made its own track a bad match.
         (low, high) = fit.distance_bounds()
         if not low <= true_distance(sample.last, bearings) <= high {
           missed += 1
-          expect true_misfit > fit.best_misfit + 9.0
+          expect true_chi_square > fit.best_chi_square + 9.0
         }
 
-        if fit.is_firm() {
+        if fit.has_narrow_range() {
           firm += 1
-          expect misfit_of(fit.candidates[fit.suggestion()].track, bearings) <= true_misfit + 0.5
+          expect chi_square_of(fit.candidates[fit.suggestion()].track, bearings)
+            <= true_chi_square + 0.5
         }
       } else {
         // A turn may go unflagged only while some straight track really explains the bearings.
         turned += 1
-        best = fit.tried.min_by(candidate => candidate.misfit) else panic("some were tried")
+        best = fit.tried.min_by(candidate => candidate.chi_square) else panic("some were tried")
         count = F64(bearings.size)
-        deviations = (misfit_of(best.track, bearings) - count) / (2.0 * count).sqrt()
-        expect fit.is_strained() == (deviations > 4.0)
-        if fit.is_strained() { flagged += 1 }
+        deviations = (chi_square_of(best.track, bearings) - count) / (2.0 * count).sqrt()
+        expect fit.is_poor() == (deviations > 4.0)
+        if fit.is_poor() { flagged += 1 }
       }
     }
   }
@@ -319,16 +323,16 @@ test "on real trips at every site, the aid agrees with the replay's truth" {
   expect turned >= 40 and 2 * flagged > turned
 }
 
-// Returns the least misfit that trial and error finds among the tracks at this distance that keep
-// to this speed. It shares nothing with the aid's search.
-fn least_misfit_under(knots: F64, distance: F64, bearings: [Bearing]) -> F64 {
+// Returns the least chi-square that trial and error finds among the tracks at this distance that
+// keep to this speed. It shares nothing with the aid's search.
+fn least_chi_square_under(knots: F64, distance: F64, bearings: [Bearing]) -> F64 {
   (oldest, newest) = (bearings[0], bearings[bearings.size - 1])
   ticks = F64(newest.tick - oldest.tick)
   longest_run = knots * knot * ticks
   var rng = random.new(0), least = F64.infinity()
   for attempt in 0..4 {
     var start = oldest.from.plus(step(oldest.degrees, (distance + longest_run) * 0.2.powi(attempt)))
-    var direction = newest.degrees, misfit = F64.infinity()
+    var direction = newest.degrees, chi_square = F64.infinity()
     for _ in 0..100 {
       end = newest.from.plus(step(direction + 3.0 * jog(edit rng), distance))
       wanted = oldest.from.plus(
@@ -340,15 +344,15 @@ fn least_misfit_under(knots: F64, distance: F64, bearings: [Bearing]) -> F64 {
 
       run = step(wanted.bearing_to(end), min(wanted.distance_to(end), longest_run))
       track = Track { tick: newest.tick, position: end, velocity: run.times(1.0 / ticks) }
-      trial = misfit_of(track, bearings)
-      if trial < misfit {
-        misfit = trial
+      trial = chi_square_of(track, bearings)
+      if trial < chi_square {
+        chi_square = trial
         start = end.minus(run)
         direction = newest.from.bearing_to(end)
       }
     }
 
-    least = min(least, misfit)
+    least = min(least, chi_square)
   }
 
   least
@@ -361,14 +365,14 @@ fn jog(edit rng: random.Rng) -> F64 { 0.01.pow(rng.float()) * rng.normal() }
 // so it's done at every eleventh rung, which takes in both ends.
 fn expect_modest_offers(bearings: [Bearing]) -> Int {
   fit = solve(bearings) else return 0
-  worst = fit.best_misfit + fit.tolerance()
+  worst = fit.best_chi_square + fit.tolerance()
   var searches = 0
   for rung, offer in fit.candidates {
-    if not fit.is_plausible(offer) or fit.pinned_track() == offer { continue }
-    expect misfit_of(offer.track, bearings) <= worst + 1e-3
+    if not fit.is_fitting(offer) or fit.pinned_track() == offer { continue }
+    expect chi_square_of(offer.track, bearings) <= worst + 1e-3
     expect (true_distance(offer.track, bearings) / offer.distance).is_near(1.0, 1e-6)
     if rung % 11 == 0 and offer.track.knots() > 20.0 {
-      expect least_misfit_under(offer.track.knots() / 2.0, offer.distance, bearings) > worst
+      expect least_chi_square_under(offer.track.knots() / 2.0, offer.distance, bearings) > worst
       searches += 1
     }
   }
@@ -405,5 +409,5 @@ test "a track that's pinned down is the guess, however fast" {
   fit = solved(observe(whale, [0.0, 180.0], 0.0, 0)
     .map(bearing => Bearing { ..bearing, spread: 0.05 }))
   guess = fit.candidates[fit.suggestion()]
-  expect guess.misfit == fit.best_misfit and guess.track.knots().is_near(25.0, 1.0)
+  expect guess.chi_square == fit.best_chi_square and guess.track.knots().is_near(25.0, 1.0)
 }

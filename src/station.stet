@@ -130,12 +130,12 @@ pub fn Station.guess(self) -> Candidate? { (try @fit).candidates[try @guessed_ru
 
 // Returns whether the guess is one that CONTACTS marks "misfit".
 pub fn Station.has_misfit(self) -> Bool {
-  @fit is some(found) and @guess() is some(guess) and not found.is_plausible(guess)
+  @fit is some(found) and @guess() is some(guess) and not found.is_fitting(guess)
 }
 
 // Returns whether the aid says "firm", which a poor fit never is, and the guess isn't a misfit.
 fn Station.has_firm_guess(self) -> Bool {
-  @fit is some(found) and found.is_firm() and not found.is_strained() and not @has_misfit()
+  @fit is some(found) and found.has_narrow_range() and not found.is_poor() and not @has_misfit()
 }
 
 // Moves the guess nearer or farther, and stops at the ends of the ladder.
@@ -153,7 +153,8 @@ pub fn Station.log_guess(edit self) {
       and @selected is some(chosen)
       and @trip.logbook.contact(chosen) is some(contact)
       and not (old @trip).is_over {
-    contact.has_firm_log == (found.is_firm() and not found.is_strained() and found.fits(offered))
+    contact.has_firm_log
+      == (found.has_narrow_range() and not found.is_poor() and found.fits(offered))
   }
 
   guess = @guess() else return

@@ -44,8 +44,8 @@ fn Station.stalk(edit self, voice: Voice, depth: boat.Depth) {
   for minute in 0..90 {
     if @trip.is_over { return }
     if @trip.has_recorded(voice) { return @creep_away(voice, depth) }
-    if @fit?.is_strained() == true { @drop_old_bearings() }
-    if @fit?.is_firm() == true and @guess() is some(guess) {
+    if @fit?.is_poor() == true { @drop_old_bearings() }
+    if @fit?.has_narrow_range() == true and @guess() is some(guess) {
       @log_guess()
       @hold(@intercept(guess.track, depth), 1)
     } else {

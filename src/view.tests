@@ -292,7 +292,7 @@ test "a straight whale is at no time a poor fit after a close pass" {
   trip.obey(:steer(Helm { course: 210, knots: 4 }))
   while trip.tick <= 70 * ticks_per_minute {
     station = Station(trip)
-    expect station.fit?.is_strained() == false and advice.for_station(station) != :poor_fit
+    expect station.fit?.is_poor() == false and advice.for_station(station) != :poor_fit
     if trip.tick == 50 * ticks_per_minute {
       expect screen_of(trip).contains("km  firm") and takes_in(screen_of(trip), 2.1)
     }
