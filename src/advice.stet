@@ -26,8 +26,10 @@ pub table Advice | is_urgent: Bool | text: Str {
 
 const news_ticks = 3 * ticks_per_minute
 const leg_ticks = 10 * ticks_per_minute
-const faded_ticks = 5 * ticks_per_minute
 const noisy_knots = 8
+
+// A voice has faded once it's gone unheard for this long.
+const faded_ticks = 5 * ticks_per_minute
 
 pub fn for_station(station: Station) -> Advice {
   // It never has the player log or chase a guess that doesn't fit, or one that isn't firm.
@@ -96,15 +98,16 @@ fn for_voice(station: Station, voice: Voice) -> Advice {
   }
 
   found = station.fit else return :hold
-  if found.is_poor() { return :poor_fit }
-  if found.has_narrow_range() {
-    if station.has_misfit() { return :misfit }
-    return if contact.has_firm_log { :approach } else { :log }
+  match found.verdict() {
+    :poor_fit => :poor_fit
+    :firm if station.has_misfit() => :misfit
+    :firm => if contact.has_firm_log { :approach } else { :log }
+    :uncertain if trip.tick - contact.since < leg_ticks or has_just_turned(trip) => :hold
+    :uncertain => :turn
   }
-
-  if trip.tick - contact.since < leg_ticks or has_just_turned(trip) { :hold } else { :turn }
 }
 
+// This goes by the range and not the verdict, so it warns of a close guess under POOR FIT too.
 // Each knot needs more room. The distances leave a margin for the time that it takes to slow down.
 fn is_crowding(station: Station) -> Bool {
   guess = station.guess() else return false

@@ -89,12 +89,10 @@ fn recording_status(trip: Trip, voice: Voice) -> (Text, Color) {
 }
 
 fn draw_aid(edit frame: Frame, top: Int, station: Station, found: Fit, age: Int?) {
-  (verdict, color): (Str, Color) = if found.is_poor() {
-    ("POOR FIT", paint.red)
-  } else if found.has_narrow_range() {
-    ("firm", paint.green)
-  } else {
-    ("UNCERTAIN", paint.violet)
+  (verdict, color): (Str, Color) = match found.verdict() {
+    :poor_fit => ("POOR FIT", paint.red)
+    :firm => ("firm", paint.green)
+    :uncertain => ("UNCERTAIN", paint.violet)
   }
 
   paint.write(edit frame, 2, top, [

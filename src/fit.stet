@@ -58,6 +58,9 @@ const start_ratios = [0.002, 0.016, 0.125, 1.0, 8.0, 64.0, 512.0]
 // `chi_square` is the sum of the squared errors of the bearings, each measured in its own spread.
 pub data Candidate { distance: F64, track: Track, chi_square: F64 }
 
+// What the aid says of its range of distances.
+pub type Verdict = poor_fit | firm | uncertain
+
 // Distances are from the place of the newest bearing.
 pub type Fit {
   // Each rung's best track, which says how well its distance fits.
@@ -300,8 +303,17 @@ fn Fit.pinned_track(self) -> Candidate? {
   @tried.min_by(candidate => candidate.chi_square)
 }
 
+// A poor fit is never firm, however narrow its range is.
+pub fn Fit.verdict(self) -> Verdict {
+  claim (result is :poor_fit) == @is_poor()
+  claim (result is :firm) == (@has_narrow_range() and not @is_poor())
+
+  if @is_poor() { :poor_fit } else if @has_narrow_range() { :firm } else { :uncertain }
+}
+
+// Returns whether the distance is pinned down, and not beyond the ladder. A poor fit's can be too.
 pub fn Fit.has_narrow_range(self) -> Bool {
-  // It's never firm while a distance beyond 22 km fits.
+  // It's never narrow while a distance beyond 22 km fits.
   claim if result {
     every candidate in @tried {
       if @fits(candidate) { candidate.distance <= 22_000.0 }

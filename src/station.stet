@@ -133,10 +133,8 @@ pub fn Station.has_misfit(self) -> Bool {
   @fit is some(found) and @guess() is some(guess) and not found.is_fitting(guess)
 }
 
-// Returns whether the aid says "firm", which a poor fit never is, and the guess isn't a misfit.
-fn Station.has_firm_guess(self) -> Bool {
-  @fit is some(found) and found.has_narrow_range() and not found.is_poor() and not @has_misfit()
-}
+// Returns whether the aid says "firm", and the guess isn't a misfit.
+fn Station.has_firm_guess(self) -> Bool { @fit?.verdict() == :firm and not @has_misfit() }
 
 // Moves the guess nearer or farther, and stops at the ends of the ladder.
 pub fn Station.slide_guess(edit self, rungs: Int) {
