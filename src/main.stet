@@ -2,14 +2,13 @@
 //
 // Runs the game on the terminal, and keeps the season saved as it changes.
 import cli
-import file_changes
 import io
-import json
 import screen_io { ScreenIo }
 import settings
 import terminal
 import extra/term_ui as ui
-import ./app { App, Save }
+import ./app { App }
+import ./save_file { SaveFile }
 import ./view
 
 // Listening for Whales: command a research submarine, and find whales by ear.
@@ -29,28 +28,13 @@ Failure is Shown {
   fn text(self) -> LogLine { @message }
 }
 
-const changed_elsewhere = Failure {
-  message: "something else changed the save file. Move it away to save.",
-}
-
-// What the game may find in its file. Anything else there isn't its own to replace.
-type OwnFile {
-  // What it last read or wrote.
-  contents: List<u8>? = none,
-  // The play that those contents have, unless a write has failed since.
-  saved: Save? = none,
-  // What that write had, since one can fail after it has replaced the file.
-  attempt: List<u8>? = none,
-}
-  claim @saved is none or @attempt is none
-
 type State {
   app: App,
-  own: OwnFile = OwnFile {},
-  // Why the last save failed.
-  warning: Text = "",
-  // What `q` saved, if that's how the game ended.
-  saved_by_quit: Save? = none,
+  file: SaveFile,
+  // This is shown from a save that fails until one works.
+  warning: Text? = none,
+  // `q` saves before it quits. After `y`, Ctrl-C or a signal, `play` still has to try.
+  has_quit_by_q: Bool = false,
 }
 
 fn choose_folder(options: Options) -> Path {
@@ -60,126 +44,75 @@ fn choose_folder(options: Options) -> Path {
     else fail Failure { message: "HOME isn't set, so say where to save with --folder" }
 }
 
-// A file that can't be understood is never replaced by a new season.
-fn load(file: Path, seed: u32?) -> State {
-  contents = io.read(file) catch io.Error { reason: :missing, .. } {
-    return State { app: App(seed else u32(Random.below(1 << 32))) }
-  }
+fn State.save(edit self) {
+  claim never uses files except [SaveFile.save]
 
-  resumed = App.resume(json.decode_saved<Save>(contents)) catch e {
-    reason: LogLine = match e {
-      json.Error(problem) => "{problem}"
-      app.NoSuchTrip(_) => "it has a trip after the last one"
-    }
-
-    fail Failure { message: "{file.display()} isn't a saved season, and was left alone: {reason}" }
-  }
-
-  State { own: OwnFile { contents, saved: resumed.save() }, app: resumed }
-}
-
-fn save_changes(file: Path, edit state: State) {
-  claim never uses files except [
-    io.stat,
-    file_changes.snapshot,
-    file_changes.Snapshot.replace_if_unchanged,
-  ]
-
-  // It replaces only a file that's missing, or was just found to be the game's own.
-  claim before file_changes.Snapshot.replace_if_unchanged(replaced, _, _, _) {
-    last file_changes.snapshot returned seen
-      and seen.bytes == replaced.bytes
-      and (seen.bytes is none
-        or seen.bytes == (old state).own.contents
-        or seen.bytes == (old state).own.attempt)
-  }
-
-  // It works only by writing the play, or by finding the bytes that are known to have it.
+  // It works only if the file has taken the play as it is now.
   claim if succeeds {
-    (last file_changes.Snapshot.replace_if_unchanged(_, _, written, _) returned _
-        and written == json.encode(state.app.save()).bytes
-        and state.own.contents == written)
-      or (last file_changes.snapshot returned seen
-        and seen.bytes is not none
-        and seen.bytes == (old state).own.contents
-        and (old state).own.saved == state.app.save())
+    last SaveFile.save(_, given) returned _ and identical(given, @app.save())
   }
 
-  // A pipe in its place would never finish being read.
-  if io.stat(file) is some(details) and details.kind is not :file { fail changed_elsewhere }
-
-  current = state.app.save()
-  found = file_changes.snapshot(file)
-  edit own = state.own
-  if found.bytes is some(held) {
-    if held == own.attempt { own.contents = held }
-    if held != own.contents { fail changed_elsewhere }
-    if current == own.saved { return }
-  }
-
-  contents = json.encode(current).into_bytes()
-  own = OwnFile { contents: own.contents, attempt: contents }
-  found.replace_if_unchanged(file, contents) catch io.Error { reason: :changed, .. } {
-    fail changed_elsewhere
-  }
-
-  own = OwnFile { contents, saved: current }
+  @file.save(@app.save())
 }
 
-// Play goes on after a failure, and the save is tried again.
-fn save_or_warn(file: Path, edit state: State) {
-  state.warning = ""
-  save_changes(file, edit state) catch e { state.warning = "Not saved: {e}" }
+// Returns whether it saved. Play goes on after a failure, and the save is tried again.
+fn State.save_or_warn(edit self) -> Bool {
+  @warning = none
+  @save() catch e {
+    @warning = "Not saved: {e}"
+    return false
+  }
+
+  true
 }
 
-fn handle_quit_keys(file: Path, edit state: State) {
+fn handle_quit_keys(edit state: State) {
   // It quits only with the play saved, or at a yes to its question.
   claim before ui.quit() {
-    last save_changes returned _
+    last State.save returned _
       or (ui.is_pressed(:char('y')) returned true and (old state).app.is_asking_to_quit)
   }
 
   if ui.is_pressed(:char('q')) {
-    save_or_warn(file, edit state)
-    if state.warning.is_empty() {
-      state.saved_by_quit = state.app.save()
+    if state.save_or_warn() {
+      state.has_quit_by_q = true
       ui.quit()
     } else {
       state.app.is_asking_to_quit = true
     }
   } else if state.app.is_asking_to_quit {
-    // `play` tries the save once more.
     if ui.is_pressed(:char('y')) { ui.quit() }
     if ui.is_pressed(:char('n')) or ui.is_pressed(:escape) { state.app.is_asking_to_quit = false }
   }
 }
 
 // This runs again after every key or timer, and only its last run is painted.
-fn show(file: Path, edit state: State) {
+fn show(edit state: State) {
   claim never uses ui.quit except [handle_quit_keys]
   claim state.app.follows((old state).app)
 
   // However a trip ends, it's saved in that same run, or else there's a warning to paint.
   claim if (old state).app.scene is :below(_) and state.app.scene is :surfaced(_) {
-    after view.show returned _ { save_changes called }
-      and (last save_changes returned _ or state.warning.starts_with("Not saved"))
+    after view.show returned _ { State.save called }
+      and (last State.save returned _
+        or (state.warning is some(warning) and warning.starts_with("Not saved")))
   }
 
-  handle_quit_keys(file, edit state)
+  handle_quit_keys(edit state)
   was_below = state.app.scene is :below(_)
   view.show(edit state.app, state.warning)
 
   // The replay gives the truth away, so a trip's end can't wait for the timer.
   has_surfaced = was_below and state.app.scene is :surfaced(_)
-  if ui.every("save", save_interval) or has_surfaced { save_or_warn(file, edit state) }
+  if ui.every("save", save_interval) or has_surfaced { _ = state.save_or_warn() }
 }
 
 // Takes over the terminal, runs the view until it ends, and then puts the terminal back.
-fn run_on_screen(file: Path, edit state: State) -> ui.Ending {
+fn run_on_screen(edit state: State) -> ui.Ending {
   (ending, received) = terminal.full_screen(time_to_stop, screen => with ScreenIo = screen.io() {
     options = ui.Options { uses_mouse: false }
     ui.run(edit state, options, (edit draft, edit provider) => with ui.View = edit provider {
-      show(file, edit draft)
+      show(edit draft)
     })
   }) catch e {
     fail Failure { message: "can't use the terminal: {e}" }
@@ -192,18 +125,14 @@ fn run_on_screen(file: Path, edit state: State) -> ui.Ending {
 
 fn play(options: Options) -> ui.Ending {
   folder = choose_folder(options)
-  io.make_folders(folder)
-  _lock = io.lock("{folder}/", 0s) catch io.Error { reason: :busy, .. } {
-    fail Failure { message: "this season is already being played in another terminal" }
-  }
-
-  file: Path = "{folder}/season.json"
-  var state = load(file, options.seed)
-  ending = run_on_screen(file, edit state)
+  _lock = save_file.lock_folder(folder)
+  (file, resumed) = save_file.load(folder)
+  var state = State { app: resumed else App(options.seed else u32(Random.below(1 << 32))), file }
+  ending = run_on_screen(edit state)
 
   // After `q` has saved, another try could only fail when it's too late to ask.
-  if state.app.save() == state.saved_by_quit { return ending }
-  save_changes(file, edit state) catch e { fail Failure { message: "can't save the season: {e}" } }
+  if state.has_quit_by_q and state.file.last_saved(state.app.save()) { return ending }
+  state.save() catch e { fail Failure { message: "can't save the season: {e}" } }
   ending
 }
 

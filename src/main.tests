@@ -1,4 +1,5 @@
 // These tests run the real main on a simulated machine. Time is simulated too.
+import json
 import sim
 import tasks
 import unix
@@ -6,6 +7,7 @@ import extra/tui
 import server/scenarios {
   HostProcess, becomes_true, read_file, run_command, start_command, write_file,
 }
+import ./app { Save }
 import ./boat { Helm }
 import ./kit
 import ./readback

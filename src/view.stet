@@ -16,9 +16,8 @@ const quit_question = "Not saved. Quit anyway?"
 const quit_keys = [("y", "quit anyway"), ("q", "try to save again"), ("n", "go back")]
 
 // This runs again after every key or timer, so the state changes only inside a handler.
-// A `warning` that isn't empty is shown over any screen. The keys for quitting are the caller's,
-// since they save.
-pub fn show(edit app: App, warning: Str = "") {
+// A `warning` is shown over any screen. The keys for quitting are the caller's, since they save.
+pub fn show(edit app: App, warning: Str? = none) {
   claim app.follows(old app)
 
   ui.with_size((columns, rows) => {
@@ -79,16 +78,16 @@ fn draw(edit frame: Frame, app: App) {
 }
 
 // A question has the row above the keys, and a warning makes way for it.
-fn draw_notices(edit frame: Frame, app: App, warning: Str) {
+fn draw_notices(edit frame: Frame, app: App, warning: Str?) {
   if app.is_asking_to_quit {
     replace_row(edit frame, frame.rows - 2, quit_question, paint.amber)
     replace_row(edit frame, frame.rows - 1, "", paint.plain)
     paint.key_row(edit frame, quit_keys)
   }
 
-  if warning.is_empty() { return }
+  text = warning else return
   is_asking = app.is_asking_to_quit or (app.scene is :below(current) and current.is_asking)
-  replace_row(edit frame, frame.rows - if is_asking { 3 } else { 2 }, warning, paint.red)
+  replace_row(edit frame, frame.rows - if is_asking { 3 } else { 2 }, text, paint.red)
 }
 
 fn replace_row(edit frame: Frame, row: Int, text: Str, color: Color) {
