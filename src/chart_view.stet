@@ -128,7 +128,7 @@ fn draw_bearings(edit chart: Chart, trip: Trip, voice: sources.Voice) {
 
 // Draws where each track that fits is now, and for some of them, how it got there.
 fn draw_fitting(edit chart: Chart, found: Fit, tick: Size) {
-  for rung, candidate in found.candidates {
+  for rung, candidate in found.offered_by_rung {
     if rung % 4 == 0 and found.is_fitting(candidate) {
       chart.line(candidate.track.at(tick - trail), candidate.track.at(tick), ghost_color)
     }

@@ -24,7 +24,7 @@ fn expect_all_that_fits(station: Station, size: (Int, Int)) {
   found = station.fit else panic("there are enough bearings")
   chart = Chart.around(places_to_show(station), size.0, size.1 - 1)
   var due = Set<(Int, Int)>()
-  for candidate in found.candidates {
+  for candidate in found.offered_by_rung {
     if not found.is_fitting(candidate) { continue }
     cell = cell_of(candidate.track.at(station.trip.tick), chart, size)
     due.add(cell else panic("the track at {candidate.distance} m is off the chart"))

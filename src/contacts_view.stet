@@ -102,7 +102,7 @@ fn draw_aid(edit frame: Frame, top: Int, station: Station, found: Fit, age: Int?
 
   rung = station.guessed_rung() else panic("a fit has a guess")
   draw_ladder(edit frame, top + 1, found, rung)
-  guess = found.candidates[rung]
+  guess = found.offered_by_rung[rung]
   paint.write(edit frame, 2, top + 3, [
     (if station.picked is none { "Guess " } else { "Yours " }, paint.quiet),
     ("{kilometers(guess.distance)} km, ", paint.amber),
@@ -160,7 +160,7 @@ fn draw_ladder(edit frame: Frame, row: Int, found: Fit, guessed_rung: Int) {
     (10_000.0, "10"),
     (20_000.0, "20"),
   ] {
-    rung = found.candidates.partition_point(candidate => candidate.distance < meters)
+    rung = found.offered_by_rung.partition_point(candidate => candidate.distance < meters)
     start = 2 + rung * columns / rung_count
 
     // A part of a number would read as another number.
@@ -177,17 +177,17 @@ fn best_in_column(found: Fit, column: Int, columns: Int) -> Candidate {
   require 0 <= column < columns <= rung_count
 
   // A bar fits exactly when one of its rungs does.
-  claim every rung, candidate in found.candidates {
+  claim every rung, candidate in found.offered_by_rung {
     if rung * columns / rung_count == column and found.fits(candidate) { found.fits(result) }
   }
 
-  claim any rung, best in found.ladder {
+  claim any rung, best in found.best_by_rung {
     rung * columns / rung_count == column
       and identical(best, result)
-      and found.fits(found.candidates[rung]) == found.fits(result)
+      and found.fits(found.offered_by_rung[rung]) == found.fits(result)
   }
 
-  shown = found.ladder[
+  shown = found.best_by_rung[
     (column * rung_count).ceil_div(columns)..((column + 1) * rung_count).ceil_div(columns)
   ]
   shown.min_by(candidate => candidate.chi_square) else panic("each column has a rung")

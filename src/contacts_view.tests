@@ -30,7 +30,7 @@ test "the tall violet bars are the distances that fit, and they agree with the p
   draw(edit frame, station)
 
   var due = Set<Int>()
-  for rung, candidate in found.candidates {
+  for rung, candidate in found.offered_by_rung {
     if found.is_fitting(candidate) { due.add(rung * bars / 100) }
   }
 
@@ -107,7 +107,7 @@ test "at every step, the narrowest panel shows the whole guess, and whether it f
   var station = after(each(1..12), each(stages))
   found = (copy station.fit) else panic("there are enough bearings")
   station.slide_guess(-100)
-  for candidate in found.candidates {
+  for candidate in found.offered_by_rung {
     var frame = Frame.new((40, height(station)))
     draw(edit frame, station)
     line = frame.text().lines()[frame.rows - 1]

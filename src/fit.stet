@@ -64,22 +64,24 @@ pub type Verdict = poor_fit | firm | uncertain
 // Distances are from the place of the newest bearing.
 pub type Fit {
   // Each rung's best track, which says how well its distance fits.
-  pub readonly ladder: List<Candidate>,
+  pub readonly best_by_rung: List<Candidate>,
   // The track that each rung offers to the player.
-  pub readonly candidates: List<Candidate>,
+  pub readonly offered_by_rung: List<Candidate>,
   pub readonly bearing_count: Size,
   pub readonly best_chi_square: F64,
   // The best track at each distance that was tried, nearest first.
-  tried: List<Candidate>,
+  best_by_distance: List<Candidate>,
 }
-  claim @candidates.size == rung_count and @ladder.size == rung_count
+  claim @offered_by_rung.size == rung_count and @best_by_rung.size == rung_count
   // Offering a slower track never moves a distance, rules one out or lets one in.
   claim every rung in 0..rung_count {
-    identical(@candidates[rung].distance, @ladder[rung].distance)
-      and @fits(@candidates[rung]) == @fits(@ladder[rung])
+    identical(@offered_by_rung[rung].distance, @best_by_rung[rung].distance)
+      and @fits(@offered_by_rung[rung]) == @fits(@best_by_rung[rung])
   }
-  claim every near in 0..@tried.size {
-    every far in near..@tried.size { 0.0 <= @tried[near].distance <= @tried[far].distance }
+  claim every near in 0..@best_by_distance.size {
+    every far in near..@best_by_distance.size {
+      0.0 <= @best_by_distance[near].distance <= @best_by_distance[far].distance
+    }
   }
 
 // Returns none if there are too few bearings. They have to be in order of time, one to a tick.
@@ -101,11 +103,11 @@ pub fn solve(bearings: [Bearing]) -> Fit? uses nothing {
   }
 
   var fit = Fit {
-    ladder,
-    candidates: ladder,
+    best_by_rung: ladder,
+    offered_by_rung: ladder,
     bearing_count: bearings.size,
     best_chi_square: least_chi_square(tried),
-    tried: tried.map(estimate => problem.candidate(estimate)),
+    best_by_distance: tried.map(estimate => problem.candidate(estimate)),
   }
 
   fit.offer_what_fits()
@@ -137,18 +139,20 @@ fn midway(near: F64, far: F64) -> F64 {
 // A rung stands for all the distances that are closest to it. If its own doesn't fit and another
 // does, it offers the best of those, or the nearest if they're above the ladder.
 fn Fit.offer_what_fits(edit self) {
-  for other in @tried.sorted_by(other => (max(other.distance, farthest), other.chi_square)) {
+  for other in @best_by_distance.sorted_by(
+    other => (max(other.distance, farthest), other.chi_square)
+  ) {
     rung = rung_of(other.distance)
-    if @is_fitting(other) and not @is_fitting(@candidates[rung]) { @put_on_ladder(other) }
+    if @is_fitting(other) and not @is_fitting(@offered_by_rung[rung]) { @put_on_rung(other) }
   }
 
-  if @pinned_track() is some(best) { @put_on_ladder(best) }
+  if @pinned_track() is some(best) { @put_on_rung(best) }
 }
 
-fn Fit.put_on_ladder(edit self, candidate: Candidate) {
+fn Fit.put_on_rung(edit self, candidate: Candidate) {
   rung = rung_of(candidate.distance)
-  @ladder[rung] = candidate
-  @candidates[rung] = candidate
+  @best_by_rung[rung] = candidate
+  @offered_by_rung[rung] = candidate
 }
 
 // Once the distance is pinned down, the guess stays the best track whatever its speed.
@@ -156,7 +160,8 @@ fn Fit.offer_slower_tracks(edit self, problem: Problem) {
   pinned = @pinned_track().map(best => rung_of(best.distance))
   for rung in 0..rung_count {
     if pinned != rung {
-      @candidates[rung] = @slowed(@ladder[rung], @candidates[max(rung - 1, 0)], problem)
+      @offered_by_rung[rung] =
+        @slowed(@best_by_rung[rung], @offered_by_rung[max(rung - 1, 0)], problem)
     }
   }
 }
@@ -241,19 +246,21 @@ pub spec fn Fit.fits(self, candidate: Candidate) -> Bool {
 // Returns where each offered track that fits is at this tick.
 pub fn Fit.positions_at(self, tick: Size) -> List<Point> {
   // No track that fits is left out, and no other is let in.
-  claim every candidate in @candidates {
+  claim every candidate in @offered_by_rung {
     if @fits(candidate) {
       any position in result { identical(position, candidate.track.at(tick)) }
     }
   }
 
   claim every position in result {
-    any candidate in @candidates {
+    any candidate in @offered_by_rung {
       @fits(candidate) and identical(position, candidate.track.at(tick))
     }
   }
 
-  @candidates.filter(candidate => @is_fitting(candidate)).map(candidate => candidate.track.at(tick))
+  @offered_by_rung
+    .filter(candidate => @is_fitting(candidate))
+    .map(candidate => candidate.track.at(tick))
 }
 
 // Returns the indexes of the first and the last that fit.
@@ -276,31 +283,39 @@ fn Fit.span_of(self, candidates: [Candidate]) -> (Int, Int) {
 // and didn't fit, or to 0 and infinity where there are none.
 pub fn Fit.distance_bounds(self) -> (F64, F64) {
   // No distance that was tried and fits is left out.
-  claim every candidate in @tried {
+  claim every candidate in @best_by_distance {
     if @fits(candidate) { result.0 <= candidate.distance <= result.1 }
   }
 
   // They don't reach past a distance if nothing fits there or beyond it.
-  claim every index, edge in @tried {
-    if every nearer in 0..=index { not @fits(@tried[nearer]) } { edge.distance <= result.0 }
+  claim every index, edge in @best_by_distance {
+    if every nearer in 0..=index { not @fits(@best_by_distance[nearer]) } {
+      edge.distance <= result.0
+    }
   }
 
-  claim every index, edge in @tried {
-    if every farther in index..@tried.size { not @fits(@tried[farther]) } {
+  claim every index, edge in @best_by_distance {
+    if every farther in index..@best_by_distance.size { not @fits(@best_by_distance[farther]) } {
       result.1 <= edge.distance
     }
   }
 
-  (first, last) = @span_of(@tried)
-  (@tried.get(first - 1)?.distance else 0.0, @tried.get(last + 1)?.distance else F64.infinity())
+  (first, last) = @span_of(@best_by_distance)
+  (
+    @best_by_distance.get(first - 1)?.distance else 0.0,
+    @best_by_distance.get(last + 1)?.distance else F64.infinity(),
+  )
 }
 
 // Returns the best track, if the bearings leave little doubt of its distance.
 fn Fit.pinned_track(self) -> Candidate? {
-  (first, last) = @span_of(@tried)
-  if first == 0 or last == @tried.size - 1 { return none }
-  if @tried[last].distance / @tried[first].distance > pinned_ratio { return none }
-  @tried.min_by(candidate => candidate.chi_square)
+  (first, last) = @span_of(@best_by_distance)
+  if first == 0 or last == @best_by_distance.size - 1 { return none }
+  if @best_by_distance[last].distance / @best_by_distance[first].distance > pinned_ratio {
+    return none
+  }
+
+  @best_by_distance.min_by(candidate => candidate.chi_square)
 }
 
 // A poor fit is never firm, however narrow its range is.
@@ -315,15 +330,15 @@ pub fn Fit.verdict(self) -> Verdict {
 pub fn Fit.has_narrow_range(self) -> Bool {
   // It's never narrow while a distance beyond 22 km fits.
   claim if result {
-    every candidate in @tried {
+    every candidate in @best_by_distance {
       if @fits(candidate) { candidate.distance <= 22_000.0 }
     }
   }
 
   // Nor while the farthest distance that fits is more than 1.6 times the nearest.
   claim if result {
-    (first, last) = @span_of(@tried)
-    not (@tried[last].distance / @tried[first].distance > 1.6)
+    (first, last) = @span_of(@best_by_distance)
+    not (@best_by_distance[last].distance / @best_by_distance[first].distance > 1.6)
   }
 
   @pinned_track() is not none and @distance_bounds().1 <= farthest
@@ -347,7 +362,7 @@ pub fn Fit.is_poor(self) -> Bool {
 pub fn Fit.suggestion(self) -> Rung {
   if @pinned_track() is some(best) { return rung_of(best.distance) }
   var fitting = List<Rung>()
-  for rung, candidate in @candidates {
+  for rung, candidate in @offered_by_rung {
     if @is_fitting(candidate) { fitting.push(rung) }
   }
 

@@ -43,7 +43,8 @@ test "a handful of bearings gives no fit" {
 
 test "on one straight run, every distance fits" (seed: u16) {
   fit = solved(observe(any_whale(seed), [90.0], 1.0, seed))
-  expect fit.candidates.all(candidate => fit.is_fitting(candidate)) and not fit.has_narrow_range()
+  expect fit.offered_by_rung.all(candidate => fit.is_fitting(candidate))
+    and not fit.has_narrow_range()
 }
 
 test "a boat that lies still learns nothing of distance, even from one steady bearing" {
@@ -54,13 +55,13 @@ test "a boat that lies still learns nothing of distance, even from one steady be
     spread: 1.0,
   }))
 
-  expect fit.candidates.count(candidate => fit.is_fitting(candidate)) == rung_count
+  expect fit.offered_by_rung.count(candidate => fit.is_fitting(candidate)) == rung_count
 }
 
 test "a turn finds the distance, the course and the speed" {
   bearings = observe(northern, [90.0, 270.0], 0.0, 0)
   fit = solved(bearings)
-  guess = fit.candidates[fit.suggestion()]
+  guess = fit.offered_by_rung[fit.suggestion()]
   expect fit.has_narrow_range() and not fit.is_poor()
   expect (guess.distance / true_distance(northern, bearings) - 1.0).abs() < 0.06
   expect turn_between(guess.track.velocity.direction(), 70.0).abs() < 10.0
@@ -88,7 +89,7 @@ test "each candidate's chi-square is that of the track that's drawn for it" (
   rung: Rung,
 ) {
   bearings = observe(any_whale(seed), [0.0, 120.0], 1.0, seed)
-  candidate = solved(bearings).candidates[rung]
+  candidate = solved(bearings).offered_by_rung[rung]
   chi_square = bearings.sum(bearing => {
     turn_between(bearing.from.bearing_to(candidate.track.at(bearing.tick)), bearing.degrees).powi(2)
   })
@@ -126,8 +127,8 @@ test "bearings that make no sense still give a finite answer" (directions: [u8; 
     Bearing { tick, from, degrees: F64(directions[tick]) * 1.4, spread: 0.3 }
   }))
 
-  expect fit.candidates.all(candidate => candidate.track.knots().is_finite())
-  expect fit.is_fitting(fit.candidates[fit.suggestion()])
+  expect fit.offered_by_rung.all(candidate => candidate.track.knots().is_finite())
+  expect fit.is_fitting(fit.offered_by_rung[fit.suggestion()])
 }
 
 // Returns a track's chi-square, without any of the aid's own arithmetic.
@@ -213,7 +214,7 @@ test "a firm guess explains the bearings as well as the whale's own track does" 
     (whale, bearings) = encounter(seed)
     fit = solved(bearings)
     if not fit.has_narrow_range() { continue }
-    guess = fit.candidates[fit.suggestion()]
+    guess = fit.offered_by_rung[fit.suggestion()]
     expect chi_square_of(guess.track, bearings) <= chi_square_of(whale, bearings) + 0.5
     if true_distance(whale, bearings) < 150.0 { near += 1 } else { far += 1 }
   }
@@ -226,7 +227,7 @@ test "a track that's pinned down beyond the ladder is the guess" {
   bearings =
     observe(whale, [90.0, 270.0], 0.0, 0).map(bearing => Bearing { ..bearing, spread: 0.1 })
   fit = solved(bearings)
-  guess = fit.candidates[fit.suggestion()]
+  guess = fit.offered_by_rung[fit.suggestion()]
   expect not fit.is_poor() and not fit.has_narrow_range()
   expect (guess.distance / true_distance(whale, bearings) - 1.0).abs() < 0.01
 }
@@ -234,15 +235,16 @@ test "a track that's pinned down beyond the ladder is the guess" {
 test "each distance that fits is offered by the rung that's closest to it" {
   (_, bearings) = encounter(each(600..640))
   fit = solved(bearings)
-  expect fit.best_chi_square == fit.tried.min_by(candidate => candidate.chi_square)?.chi_square
+  expect fit.best_chi_square
+    == fit.best_by_distance.min_by(candidate => candidate.chi_square)?.chi_square
   steps = List.filled_by(rung_count, distance_of)
-  for candidate in fit.tried.filter(candidate => fit.is_fitting(candidate)) {
+  for candidate in fit.best_by_distance.filter(candidate => fit.is_fitting(candidate)) {
     // The search halves its gaps, so a distance can be just as close to two rungs.
     gaps = steps.map(meters => (meters / candidate.distance).ln().abs())
     least = gaps.min_by(gap => gap) else panic("there are rungs")
     var is_offered = false
     for rung, gap in gaps {
-      if gap <= least + 1e-12 and fit.is_fitting(fit.candidates[rung]) { is_offered = true }
+      if gap <= least + 1e-12 and fit.is_fitting(fit.offered_by_rung[rung]) { is_offered = true }
     }
 
     expect is_offered
@@ -304,13 +306,14 @@ test "on real trips at every site, the aid agrees with the replay's truth" {
 
         if fit.has_narrow_range() {
           firm += 1
-          expect chi_square_of(fit.candidates[fit.suggestion()].track, bearings)
+          expect chi_square_of(fit.offered_by_rung[fit.suggestion()].track, bearings)
             <= true_chi_square + 0.5
         }
       } else {
         // A turn may go unflagged only while some straight track really explains the bearings.
         turned += 1
-        best = fit.tried.min_by(candidate => candidate.chi_square) else panic("some were tried")
+        best = fit.best_by_distance.min_by(candidate => candidate.chi_square)
+          else panic("some were tried")
         count = F64(bearings.size)
         deviations = (chi_square_of(best.track, bearings) - count) / (2.0 * count).sqrt()
         expect fit.is_poor() == (deviations > 4.0)
@@ -367,7 +370,7 @@ fn expect_modest_offers(bearings: [Bearing]) -> Int {
   fit = solve(bearings) else return 0
   worst = fit.best_chi_square + fit.tolerance()
   var searches = 0
-  for rung, offer in fit.candidates {
+  for rung, offer in fit.offered_by_rung {
     if not fit.is_fitting(offer) or fit.pinned_track() == offer { continue }
     expect chi_square_of(offer.track, bearings) <= worst + 1e-3
     expect (true_distance(offer.track, bearings) / offer.distance).is_near(1.0, 1e-6)
@@ -408,6 +411,6 @@ test "a track that's pinned down is the guess, however fast" {
   whale = Track { ..northern, velocity: step(100.0, 25.0 * knot) }
   fit = solved(observe(whale, [0.0, 180.0], 0.0, 0)
     .map(bearing => Bearing { ..bearing, spread: 0.05 }))
-  guess = fit.candidates[fit.suggestion()]
+  guess = fit.offered_by_rung[fit.suggestion()]
   expect guess.chi_square == fit.best_chi_square and guess.track.knots().is_near(25.0, 1.0)
 }

@@ -126,7 +126,7 @@ pub fn Station.drop_old_bearings(edit self) {
 pub fn Station.guessed_rung(self) -> Rung? { @picked else @fit?.suggestion() }
 
 // Returns the guessed track for the selected contact.
-pub fn Station.guess(self) -> Candidate? { (try @fit).candidates[try @guessed_rung()] }
+pub fn Station.guess(self) -> Candidate? { (try @fit).offered_by_rung[try @guessed_rung()] }
 
 // Returns whether the guess is one that CONTACTS marks "misfit".
 pub fn Station.has_misfit(self) -> Bool {
