@@ -1,10 +1,12 @@
 // The list of voices, and below it what the fitting aid makes of the selected one.
 import extra/tui { Color, Frame }
-import ./fit { Candidate, Fit, rung_count }
+import ./fit { Fit }
 import ./geometry { ticks_per_minute }
+import ./ladder { rung_count }
 import ./paint { ink, kilometers }
 import ./sources { Voice }
 import ./station { Station }
+import ./track_search { Candidate }
 import ./trip { Trip, recording_ticks }
 
 const aid_rows = 4
@@ -121,9 +123,12 @@ fn speed_text(knots: F64) -> Text {
 
 // Both ends are rounded outward. Distances past the ladder's end are all shown by a "+".
 fn range_text(bounds: (F64, F64)) -> Text {
-  (low, high) = (min(bounds.0, fit.farthest), bounds.1)
+  (low, high) = (min(bounds.0, ladder.farthest), bounds.1)
   start = kilometers((low / last_figure(low)).floor() * last_figure(low))
-  if high > fit.farthest { return "{start}–{kilometers(fit.distance_of(rung_count))}+" }
+  if high > ladder.farthest {
+    return "{start}–{kilometers(ladder.distance_of(rung_count))}+"
+  }
+
   "{start}–{kilometers((high / last_figure(high)).ceil() * last_figure(high))}"
 }
 

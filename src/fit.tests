@@ -1,6 +1,6 @@
 import random
 import ./boat { Boat, Helm }
-import ./geometry { knot, turn_between }
+import ./geometry { Track, knot, step, turn_between }
 import ./kit { Kit }
 import ./sites { Site }
 import ./sources { Voice }
@@ -237,7 +237,7 @@ test "each distance that fits is offered by the rung that's closest to it" {
   fit = solved(bearings)
   expect fit.best_chi_square
     == fit.best_by_distance.min_by(candidate => candidate.chi_square)?.chi_square
-  steps = List.filled_by(rung_count, distance_of)
+  steps = List.filled_by(rung_count, ladder.distance_of)
   for candidate in fit.best_by_distance.filter(candidate => fit.is_fitting(candidate)) {
     // The search halves its gaps, so a distance can be just as close to two rungs.
     gaps = steps.map(meters => (meters / candidate.distance).ln().abs())

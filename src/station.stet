@@ -1,9 +1,11 @@
 // The commander's station during a trip: its controls, and what they do. It doesn't draw anything.
 import ./boat { Helm, Nudge }
-import ./fit { Candidate, Fit, Rung }
+import ./fit { Fit }
+import ./ladder { Rung }
 import ./logbook { Logbook }
 import ./soundings { Row }
 import ./sources { Voice }
+import ./track_search { Candidate }
 import ./trip { Trip }
 import ./geometry
 
@@ -139,7 +141,7 @@ fn Station.has_firm_guess(self) -> Bool { @fit?.verdict() == :firm and not @has_
 // Moves the guess nearer or farther, and stops at the ends of the ladder.
 pub fn Station.slide_guess(edit self, rungs: Int) {
   rung = @guessed_rung() else return
-  @picked = (rung + rungs).clamp(0, fit.rung_count - 1)
+  @picked = (rung + rungs).clamp(0, ladder.rung_count - 1)
 }
 
 pub fn Station.follow_aid(edit self) { @picked = none }
