@@ -1,7 +1,9 @@
 // The DEPTHS page. On the left is what was heard at each depth, and on the right, lined up with it,
 // is what would be heard from the cursor's.
+import extra/term_ui as ui
 import extra/tui { Color, Frame, Style }
 import ./boat { Boat, deepest, shallowest }
+import ./depths_controls { DepthsControls }
 import ./paint { Area, ink }
 import ./replay { Choice, Replay }
 import ./soundings { Finding, Row, row_count, row_height }
@@ -26,6 +28,14 @@ type Page {
   cursor: Row,
   // The selected source's true distance and depth, which only a replay has.
   place: (F64, F64)? = none,
+}
+
+pub fn handle_keys(edit owner: any DepthsControls) {
+  if ui.is_pressed(:up) { owner.move_cursor(-1) }
+  if ui.is_pressed(:down) { owner.move_cursor(1) }
+  if ui.is_pressed(:tab) { owner.select_next(1) }
+  if ui.is_pressed(:tab, mods: :shift) { owner.select_next(-1) }
+  if ui.is_pressed(:char('v')) or ui.is_pressed(:escape) { owner.close_depths() }
 }
 
 pub fn draw_for_station(edit frame: Frame, station: Station, cursor: Row) {
@@ -92,7 +102,7 @@ fn draw(edit frame: Frame, page: Page, caption: [(Text, Color)], remark: [(Text,
   paint.write(edit frame, widest_column + 1, picture.rows, remark)
 }
 
-fn Page.species(self) -> Species { @selected?.species else :humpback }
+fn Page.species(self) -> Species { water_view.pictured_species(@selected) }
 
 fn line_of(row: Row, section: Section) -> Int { 1 + section.row_at(F64(row)) }
 

@@ -1,4 +1,5 @@
 // The playback of a finished trip, with the truth in it.
+import ./depths_controls { DepthsControls }
 import ./geometry { ticks_per_minute }
 import ./sonar { Listener }
 import ./sound { Field }
@@ -48,17 +49,18 @@ pub fn Replay.open_depths(edit self) {
   @choice = Choice { cursor: soundings.row_of(@trip.helms[@tick].depth), source: 0 }
 }
 
-pub fn Replay.close_depths(edit self) { @choice = none }
+pub Replay is DepthsControls {
+  fn move_cursor(edit self, places: Int) {
+    edit choice = @choice else return
+    choice.cursor = soundings.moved(choice.cursor, places)
+  }
 
-pub fn Replay.move_cursor(edit self, places: Int) {
-  edit choice = @choice else return
-  choice.cursor = soundings.moved(choice.cursor, places)
-}
+  fn select_next(edit self, places: Int) {
+    edit choice = @choice else return
+    choice.source = (choice.source + places).floor_mod(@truths.size)
+  }
 
-// Selects the source that's this many places down the report, going round at its end.
-pub fn Replay.select_next(edit self, places: Int) {
-  edit choice = @choice else return
-  choice.source = (choice.source + places).floor_mod(@truths.size)
+  fn close_depths(edit self) { @choice = none }
 }
 
 // Why a source was or wasn't on the display.

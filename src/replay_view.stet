@@ -30,17 +30,9 @@ pub fn handle_keys(edit replay: Replay) {
 
   if ui.is_pressed(:left) { replay.skip(-5) }
   if ui.is_pressed(:right) { replay.skip(5) }
-  if replay.choice is not none { return handle_depths_keys(edit replay) }
+  if replay.choice is not none { return depths_view.handle_keys(edit replay) }
   if ui.is_pressed(:char(' ')) { replay.toggle() }
   if ui.is_pressed(:char('v')) { replay.open_depths() }
-}
-
-fn handle_depths_keys(edit replay: Replay) {
-  if ui.is_pressed(:up) { replay.move_cursor(-1) }
-  if ui.is_pressed(:down) { replay.move_cursor(1) }
-  if ui.is_pressed(:tab) { replay.select_next(1) }
-  if ui.is_pressed(:tab, mods: :shift) { replay.select_next(-1) }
-  if ui.is_pressed(:char('v')) or ui.is_pressed(:escape) { replay.close_depths() }
 }
 
 // `leaving` says what Enter does.

@@ -1,5 +1,6 @@
 // The commander's station during a trip: its controls, and what they do. It doesn't draw anything.
 import ./boat { Helm, Nudge }
+import ./depths_controls { DepthsControls }
 import ./fit { Fit }
 import ./ladder { Rung }
 import ./logbook { Logbook }
@@ -88,12 +89,6 @@ pub fn Station.nudge(edit self, nudge: Nudge) {
 
 pub fn Station.open_depths(edit self) { @cursor = soundings.row_of(@trip.boat.ordered.depth) }
 
-pub fn Station.close_depths(edit self) { @cursor = none }
-
-pub fn Station.move_cursor(edit self, places: Int) {
-  @cursor = soundings.moved(@cursor else return, places)
-}
-
 pub fn Station.order_cursor_depth(edit self) {
   // It orders that depth, and keeps the ordered course and speed.
   claim if old @cursor is some(row) and not (old @trip).is_over {
@@ -105,13 +100,19 @@ pub fn Station.order_cursor_depth(edit self) {
   @close_depths()
 }
 
-// Selects the voice that's this many places down the list, going round at its end.
-pub fn Station.select_next(edit self, places: Int) {
-  voices = @trip.logbook.voices
-  index = voices.find(@selected else return) else panic("only a heard voice is selected")
-  @selected = voices[(index + places).floor_mod(voices.size)]
-  @picked = none
-  @fit = fit_for(@trip.logbook, @selected)
+pub Station is DepthsControls {
+  fn move_cursor(edit self, places: Int) { @cursor = soundings.moved(@cursor else return, places) }
+
+  // The station's own Tab does this too.
+  fn select_next(edit self, places: Int) {
+    voices = @trip.logbook.voices
+    index = voices.find(@selected else return) else panic("only a heard voice is selected")
+    @selected = voices[(index + places).floor_mod(voices.size)]
+    @picked = none
+    @fit = fit_for(@trip.logbook, @selected)
+  }
+
+  fn close_depths(edit self) { @cursor = none }
 }
 
 pub fn Station.mark(edit self) {

@@ -42,7 +42,11 @@ pub fn handle_keys(edit station: Station) {
     identical(station.trip, (old station).trip) or ui.is_pressed(:enter) returned true
   }
 
-  if station.cursor is not none { return handle_depths_keys(edit station) }
+  if station.cursor is not none {
+    if ui.is_pressed(:enter) { station.order_cursor_depth() }
+    return depths_view.handle_keys(edit station)
+  }
+
   if station.is_asking {
     if ui.is_pressed(:char('y')) { station.surface() }
     if ui.is_pressed(:char('n')) or ui.is_pressed(:escape) { station.is_asking = false }
@@ -72,15 +76,6 @@ pub fn handle_keys(edit station: Station) {
   }
 }
 
-fn handle_depths_keys(edit station: Station) {
-  if ui.is_pressed(:up) { station.move_cursor(-1) }
-  if ui.is_pressed(:down) { station.move_cursor(1) }
-  if ui.is_pressed(:tab) { station.select_next(1) }
-  if ui.is_pressed(:tab, mods: :shift) { station.select_next(-1) }
-  if ui.is_pressed(:enter) { station.order_cursor_depth() }
-  if ui.is_pressed(:char('v')) or ui.is_pressed(:escape) { station.close_depths() }
-}
-
 pub fn draw(edit frame: Frame, station: Station) {
   if station.cursor is some(cursor) {
     depths_view.draw_for_station(edit frame, station, cursor)
@@ -105,7 +100,7 @@ pub fn draw(edit frame: Frame, station: Station) {
   }
 
   chart = Area { ..contacts, row: 2, rows: rows - contact_rows }
-  species = station.selected?.species else :humpback
+  species = water_view.pictured_species(station.selected)
   paint.within(edit frame, listening, (edit panel) => waterfall.draw(edit panel, station))
   paint.within(
     edit frame,

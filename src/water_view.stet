@@ -6,7 +6,7 @@ import ./boat { Boat, Depth, Helm, propeller_noise }
 import ./ocean { Ocean, floor_depth }
 import ./paint { Area, Dots, ink }
 import ./sound { Field, Patch, max_range }
-import ./sources { Species, is_disturbing }
+import ./sources { Species, Voice, is_disturbing }
 import ./trip { Trip }
 
 // The room for WATER's depths.
@@ -95,6 +95,9 @@ fn Section.patch_at(self, column: Int, row: Int, columns: Size) -> Patch {
     bottom: F64(@top) + F64((row + 1) * (@bottom - @top)) / F64(@rows),
   }
 }
+
+// Returns the species that a picture is drawn for. A humpback stands in while no voice is selected.
+pub fn pictured_species(selected: Voice?) -> Species { selected?.species else :humpback }
 
 pub fn legend(species: Species) -> List<(Text, Color)> {
   [
