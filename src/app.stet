@@ -7,7 +7,7 @@ import ./replay { Replay }
 import ./season { Season }
 import ./sites { Site }
 import ./station { Station }
-import ./trip { Journal, PastTrip, Trip }
+import ./trip { Journal, Trip }
 
 // In port, `notice` says how the last purchase went. A trip's first replay is `surfaced`, and is
 // the only one that pays.
@@ -149,8 +149,10 @@ pub fn App.surface_if_over(edit self) {
   }
 }
 
-// Leaves the replay, takes the pay, and keeps the trip.
+// Leaves a replay. If it was the trip's first, this takes the pay and keeps the trip.
 pub fn App.return_to_port(edit self) {
+  proved require @scene is :surfaced(_) | :rewatching(_)
+
   // The trip that was due pays all that it earned, and its replay can't be left a second time.
   claim if old @scene is :surfaced(left) and Int(left.trip.site) == (old @season).grants.size {
     pay.earnings(left.trip) is some(earned) and @season.grants == (old @season).grants + [earned]
@@ -158,11 +160,12 @@ pub fn App.return_to_port(edit self) {
     identical(@season, old @season)
   }
 
-  claim @scene is not :surfaced(_)
+  claim @scene is :in_port(_)
 
-  :surfaced(replay) = @scene else return
-  finished = PastTrip { kit: replay.trip.kit, journal: replay.trip.journal() }
-  @season.collect(replay.trip.site, replay.earnings(), finished)
+  if @scene is :surfaced(replay) {
+    @season.collect(replay.trip.site, replay.earnings(), replay.trip.as_past())
+  }
+
   @scene = :in_port("")
 }
 
@@ -185,12 +188,6 @@ pub fn App.rewatch(edit self) {
   var rebuilt = Trip(Site.all[@season.grants.size - 1], @season.seed, past.kit)
   rebuilt.catch_up(past.journal)
   @scene = :rewatching(Replay.of(rebuilt) else panic("a past trip is finished"))
-}
-
-pub fn App.stop_rewatching(edit self) {
-  proved require @scene is :rewatching(_)
-
-  @scene = :in_port("")
 }
 
 // Only a finished season can be replaced.
@@ -224,7 +221,7 @@ test "the season keeps just its last trip, with the kit that it had, and the nex
     app.surface_if_over()
     app.return_to_port()
     app.buy(:battery)
-    expect app.season.last_trip == PastTrip { kit: kit.Kit { battery: batteries }, journal }
+    expect app.season.last_trip == trip.PastTrip { kit: kit.Kit { battery: batteries }, journal }
   }
 
   app.start_next_season()

@@ -6,5 +6,6 @@ pub trait DepthsControls {
 
   // Selects the voice that's this many places down the list, going round at its end.
   select_next(edit self, places: Int)
+
   close_depths(edit self)
 }

@@ -20,6 +20,7 @@ pub type Replay {
   // This is none while DEPTHS is closed.
   pub readonly choice: Choice? = none,
 }
+  claim @trip.is_over
 
 // Returns none if the trip isn't over.
 pub fn Replay.of(finished: Trip) -> Replay? {

@@ -72,6 +72,10 @@ pub type Trip {
   // The sound paths are always those of this water, from the depth that the boat is really at.
   claim @field.depth == @boat.actual.depth and identical(@field, Field(@ocean, @field.depth))
   claim every method { identical(@ocean, (old self).ocean) }
+  // It's over only once the battery is flat or the boat has surfaced.
+  claim if @is_over {
+    @tick >= @kit.trip_ticks() or @entries.any(entry => entry.order is :surface)
+  }
 
 pub fn Trip.new(site: Site, seed: Int, kit: Kit) -> Trip {
   var rng = random.stream(seed, Int(site))
@@ -84,6 +88,16 @@ pub fn Trip.new(site: Site, seed: Int, kit: Kit) -> Trip {
 }
 
 pub fn Trip.journal(self) -> Journal { Journal { tick: @tick, entries: @entries } }
+
+// Returns what the season keeps of a finished trip.
+pub fn Trip.as_past(self) -> PastTrip {
+  proved require @is_over
+
+  // PastTrip's rule is for what's read from a file. It's tested here too, and can't fail.
+  claim never panics
+
+  PastTrip { kit: @kit, journal: @journal() }
+}
 
 // It's that same trip, no earlier, and with all the orders that it had.
 pub spec fn Trip.continues(self, earlier: Trip) -> Bool {

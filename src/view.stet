@@ -53,16 +53,13 @@ fn handle_keys(edit app: App) {
   match edit app.scene {
     :in_port(_) => port_view.handle_keys(edit app)
     :below(current) => station_view.handle_keys(edit current)
-    :surfaced(replay) => {
+    :surfaced(replay) | :rewatching(replay) => {
       replay_view.handle_keys(edit replay)
       if replay.choice is none and ui.is_pressed(:enter) { app.return_to_port() }
     }
-    :rewatching(replay) => {
-      replay_view.handle_keys(edit replay)
-      if replay.choice is none and ui.is_pressed(:enter) { app.stop_rewatching() }
-    }
   }
 
+  prove app.follows(old app)
   app.surface_if_over()
 }
 
