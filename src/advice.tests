@@ -1,10 +1,9 @@
-import json
 import extra/tui { Frame }
-import ./app { App, Save }
+import ./app { Save }
 import ./boat { Helm }
 import ./contacts_view
 import ./kit { Kit }
-import ./season { Season }
+import ./season
 import ./sites { Site }
 
 // Each leg is a course, a speed and the minute that it ends. The first voyage ends with its whale
@@ -25,11 +24,9 @@ const voyages = [
 ]
 
 // Saves the trip, and returns the station that a new start of the game has.
-fn restarted(trip: Trip, seed: u32) -> Station {
-  var season = Season(seed)
-  for earlier in Site.all[..Int(trip.site)] { season.collect(earlier, 0) }
-  saved = json.encode(Save { season, journal: trip.journal() })
-  :below(station) = App.resume(json.decode_saved<Save>(saved)).scene else panic("it's still below")
+fn after_restart(trip: Trip, seed: u32) -> Station {
+  save = Save { season: season.bound_for(trip.site, seed, grant: 0), journal: trip.journal() }
+  :below(station) = app.restarted(save).scene else panic("it's still below")
   station
 }
 
@@ -56,7 +53,7 @@ fn expect_advice_by_last_log(voyage: Voyage, turns: [Turn]) {
     }
 
     turn = turns[index]
-    var station = restarted(trip, voyage.seed), unlogged = Station(twin)
+    var station = after_restart(trip, voyage.seed), unlogged = Station(twin)
     if turn.moves_guess {
       station.slide_guess(turn.rungs)
       unlogged.slide_guess(turn.rungs)

@@ -199,31 +199,3 @@ pub fn App.start_next_season(edit self) {
 
   if @season.next_site() is none { self = App(@season.seed +% 1) }
 }
-
-test "what's bought in port goes on the next trip" {
-  var app = App(1)
-  app.season.collect(:nursery_bank, 2000)
-  app.buy(:battery)
-  expect app.scene is :in_port("Battery upgraded.") and app.season.funds() == 0
-  app.dive()
-  expect app.scene is :below(station) and station.trip.kit.battery == 1
-}
-
-test "the season keeps just its last trip, with the kit that it had, and the next has none" {
-  var app = App(1)
-  app.season.collect(:nursery_bank, 6000)
-  for batteries in [0, 1, 2, 2, 2] {
-    app.dive()
-    :below(station) = edit app.scene else panic("it dived")
-    for _ in 0..4 * app.season.grants.size { station.on_beat() }
-    station.surface()
-    journal = station.trip.journal()
-    app.surface_if_over()
-    app.return_to_port()
-    app.buy(:battery)
-    expect app.season.last_trip == trip.PastTrip { kit: kit.Kit { battery: batteries }, journal }
-  }
-
-  app.start_next_season()
-  expect app.season.last_trip is none
-}

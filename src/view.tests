@@ -2,14 +2,14 @@
 
 import json
 import ./advice
-import ./app { Save }
+import ./app { Save, restarted }
 import ./boat { Depth, Helm }
 import ./geometry { ticks_per_minute }
 import ./kit { Kit }
 import ./pay
 import ./readback { Cell }
 import ./replay { Replay }
-import ./season { Season }
+import ./season
 import ./sites { Site }
 import ./sonar { Trace }
 import ./station { Station }
@@ -782,9 +782,9 @@ test "with nothing heard, Enter on DEPTHS still orders a depth" {
 
 // Surfaces from a trip that's the season's next, and lets the replay play to its end.
 fn Player.after_replay(trip: Trip) -> Player {
-  var player = Player(), season = Season(3)
-  for site in Site.all[..Int(trip.site)] { season.collect(site, 0) }
-  player.app = App.resume(Save { season, journal: trip.journal() })
+  var player = Player()
+  paid = season.bound_for(trip.site, seed: 3, grant: 0)
+  player.app = App.resume(Save { season: paid, journal: trip.journal() })
   _ = player.press("ey")
   _ = player.wait(trip.tick / ticks_per_minute + 1)
   player
@@ -853,9 +853,8 @@ test "v pauses the replay, and starts afresh on the boat's row and the first sou
 
 // Starts in port with seed 3, where each expedition before this site has paid $3,000.
 fn Player.bound_for(site: Site) -> Player {
-  var player = Player(), season = Season(3)
-  for earlier in Site.all[..Int(site)] { season.collect(earlier, 3000) }
-  player.app = App.resume(Save { season })
+  var player = Player()
+  player.app = App.resume(Save { season: season.bound_for(site, seed: 3, grant: 3000) })
   _ = player.screen()
   player
 }
@@ -1005,9 +1004,8 @@ test "after any play, purchases and a restart, r gives the very replay that ende
   purchases: [[kit.Gear; 2]; 2],
   moves: [u8; 12],
 ) {
-  var player = Player(), season = Season(seed)
-  for earlier in Site.all[..Int(site)] { season.collect(earlier, 20_000) }
-  player.app = App.resume(Save { season })
+  var player = Player()
+  player.app = App.resume(Save { season: season.bound_for(site, seed, grant: 20_000) })
   for gear in purchases[0] { player.app.buy(gear) }
   _ = player.screen()
   _ = player.press("\rm4")
@@ -1022,7 +1020,7 @@ test "after any play, purchases and a restart, r gives the very replay that ende
   start = player.watch(0)
   _ = player.press("\r")
   for gear in purchases[1] { player.app.buy(gear) }
-  player.app = App.resume(json.decode_saved<Save>(json.encode(player.app.save())))
+  player.app = restarted(player.app.save())
   _ = player.press("r")
   again = player.replay()
   expect again.truths == first.truths and again.earnings() == first.earnings()
@@ -1058,10 +1056,7 @@ fn Player.turning_after(keys: Str) -> Player {
 
 // Quits and starts again, and sets the fastest pace.
 fn Player.restart(edit self) -> Text {
-  @app = App.resume(json.decode_saved<Save>(json.encode(@app.save()))) catch _ {
-    panic("it's a fair save")
-  }
-
+  @app = restarted(@app.save())
   @press("4")
 }
 
