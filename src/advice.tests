@@ -2,26 +2,9 @@ import extra/tui { Frame }
 import ./app { Save }
 import ./boat { Helm }
 import ./contacts_view
-import ./kit { Kit }
 import ./season
 import ./sites { Site }
-
-// Each leg is a course, a speed and the minute that it ends. The first voyage ends with its whale
-// recorded, and the second with a whale that has turned.
-data Voyage { site: Site, seed: u32, legs: List<(boat.Course, boat.Knots, Int)> }
-
-const voyages = [
-  Voyage {
-    site: :nursery_bank,
-    seed: 3,
-    legs: [(270, 4, 5), (270, 4, 10), (180, 4, 20), (285, 4, 40), (285, 2, 48), (285, 2, 52)],
-  },
-  Voyage {
-    site: :trade_lane,
-    seed: 1,
-    legs: [(150, 4, 30), (240, 2, 65), (240, 2, 67), (240, 2, 85), (240, 2, 88), (240, 2, 91)],
-  },
-]
+import ./voyages { sail, sail_on, time_of }
 
 // Saves the trip, and returns the station that a new start of the game has.
 fn after_restart(trip: Trip, seed: u32) -> Station {
@@ -36,24 +19,27 @@ fn aid_on_screen(station: Station) -> Text {
   frame.text()
 }
 
-// What the player does at the end of a leg.
+// What the player does at a stop.
 data Turn { moves_guess: Bool, rungs: i8, logs: Bool }
 
 // A twin makes the same voyage and moves the guess in the same way, but logs nothing.
-fn expect_advice_by_last_log(voyage: Voyage, turns: [Turn]) {
-  var trip = Trip(voyage.site, voyage.seed, Kit {})
-  trip.obey(:mark(trip.logbook.voices[0]))
-  var twin = copy trip, logged_at: Int? = none, was_good = false
-  for index, (course, knots, minute) in voyage.legs {
-    trip.obey(:steer(Helm { course, knots }))
-    twin.obey(:steer(Helm { course, knots }))
-    while trip.tick < minute * ticks_per_minute {
-      trip.advance()
-      twin.advance()
-    }
+fn expect_advice_by_last_log(
+  site: Site,
+  seed: u32,
+  orders: [(Duration, Helm)],
+  stops: [Duration],
+  turns: [Turn],
+) {
+  var trip = sail(site, seed, [], until: 0m)
+  var twin = copy trip, logged_at: Duration? = none, was_good = false
+  for index, stop in stops {
+    // An order that's due at a stop comes after the player's turn.
+    due = orders.filter(((time, _)) => time_of(trip) <= time < stop)
+    sail_on(edit trip, due, until: stop)
+    sail_on(edit twin, due, until: stop)
 
     turn = turns[index]
-    var station = after_restart(trip, voyage.seed), unlogged = Station(twin)
+    var station = after_restart(trip, seed), unlogged = Station(twin)
     if turn.moves_guess {
       station.slide_guess(turn.rungs)
       unlogged.slide_guess(turn.rungs)
@@ -66,7 +52,7 @@ fn expect_advice_by_last_log(voyage: Voyage, turns: [Turn]) {
 
     if plain is :too_close {
       expect given == plain
-    } else if logged_at is some(then) and minute - then < 3 {
+    } else if logged_at is some(then) and stop - then < 3m {
       expect given == :logged
     } else if not was_good {
       expect given == plain
@@ -78,7 +64,7 @@ fn expect_advice_by_last_log(voyage: Voyage, turns: [Turn]) {
 
     if turn.logs {
       station.log_guess()
-      (logged_at, was_good) = (minute, aid.contains("km  firm") and not aid.contains("misfit"))
+      (logged_at, was_good) = (stop, aid.contains("km  firm") and not aid.contains("misfit"))
     }
 
     trip = station.trip
@@ -90,5 +76,17 @@ test "a whale counts as logged just when its last log was firm and no misfit" (
   turns: [Turn; 6],
 ) {
   set_time_limit(120s)
-  expect_advice_by_last_log(voyages[if has_turned { 1 } else { 0 }], turns)
+  if has_turned {
+    orders = [(0m, Helm { course: 150 }), (30m, Helm { course: 240, knots: 2 })]
+    expect_advice_by_last_log(:trade_lane, 1, orders, [30m, 65m, 67m, 85m, 88m, 91m], turns)
+  } else {
+    // This one ends with its whale recorded.
+    orders = [
+      (0m, Helm { course: 270 }),
+      (10m, Helm { course: 180 }),
+      (20m, Helm { course: 285 }),
+      (40m, Helm { course: 285, knots: 2 }),
+    ]
+    expect_advice_by_last_log(:nursery_bank, 3, orders, [5m, 10m, 20m, 40m, 48m, 52m], turns)
+  }
 }

@@ -3,7 +3,7 @@ import ./boat { Helm }
 import ./kit { Kit }
 import ./readback
 import ./sites { Site }
-import ./voyages { after, stages }
+import ./voyages { Stage, sail }
 
 // Returns the column and the row of a place, or none if it's off the chart.
 fn cell_of(place: Point, take chart: Chart, size: (Int, Int)) -> (Int, Int)? {
@@ -42,12 +42,15 @@ fn expect_all_that_fits(station: Station, size: (Int, Int)) {
 }
 
 test "the chart shows every position that fits, and no other" {
-  expect_all_that_fits(after(each(1..7), each(stages)), each((40, 13), (80, 38)))
+  trip = each(Stage.all).at_nursery_bank(each(1..7))
+  expect_all_that_fits(Station(trip), each((40, 13), (80, 38)))
 }
 
 test "the chart still shows every position that fits after the contact has faded" {
-  faded = (Helm { depth: 240 }, each(5, 30))
-  expect_all_that_fits(after(each(1..7), [(Helm {}, each(2, 12)), faded]), each((40, 13), (80, 38)))
+  dives_at = each(2m, 12m)
+  orders = [(0m, Helm {}), (dives_at, Helm { depth: 240 })]
+  trip = sail(:nursery_bank, each(1..7), orders, until: dives_at + each(5m, 30m))
+  expect_all_that_fits(Station(trip), each((40, 13), (80, 38)))
 }
 
 // Marks the first voice, listens for a while, and then runs off for up to two hours, too fast to

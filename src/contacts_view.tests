@@ -1,7 +1,7 @@
 import ./boat { Course, Helm }
 import ./kit { Kit }
 import ./readback
-import ./voyages { after, stages }
+import ./voyages { Stage, sail }
 
 test "the printed range takes in all of the distances, and little more" (start: u16, width: u16) {
   (low, high) = (F64(start % 30_000), F64(start % 30_000 + 1) + F64(width % 30_000))
@@ -23,7 +23,7 @@ fn precision(meters: F64) -> F64 {
 }
 
 test "the tall violet bars are the distances that fit, and they agree with the printed range" {
-  station = after(each(1..7), each(stages))
+  station = Station(each(Stage.all).at_nursery_bank(each(1..7)))
   found = station.fit else panic("there are enough bearings")
   bars = each(37, 61, 100)
   var frame = Frame.new((bars + 3, height(station)))
@@ -52,7 +52,7 @@ fn bar_at(meters: F64, bars: Int) -> Int {
 }
 
 test "the kilometers and the guess are marked under their own bars" {
-  var station = after(1, each(stages))
+  var station = Station(each(Stage.all).at_nursery_bank(1))
   station.slide_guess(-100)
   station.slide_guess(each(15, 60))
   bars = each(37, 100)
@@ -81,7 +81,7 @@ fn scale_of(station: Station, bars: Int) -> List<Char> {
 }
 
 test "wherever the ▲ is, each number is whole and in its place, or else gone from under it" {
-  var station = after(1, each(stages))
+  var station = Station(each(Stage.all).at_nursery_bank(1))
   bars = each(37, 38, 47, 61, 100)
 
   // On the first bar, the ▲ is clear of them all.
@@ -104,7 +104,7 @@ test "wherever the ▲ is, each number is whole and in its place, or else gone f
 }
 
 test "at every step, the narrowest panel shows the whole guess, and whether it fits" {
-  var station = after(each(1..12), each(stages))
+  var station = Station(each(Stage.all).at_nursery_bank(each(1..12)))
   found = (copy station.fit) else panic("there are enough bearings")
   station.slide_guess(-100)
   for candidate in found.offered_by_rung {
@@ -174,7 +174,8 @@ fn expect_dated_as_it_fades(seed: Int, course: Course, rungs: Int) {
 }
 
 test "a guess that's over 999 km off by now fits in the heading" {
-  var station = after(31, [(Helm { course: 210 }, 30), (Helm { course: 210, knots: 12 }, 30)])
+  orders = [(0m, Helm { course: 210 }), (30m, Helm { course: 210, knots: 12 })]
+  var station = Station(sail(:nursery_bank, 31, orders, until: 60m))
   station.slide_guess(-100)
   for _ in 0..100 {
     expect_dated(station)

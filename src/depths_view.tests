@@ -6,7 +6,7 @@ import ./sites { Site }
 import ./sonar
 import ./sound
 import ./geometry { Point }
-import ./voyages
+import ./voyages { sail }
 
 fn drawn(trip: Trip, cursor: Row = 60, size: (Int, Int) = (80, 24)) -> Frame {
   var frame = Frame.new(size)
@@ -19,7 +19,7 @@ fn style_at(frame: Frame, column: Int, row: Int) -> Style {
 }
 
 test "each voice in CONTACTS has a column, with what was last learned on each row" {
-  frame = drawn(voyages.dive(15))
+  frame = drawn(voyages.dive(15m))
   expect frame.text().starts_with("─ DEPTHS ▸A hump · blue · beak · sper─")
   [humpback, blue, beaked, sperm] = depths_columns(frame) else panic("four were heard")
   expect humpback == "60 ▂▄▆, 80 ▂▄▆★, 100 ▂▄▆, 120 ▂▄▆, 140 ▂▄, 160 ▂▄, 180 ▂, 420 –"
@@ -29,40 +29,40 @@ test "each voice in CONTACTS has a column, with what was last learned on each ro
 }
 
 test "the selected voice stands out, and is named in full" {
-  frame = drawn(voyages.dive(15))
+  frame = drawn(voyages.dive(15m))
   expect frame.text().lines()[22].starts_with("▸A humpback")
   expect style_at(frame, 10, 4).color == paint.amber and style_at(frame, 17, 4).color == paint.green
 }
 
 test "the boat is marked on the row at or just above it" {
-  (seconds, row) = each((0, 60), (10, 60), (20, 80))
-  expect depths_with(drawn(voyages.dive(0, seconds), 200).text(), "boat") == [row]
+  (time, row) = each((0s, 60), (10s, 60), (20s, 80))
+  expect depths_with(drawn(voyages.dive(time), 200).text(), "boat") == [row]
 }
 
 test "a dash takes three minutes, and a star goes with its call" {
-  expect depths_columns(drawn(voyages.dive(8, 50)))[0].ends_with("180 ▂")
-  columns = depths_columns(drawn(voyages.dive(9)))
+  expect depths_columns(drawn(voyages.dive(8m + 50s)))[0].ends_with("180 ▂")
+  columns = depths_columns(drawn(voyages.dive(9m)))
   expect columns[0].ends_with("420 –") and columns[3].ends_with("420 ▂▄▆★")
 }
 
 test "a cell is dimmed once it's over 30 minutes old, but not a dash that the boat is still on" {
-  (fresh, stale) = (drawn(voyages.dive(30, 30)), drawn(voyages.dive(30, 40)))
+  (fresh, stale) = (drawn(voyages.dive(30m + 30s)), drawn(voyages.dive(30m + 40s)))
   expect depths_columns(stale)[0].contains("80 ▂▄▆★")
   for column in 10..14 {
     expect style_at(fresh, column, 4) == ink(paint.amber)
     expect style_at(stale, column, 4).dim and style_at(stale, column, 4).color != paint.amber
   }
 
-  late = drawn(voyages.dive(45))
+  late = drawn(voyages.dive(45m))
   expect depths_columns(late)[0].ends_with("420 –") and not style_at(late, 10, 21).dim
 }
 
 test "the propeller doesn't count against a depth, and a cry doesn't count for one" {
-  fast = voyages.run(6, 14)
+  fast = voyages.run(6, until: 14m)
   expect fast.logbook.latest(fast.logbook.voices[0]) is some(heard) and heard.strength < 7.0
   expect depths_columns(drawn(fast))[0] == "60 ▂▄▆★"
-  expect depths_columns(drawn(voyages.run(6, 20)))[1] == "60 ▂▄★"
-  expect depths_columns(drawn(voyages.run(10, 20)))[0] == "60 ▂▄★"
+  expect depths_columns(drawn(voyages.run(6, until: 20m)))[1] == "60 ▂▄★"
+  expect depths_columns(drawn(voyages.run(10, until: 20m)))[0] == "60 ▂▄★"
 }
 
 // Returns whether a character of the picture at 80 by 24 is blue. Each is 667 m wide.
@@ -72,7 +72,7 @@ fn is_blue(frame: Frame, depth: Int, across: Int) -> Bool {
 }
 
 test "the picture is drawn from the cursor's depth" {
-  (near, deep) = (drawn(voyages.run(4, 0), 60), drawn(voyages.run(4, 0), 300))
+  (near, deep) = (drawn(voyages.run(4, until: 0m), 60), drawn(voyages.run(4, until: 0m), 300))
   for across in 3..9 { expect is_blue(near, 40, across) }
   for across in 9..30 { expect not is_blue(deep, 40, across) }
   [arrow, beside, ..] = readback.cells(deep)[15][48..] else panic("the row is whole")
@@ -158,13 +158,13 @@ test "at any size, and in the replay, a character is red just where a whale woul
 }
 
 test "with nothing heard there are no columns, and the picture is for a humpback" {
-  frame = drawn(voyages.ordering(:glass_canyon, [], 0))
+  frame = drawn(sail(:glass_canyon, 3, [], until: 0m))
   expect depths_columns(frame).is_empty()
   expect frame.text().contains("song heard") and frame.text().contains("Nothing heard yet")
 }
 
 test "five columns and the picture all fit" {
-  frame = drawn(voyages.ordering(:gale_rise, [(0, voyages.to_the_bottom)], 15))
+  frame = drawn(sail(:gale_rise, 3, [(0m, voyages.to_the_bottom)], until: 15m))
   expect frame.text().starts_with("─ DEPTHS ▸A fin · blu · fre · bea · spe─")
   stars = depths_columns(frame).map(column => {
     starred = column.split_text(", ").first_where(cell => cell.ends_with("★"))
@@ -191,14 +191,14 @@ fn drawn_again(replay: Replay, choice: Choice) -> Frame {
 test "the replay has the page as it stood then, with that time's speeds" {
   // The first order at 0:10 is replaced at once.
   orders = [
-    (0, Helm { course: 270 }),
-    (10, Helm { knots: 0 }),
-    (10, Helm { course: 270, knots: 8, depth: 120 }),
-    (15, Helm { knots: 2, depth: 200 }),
+    (0m, Helm { course: 270 }),
+    (10m, Helm { knots: 0 }),
+    (10m, Helm { course: 270, knots: 8, depth: 120 }),
+    (15m, Helm { knots: 2, depth: 200 }),
   ]
   minutes = each(0, 9, 10, 11, 15, 20, 45, 50)
-  then = drawn(voyages.ordering(:nursery_bank, orders, minutes), 100)
-  replay = replayed(voyages.ordering(:nursery_bank, orders, 50), minutes)
+  then = drawn(sail(:nursery_bank, 3, orders, until: 1m * minutes), 100)
+  replay = replayed(sail(:nursery_bank, 3, orders, until: 50m), minutes)
   again = drawn_again(replay, Choice { cursor: 100, source: 0 })
   (was, now) = (readback.cells(then), readback.cells(again))
   for row in 1..22 {
@@ -209,7 +209,7 @@ test "the replay has the page as it stood then, with that time's speeds" {
 }
 
 test "the ◆ is in the character nearest to the truth, unless that's 20 km off or more" {
-  trip = voyages.ordering(each(:trade_lane, :gale_rise), [(0, Helm { knots: 8 })], 90)
+  trip = sail(each(:trade_lane, :gale_rise), 3, [(0m, Helm { knots: 8 })], until: 90m)
   var replay = replayed(trip, 0), seen = Set<Bool>()
   for _ in 0..9 {
     for source, truth in replay.truths {

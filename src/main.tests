@@ -11,7 +11,8 @@ import ./app { Save }
 import ./boat { Helm }
 import ./kit
 import ./readback
-import ./voyages
+import ./station { Station }
+import ./voyages { sail, sail_on }
 
 const file = "game/season.json"
 
@@ -46,9 +47,9 @@ fn free_disk() {
   scenarios.main_host().edit_disk(disk => disk.free_bytes = 1 << 30)
 }
 
-// The save of a first trip that has run west for this many minutes, with its first voice marked.
-fn save_after(minutes: Int) -> Text {
-  trip = voyages.after(3, [(Helm { course: 270 }, minutes)]).trip
+// The save of a first trip that has run west until this time, with its first voice marked.
+fn save_after(time: Duration) -> Text {
+  trip = sail(:nursery_bank, 3, [(0m, Helm { course: 270 })], until: time)
   json.encode(Save { season: App(3).season, journal: trip.journal() })
 }
 
@@ -112,8 +113,8 @@ test "a kill during the replay neither loses the trip nor pays it twice" with sc
   })
 }
 
-// A trip ends by surfacing, or by a flat battery. These are its saved minutes, and the keys.
-const endings: List<(Int, Text)> = [(10, "ey"), (179, "4")]
+// A trip ends by surfacing, or by a flat battery. These are the time of its save, and the keys.
+const endings: List<(Duration, Text)> = [(10m, "ey"), (179m, "4")]
 
 fn has_shown_replay(game: HostProcess) -> Bool { game.terminal_output().contains("REPLAY") }
 
@@ -129,8 +130,8 @@ fn kill_at_replay(game: HostProcess) {
 }
 
 test "a kill as the replay appears comes back to the replay, which pays once" with scenarios {
-  (minutes, keys) = each(endings)
-  scenarios.run(main, autostart: false, files: [(file, save_after(minutes))], () => {
+  (time, keys) = each(endings)
+  scenarios.run(main, autostart: false, files: [(file, save_after(time))], () => {
     first = start()
     press(first, "", "PAUSED")
     first.type_text(keys)
@@ -162,8 +163,8 @@ fn has_saved_the_end() -> Bool {
 
 test "whatever fails, a replay is first seen with its trip's end saved, or says it isn't"
     with scenarios {
-  (minutes, keys) = each(endings)
-  scenarios.run(main, autostart: false, files: [(file, save_after(minutes))], () => {
+  (time, keys) = each(endings)
+  scenarios.run(main, autostart: false, files: [(file, save_after(time))], () => {
     game = start()
     press(game, "", "PAUSED")
     simulate(() => {
@@ -179,8 +180,8 @@ test "whatever fails, a replay is first seen with its trip's end saved, or says 
 }
 
 test "the replay waits for a slow disk" with scenarios {
-  (minutes, keys) = each(endings)
-  scenarios.run(main, autostart: false, files: [(file, save_after(minutes))], () => {
+  (time, keys) = each(endings)
+  scenarios.run(main, autostart: false, files: [(file, save_after(time))], () => {
     game = start()
     press(game, "", "PAUSED")
     scenarios.main_host().edit_disk(disk => _ = disk.stall("game"))
@@ -323,7 +324,7 @@ test "a quit that can't save says so, and keeps the last save" with scenarios {
 const question = "Not saved. Quit anyway?"
 
 test "q asks before it loses a finished trip, and quits once it can save" with scenarios {
-  scenarios.run(main, autostart: false, files: [(file, save_after(10))], () => {
+  scenarios.run(main, autostart: false, files: [(file, save_after(10m))], () => {
     game = start()
     press(game, "", "Battery 2:50")
     fill_disk()
@@ -341,7 +342,7 @@ test "q asks before it loses a finished trip, and quits once it can save" with s
 }
 
 test "q can be taken back at the question before surfacing, or insisted on" with scenarios {
-  saved = save_after(10)
+  saved = save_after(10m)
   scenarios.run(main, autostart: false, files: [(file, saved)], () => {
     game = start()
     press(game, "", "Battery 2:50")
@@ -426,7 +427,7 @@ test "Ctrl-C and signals don't ask, and don't wait for an answer" with scenarios
 }
 
 test "q doesn't ask on a full disk if there's nothing to lose" with scenarios {
-  scenarios.run(main, autostart: false, files: [(file, save_after(10))], () => {
+  scenarios.run(main, autostart: false, files: [(file, save_after(10m))], () => {
     game = start()
     press(game, "", "PAUSED")
     fill_disk()
@@ -542,10 +543,10 @@ fn end_of_replay(game: HostProcess) -> List<Text> {
 
 test "the last replay is there another day, and a quit during it comes back to port"
     with scenarios {
-  var station = voyages.after(3, [(Helm { course: 270 }, 10), (Helm { course: 180 }, 10)])
+  var station = Station(voyages.turn(20m))
   station.log_guess()
   var trip = station.trip
-  for _ in 0..30 { trip.advance() }
+  sail_on(edit trip, until: 25m)
   saved = json.encode(Save { season: App(3).season, journal: trip.journal() })
   scenarios.run(main, autostart: false, files: [(file, saved)], () => {
     first = start()

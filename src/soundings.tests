@@ -1,6 +1,6 @@
 import ./kit { Kit }
 import ./sites { Site }
-import ./voyages
+import ./voyages { sail }
 
 // Returns the cell for the voice that's at this place in CONTACTS.
 fn cell(trip: Trip, place: Int, row: Row) -> Finding? {
@@ -15,22 +15,22 @@ expect rows.size == 21 and rows[0] == 20 and rows[20] == 420
 expect row_of(60) == 60 and row_of(70) == 60 and row_of(79) == 60 and row_of(420) == 420
 
 test "a dive finds the depth at which each voice is loudest" {
-  expect stars(voyages.dive(15)) == [80, 100, 340, 380]
-  expect stars(voyages.ordering(:gale_rise, [(0, voyages.to_the_bottom)], 15))
+  expect stars(voyages.dive(15m)) == [80, 100, 340, 380]
+  expect stars(sail(:gale_rise, 3, [(0m, voyages.to_the_bottom)], until: 15m))
     == [60, 80, 100, 360, 340]
 }
 
 test "a voice is unheard three minutes after the boat reaches a row, and no sooner" {
-  expect cell(voyages.dive(8, 50), 0, 420) is none
-  expect cell(voyages.dive(9), 0, 420) == Finding { row: 420, tick: 54, loudness: none }
+  expect cell(voyages.dive(8m + 50s), 0, 420) is none
+  expect cell(voyages.dive(9m), 0, 420) == Finding { row: 420, tick: 54, loudness: none }
 }
 
 test "a row loses its star to a fainter call there" {
-  expect stars(voyages.dive(9))[3] == 420 and stars(voyages.dive(15))[3] == 380
+  expect stars(voyages.dive(9m))[3] == 420 and stars(voyages.dive(15m))[3] == 380
 }
 
 test "a cell is stale once it's over 30 minutes old" {
-  found = cell(voyages.dive(15), 0, 80) else panic("it was heard there")
+  found = cell(voyages.dive(15m), 0, 80) else panic("it was heard there")
   expect found.tick == 3 and not found.is_stale(183) and found.is_stale(184)
 }
 
@@ -63,8 +63,8 @@ test "speed, another row and a call each restart the three minutes" {
 test "a call is as loud whatever the propeller's noise" {
   // The two boats part by only 30 m in this half minute.
   (slow, fast) = (
-    voyages.ordering(:nursery_bank, [(0, Helm { knots: 1 })], 0, 30),
-    voyages.ordering(:nursery_bank, [(0, Helm { knots: 4 })], 0, 30),
+    sail(:nursery_bank, 3, [(0m, Helm { knots: 1 })], until: 30s),
+    sail(:nursery_bank, 3, [(0m, Helm { knots: 4 })], until: 30s),
   )
   expect fast.noise() > slow.noise() + 3.0
   expect cell(slow, 0, 60) is some(Finding { tick: 3, loudness: some(calm), .. })
@@ -73,7 +73,7 @@ test "a call is as loud whatever the propeller's noise" {
 }
 
 test "a cry isn't a call" {
-  scared = voyages.run(10, 20)
+  scared = voyages.run(10, until: 20m)
   cry = scared.logbook.latest(scared.logbook.voices[0]) else panic("it was heard")
   expect cry.is_alarm and cell(scared, 0, 60) is some(calm) and calm.tick < cry.bearing.tick - 5
 }
@@ -142,8 +142,8 @@ test "a column is the one that a clerk would have kept" (
 }
 
 test "so is one where a whale cries out beside a boat that then drifts" {
-  var scared = voyages.run(10, 10)
+  var scared = voyages.run(10, until: 10m)
   while not scared.logbook.has_cried_out(scared.logbook.voices[0]) { scared.advance() }
   legs = [(Helm { course: 270 }, 60), (Helm { course: 270, knots: 10 }, scared.tick - 60)]
-  expect_clerks_columns(voyages.run(10, 0), legs + [(Helm { knots: 0 }, 40)])
+  expect_clerks_columns(voyages.run(10, until: 0m), legs + [(Helm { knots: 0 }, 40)])
 }

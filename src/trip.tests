@@ -375,7 +375,7 @@ test "a sprint at a whale and a dive have every answer, and a cry counts as hear
   ]
   expect expect_true_replay(Trip(:nursery_bank, 3, Kit {}), legs).size == 4
 
-  var scared = voyages.run(10, 20)
+  var scared = voyages.run(10, until: 20m)
   scared.obey(:surface)
   var replay = Replay.of(scared) else panic("it's over")
   cry = scared.logbook.traces.first_where(heard => heard.is_alarm and heard.bearing.tick % 6 == 0)

@@ -14,7 +14,7 @@ import ./sites { Site }
 import ./sonar { Trace }
 import ./station { Station }
 import ./trip { Trip }
-import ./voyages
+import ./voyages { sail, sail_on }
 
 const up = "\x1b[A"
 const down = "\x1b[B"
@@ -239,21 +239,6 @@ test "no keys or sizes break a screen" (choices: List<u8>, columns: u8, rows: u8
   }
 }
 
-// Marks the first voice at the dive, and gives each order, a course and a speed, at its minute.
-fn voyage(site: Site, seed: Int, orders: [(Int, Int, Int)], minutes: Int) -> Trip {
-  var trip = Trip(site, seed, Kit {})
-  trip.obey(:mark(trip.logbook.voices[0]))
-  for tick in 0..minutes * ticks_per_minute {
-    for (minute, course, knots) in orders {
-      if tick == minute * ticks_per_minute { trip.obey(:steer(Helm { course, knots })) }
-    }
-
-    trip.advance()
-  }
-
-  trip
-}
-
 fn Player.aboard(trip: Trip) -> Player {
   var player = Player()
   player.app.scene = :below(Station(trip))
@@ -280,16 +265,26 @@ fn takes_in(screen: Str, kilometers: F64) -> Bool {
   low <= kilometers <= high
 }
 
+fn after_a_close_pass() -> Trip {
+  orders = [(0m, Helm { course: 270 }), (37m, Helm { course: 120, knots: 2 })]
+  sail(:nursery_bank, 3, orders, until: 60m)
+}
+
+// It gets into the whale's path, and slows to `knots` at 0:40.
+fn beside_a_whale(knots: boat.Knots, until: Duration) -> Trip {
+  sail(:nursery_bank, 4, [(0m, Helm { course: 30 }), (40m, Helm { course: 330, knots })], until)
+}
+
 test "a whale that was passed close by is still firm a kilometer off" {
-  screen = screen_of(voyage(:nursery_bank, 3, [(0, 270, 4), (37, 120, 2)], 60))
+  screen = screen_of(after_a_close_pass())
   expect screen.contains("km  firm") and takes_in(screen, 1.2)
   expect screen.contains("Press l to log")
 }
 
 test "a straight whale is at no time a poor fit after a close pass" {
   set_time_limit(120s)
-  var trip = voyage(:nursery_bank, 2, [(0, 300, 4)], 34)
-  trip.obey(:steer(Helm { course: 210, knots: 4 }))
+  orders = [(0m, Helm { course: 300 }), (34m, Helm { course: 210 })]
+  var trip = sail(:nursery_bank, 2, orders, until: 34m)
   while trip.tick <= 70 * ticks_per_minute {
     station = Station(trip)
     expect station.fit?.is_poor() == false and advice.for_station(station) != :poor_fit
@@ -302,12 +297,12 @@ test "a straight whale is at no time a poor fit after a close pass" {
 }
 
 test "a whale that was last heard right beside the boat fits from 0.0 km" {
-  screen = screen_of(voyage(:nursery_bank, 4, [(0, 30, 4), (40, 330, 0)], 54))
+  screen = screen_of(beside_a_whale(0, until: 54m))
   expect screen.contains("Distance 0.0–") and screen.contains("km  firm")
 }
 
 test "the guess for a whale right beside the boat earns the whole fee" {
-  var player = Player.aboard(voyage(:nursery_bank, 4, [(0, 30, 4), (40, 330, 2)], 47))
+  var player = Player.aboard(beside_a_whale(2, until: 47m))
   screen = player.screen()
   expect screen.contains("Distance 0.0–") and screen.contains("km  firm")
   expect screen.contains("149° at 1.7 kn")
@@ -320,20 +315,19 @@ test "the guess for a whale right beside the boat earns the whole fee" {
 
 test "the range isn't rounded past the whale" {
   // It's 41 m off, and then 1,218 m.
-  expect takes_in(screen_of(voyage(:nursery_bank, 4, [(0, 30, 4), (40, 330, 2)], 47)), 0.041)
-  expect takes_in(screen_of(voyage(:nursery_bank, 3, [(0, 270, 4), (37, 120, 2)], 60)), 1.218)
+  expect takes_in(screen_of(beside_a_whale(2, until: 47m)), 0.041)
+  expect takes_in(screen_of(after_a_close_pass()), 1.218)
 }
 
 test "when every distance fits, the range starts at 0.0 km" {
-  expect screen_of(voyage(:nursery_bank, 3, [(0, 270, 4)], 10)).contains("0.0–23+ km  UNCERTAIN")
+  expect screen_of(voyages.run(4, until: 10m)).contains("0.0–23+ km  UNCERTAIN")
 }
 
 test "a whale that really turns is a poor fit" {
-  orders = [(0, 150, 4), (30, 240, 2)]
-  before = screen_of(voyage(:trade_lane, 1, orders, 65))
+  before = screen_of(voyages.after_a_turning_whale(65m))
   expect before.contains("km  firm") and takes_in(before, 3.5)
 
-  after = screen_of(voyage(:trade_lane, 1, orders, 85))
+  after = screen_of(voyages.after_a_turning_whale(85m))
   expect after.contains("POOR FIT") and after.contains("x drops the old bearings")
 }
 
@@ -345,11 +339,11 @@ fn shown_knots(screen: Str, words: Str) -> F64 {
 
 // Each leaves every distance open, and its best tracks are far faster than they need to be.
 table open_voyage(number: Int) -> Trip {
-  1    => voyage(:ice_edge, 14, [(0, 45, 4)], 10)
-  2    => voyage(:gale_rise, 23, [(0, 135, 4)], 3)
-  3    => voyage(:nursery_bank, 0, [(0, 180, 4)], 5)
-  4    => voyage(:nursery_bank, 48, [(0, 255, 4)], 5)
-  else => voyage(:trade_lane, 117, [(0, 105, 4), (10, 195, 4)], 15)
+  1    => sail(:ice_edge, 14, [(0m, Helm { course: 45 })], until: 10m)
+  2    => sail(:gale_rise, 23, [(0m, Helm { course: 135 })], until: 3m)
+  3    => sail(:nursery_bank, 0, [(0m, Helm { course: 180 })], until: 5m)
+  4    => sail(:nursery_bank, 48, [(0m, Helm { course: 255 })], until: 5m)
+  else => sail(:trade_lane, 117, [(0m, Helm { course: 105 }), (10m, Helm { course: 195 })], until: 15m)
 }
 
 test "while every distance fits, the guess isn't needlessly fast" {
@@ -383,7 +377,7 @@ test "while every distance fits, the chart's grid is 50 km at most" {
 }
 
 test "a far distance that only a fast track fits is still offered, and on the chart" {
-  var player = Player.aboard(voyage(:nursery_bank, 3, [(0, 270, 4)], 30))
+  var player = Player.aboard(voyages.run(4, until: 30m))
   screen = player.screen()
   expect screen.contains("0.2–23+ km  UNCERTAIN") and not screen.contains("off chart")
   expect screen.lines()[19].char_list()[78] is '▅'..='█'
@@ -399,11 +393,10 @@ fn is_on_chart(screen: Str, letter: Char) -> Bool {
 }
 
 test "the chart lets go of a faded contact that's over 30 km off, and says so" {
-  orders = [(0, 270, 4), (30, 270, 12)]
-  near = screen_of(voyage(:nursery_bank, 3, orders, 60))
+  near = screen_of(voyages.sprint_away(60m))
   expect is_on_chart(near, 'A') and not near.contains("off chart")
 
-  var player = Player.aboard(voyage(:nursery_bank, 3, orders, 120))
+  var player = Player.aboard(voyages.sprint_away(120m))
   far = player.screen()
   expect shown_grid(far) == 1.0
   expect far.contains("off chart") and is_on_chart(far, '←') and not is_on_chart(far, 'A')
@@ -411,27 +404,26 @@ test "the chart lets go of a faded contact that's over 30 km off, and says so" {
 }
 
 test "a firm fit has its best track on a close chart" {
-  screen = screen_of(voyage(:trade_lane, 1, [(0, 150, 4), (30, 240, 2)], 65))
+  screen = screen_of(voyages.after_a_turning_whale(65m))
   expect screen.contains("3.2–3.8 km  firm") and screen.contains("Guess 3.5 km, 303° at 3.5 kn")
   expect shown_grid(screen) == 1.0 and not screen.contains("off chart")
 }
 
 test "a voice that's marked after it has faded gives the aid nothing from before" {
   var trip = Trip(:nursery_bank, 1, Kit {})
-  trip.obey(:steer(Helm { course: 90, depth: 240 }))
-  for _ in 0..20 * ticks_per_minute { trip.advance() }
+  sail_on(edit trip, [(0m, Helm { course: 90, depth: 240 })], until: 20m)
   trip.obey(:mark(trip.logbook.voices[0]))
   marked = screen_of(trip)
 
   // It's heard again once the boat has turned, so all that's collected is from one straight run.
-  trip.obey(:steer(Helm { course: 270 }))
-  for _ in 0..15 * ticks_per_minute { trip.advance() }
+  sail_on(edit trip, [(20m, Helm { course: 270 })], until: 35m)
   expect shown_range(screen_of(trip)) == (0.0, F64.infinity())
   expect marked.contains("Collecting bearings: 0 of 6")
 }
 
 test "a track that's logged 1,400 km off doesn't shrink the replay to a dot" {
-  trip = voyage(:nursery_bank, 31, [(0, 210, 4), (30, 210, 12)], 60)
+  orders = [(0m, Helm { course: 210 }), (30m, Helm { course: 210, knots: 12 })]
+  trip = sail(:nursery_bank, 31, orders, until: 60m)
   var wild = Player.aboard(trip), careful = Player.aboard(trip)
   to_the_end = "ey" + right.repeat(12)
   replay = wild.press("]".repeat(99) + "l" + to_the_end)
@@ -440,13 +432,13 @@ test "a track that's logged 1,400 km off doesn't shrink the replay to a dot" {
 }
 
 test "a guess that doesn't fit is marked, however fast it is" {
-  var player = Player.aboard(voyage(:nursery_bank, 7, [(10, 60, 4)], 20))
+  var player = Player.aboard(sail(:nursery_bank, 7, [(10m, Helm { course: 60 })], until: 20m))
   moved = player.press("[".repeat(99))
   expect moved.contains("Yours 0.1 km") and moved.contains(" kn misfit")
 }
 
 test "a distance gives its age once that's over three minutes, and the guess's distance now" {
-  var trip = voyage(:nursery_bank, 3, [(0, 270, 4), (30, 270, 12)], 35)
+  var trip = voyages.sprint_away(35m)
   expect screen_of(trip).contains("Distance 0.8–1.5 km  firm")
   expect not screen_of(trip).contains("guess now")
 
@@ -454,21 +446,20 @@ test "a distance gives its age once that's over three minutes, and the guess's d
   expect screen_of(trip).contains(" 3min ago 0.8–1.5 km  firm")
   expect screen_of(trip).contains("CONTACTS guess now 1.0 km")
 
-  for (minutes, age, now) in [(60, "28min", "11 km"), (120, "88min", "36 km")] {
-    while trip.tick < minutes * ticks_per_minute { trip.advance() }
+  for (time, age, now) in [(60m, "28min", "11 km"), (120m, "88min", "36 km")] {
+    sail_on(edit trip, until: time)
     screen = screen_of(trip)
     expect screen.contains(" {age} ago 0.8–1.5 km  firm") and screen.contains("guess now {now}")
   }
 }
 
 test "a whale that's lost under the layer keeps its figures, and its guess swims on" {
-  var trip = voyage(:nursery_bank, 3, [(0, 270, 4), (10, 180, 4)], 30)
-  trip.obey(:steer(Helm { course: 180, depth: 300 }))
-  while trip.tick < 40 * ticks_per_minute { trip.advance() }
+  var trip = voyages.turn(30m)
+  sail_on(edit trip, [(30m, Helm { course: 180, depth: 300 })], until: 40m)
   expect screen_of(trip).contains("Distance 4.1–4.8 km  firm")
   expect not screen_of(trip).contains("guess now")
 
-  while trip.tick < 60 * ticks_per_minute { trip.advance() }
+  sail_on(edit trip, until: 60m)
   var player = Player.aboard(trip)
   screen = player.screen()
   expect screen.contains("21min ago 4.1–4.8 km  firm") and screen.contains("guess now 7.0 km")
@@ -490,20 +481,12 @@ fn Player.is_red_beside_boat(edit self) -> Bool {
 }
 
 test "WATER shows red beside the boat at 4 knots, and none while it drifts" {
-  var player = Player.aboard(voyage(:nursery_bank, 3, [(0, 270, 4)], 2))
+  var player = Player.aboard(voyages.run(4, until: 2m))
   expect player.is_red_beside_boat()
   _ = player.press("s")
   expect player.wait(20).contains("Battery 2:57")
   expect not player.water().any(row => row.any(is_red))
   expect player.press(" w").contains("PAUSED") and player.is_red_beside_boat()
-}
-
-// Gives one order at the dive, and holds it for this many ticks.
-fn straight_run(site: Site, seed: Int, helm: Helm, ticks: Int) -> Trip {
-  var trip = Trip(site, seed, Kit {})
-  trip.obey(:steer(helm))
-  for _ in 0..ticks { trip.advance() }
-  trip
 }
 
 // Returns the red characters on a row of a picture, by their distance from the boat's column.
@@ -518,14 +501,14 @@ fn Player.depths_row(edit self, depth: Int) -> List<Cell> {
 
 test "WATER's red reaches as far as the propeller disturbs" {
   helm = Helm { course: 300, knots: 8, depth: 100 }
-  var player = Player.aboard(straight_run(:two_waters, 2, helm, 12 * ticks_per_minute))
+  var player = Player.aboard(sail(:two_waters, 2, [(0m, helm)], until: 12m))
   row = player.water()[1]
   expect row[0].char == '►' and reds_in(row) == [1, 2, 3, 4, 5, 6, 7]
 }
 
 test "so does DEPTHS' red" {
   helm = Helm { course: 90, knots: 8, depth: 60 }
-  var player = Player.looking(straight_run(:two_waters, 6, helm, 14 * ticks_per_minute), "v")
+  var player = Player.looking(sail(:two_waters, 6, [(0m, helm)], until: 14m), "v")
   row = player.depths_row(60)
   expect row[0].char == '►' and [1, 2, 4, 5, 6].all(place => is_red(row[place]))
   expect row[7].char != ' ' and not is_red(row[7])
@@ -533,13 +516,13 @@ test "so does DEPTHS' red" {
 
 test "water that's out of hearing is red where the propeller disturbs a whale" {
   helm = Helm { course: 210, knots: 10, depth: 320 }
-  var trip = straight_run(:ice_edge, 5, helm, 7 * ticks_per_minute - 1)
+  var trip = sail(:ice_edge, 5, [(0m, helm)], until: 7m - 10s)
   var player = Player.looking(trip, "")
   expect is_red(player.water()[3][12])
   _ = player.press("v")
   expect is_red(player.depths_row(240)[14])
 
-  for _ in 0..4 { trip.advance() }
+  sail_on(edit trip, until: 7m + 30s)
   trip.obey(:surface)
   truths = trip.truth() else panic("it's over")
   expect truths.any(truth => truth.voice.species is :blue and truth.was_disturbed)
@@ -548,7 +531,7 @@ test "water that's out of hearing is red where the propeller disturbs a whale" {
 test "at 4 knots, WATER is red on each row that has water within 150 m" {
   (knots, rows) = each<(boat.Knots, Int)>((4, 4), (2, 0))
   helm = Helm { course: 270, knots }
-  var player = Player.aboard(straight_run(:nursery_bank, 3, helm, 5 * ticks_per_minute))
+  var player = Player.aboard(sail(:nursery_bank, 3, [(0m, helm)], until: 5m))
   for index, row in player.water() {
     expect reds_in(row) == if index < rows { [1] } else { [] }
   }
@@ -571,8 +554,8 @@ fn washed_rows(trip: Trip) -> List<Int> {
 }
 
 test "a short sprint's wash creeps down LISTENING without blinking" {
-  var sprint = voyage(:nursery_bank, 3, [(0, 270, 4), (10, 270, 10)], 11)
-  var steady = voyage(:nursery_bank, 3, [(0, 270, 4)], 11)
+  var sprint = voyages.run(10, until: 11m)
+  var steady = voyages.run(4, until: 11m)
   sprint.obey(:steer(Helm { course: 270, knots: 4 }))
   while sprint.tick <= 20 * ticks_per_minute {
     washed = washed_rows(sprint)
@@ -596,9 +579,7 @@ test "the briefing for Two Waters promises no more than its water does" {
 
 // Returns what's heard at Two Waters in half an hour, once the boat has had time to reach a depth.
 fn heard_in_two_waters(seed: Int, depth: Depth) -> List<Trace> {
-  var trip = Trip(:two_waters, seed, Kit {})
-  trip.obey(:steer(Helm { depth }))
-  for _ in 0..35 * ticks_per_minute { trip.advance() }
+  trip = sail(:two_waters, seed, [(0m, Helm { depth })], until: 35m)
   trip.logbook.traces.filter(heard => heard.bearing.tick > 5 * ticks_per_minute)
 }
 
@@ -615,7 +596,7 @@ test "in any season, a whale that's faint in one of Two Waters is clear in the o
 }
 
 test "Enter doesn't restart a trip, and 1 doesn't leave its replay" {
-  var player = Player.aboard(voyage(:nursery_bank, 3, [(0, 270, 4)], 10))
+  var player = Player.aboard(voyages.run(4, until: 10m))
   expect player.press("\r").contains("Battery 2:50")
   expect player.press("ey1").contains("REPLAY") and player.app.season == App(1).season
 }
@@ -658,12 +639,12 @@ test "no key restarts or drops a trip, or leaves its replay unpaid" {
 const choose_another = "It has faded. Slow down, or press v to choose another depth."
 
 test "a faded voice's advice names the depth where it was heard best" {
-  expect screen_of(voyages.dive(15))
+  expect screen_of(voyages.dive(15m))
     .contains("It has faded. Slow down, or try 80 m, where you heard it best.")
 }
 
 test "it doesn't name the boat's own row" {
-  var trip = voyages.run(6, 20)
+  var trip = voyages.run(6, until: 20m)
   trip.obey(:steer(Helm { course: 270, knots: 6, depth: 80 }))
   for depth in [60, 70, 80] {
     var player = Player.aboard(trip)
@@ -677,14 +658,12 @@ test "it doesn't name the boat's own row" {
 test "nor a depth for a voice that has no bars left" {
   // The second humpback is heard at 60 m, and is out of reach when the boat stops to listen.
   orders = [
-    (0, Helm { course: 270 }),
-    (10, Helm { course: 270, knots: 6 }),
-    (100, Helm { knots: 0 }),
+    (0m, Helm { course: 270 }),
+    (10m, Helm { course: 270, knots: 6 }),
+    (100m, Helm { knots: 0 }),
+    (105m, Helm { knots: 0, depth: 200 }),
   ]
-  var trip = voyages.ordering(:nursery_bank, orders, 105)
-  trip.obey(:steer(Helm { knots: 0, depth: 200 }))
-  for _ in 0..14 { trip.advance() }
-  var player = Player.aboard(trip)
+  var player = Player.aboard(sail(:nursery_bank, 3, orders, until: 107m + 20s))
   _ = player.screen()
   expect player.press("\tm").contains(choose_another)
 }
@@ -703,7 +682,7 @@ fn Player.looking(trip: Trip, keys: Str) -> Player {
 }
 
 test "DEPTHS stops the clock and takes the keys, and Esc or v leaves the orders alone" {
-  var player = Player.looking(voyages.dive(15), "v")
+  var player = Player.looking(voyages.dive(15m), "v")
   _ = player.wait(30)
   expect readback.depths_with(player.press(down), "►") == [420]
   expect readback.depths_with(player.press(up.repeat(17) + "wme"), "►") == [80]
@@ -713,7 +692,7 @@ test "DEPTHS stops the clock and takes the keys, and Esc or v leaves the orders 
 }
 
 test "Enter on DEPTHS orders the cursor's depth, and the page fills in on the way" {
-  var player = Player.looking(voyages.dive(15), "v{up.repeat(17)}wme")
+  var player = Player.looking(voyages.dive(15m), "v{up.repeat(17)}wme")
   ordered = player.press("\r")
   expect ordered.contains("Depth 420→80 m") and ordered.contains("Speed 2 kn")
 
@@ -731,13 +710,13 @@ test "Enter on DEPTHS orders the cursor's depth, and the page fills in on the wa
 }
 
 test "Enter on DEPTHS keeps the ordered course and speed, and a pause" {
-  var player = Player.looking(voyages.run(4, 1), " {right}wv{down}")
+  var player = Player.looking(voyages.run(4, until: 1m), " {right}wv{down}")
   back = player.press("\r")
   expect ["270→285°", "4→6 kn", "60→80 m", "PAUSED"].all(words => back.contains(words))
 }
 
 test "Tab, Shift-Tab and the help work on DEPTHS" {
-  var player = Player.looking(voyages.dive(15), "v")
+  var player = Player.looking(voyages.dive(15m), "v")
   blue = player.press("\t")
   expect blue.contains("▸· blue whale") and blue.contains("moans heard")
   expect player.press("?").contains("v         open the DEPTHS page") and player.escape() == blue
@@ -746,7 +725,7 @@ test "Tab, Shift-Tab and the help work on DEPTHS" {
 }
 
 test "no key on DEPTHS but Enter changes the trip, and the others that it lacks change nothing" {
-  var player = Player.looking(voyages.dive(15), "v{up}")
+  var player = Player.looking(voyages.dive(15m), "v{up}")
   (page, save) = (player.frame().runs(), player.app.save())
   _ = player.press(" 1234adefklmnswxyz[],.{left}{right}")
   _ = player.wait(10)
@@ -762,13 +741,13 @@ test "no key on DEPTHS but Enter changes the trip, and the others that it lacks 
 }
 
 test "DEPTHS doesn't open over the question before surfacing" {
-  var player = Player.looking(voyages.dive(1), "ev")
+  var player = Player.looking(voyages.dive(1m), "ev")
   expect player.screen().contains("end this expedition?")
   expect player.press("n").contains("LISTENING")
 }
 
 test "looking from another depth leaves the station's screen as it was" {
-  var player = Player.looking(voyages.run(4, 0), "")
+  var player = Player.looking(voyages.run(4, until: 0m), "")
   before = player.frame().runs()
   _ = player.press("v{down.repeat(12)}v")
   expect player.frame().runs() == before
@@ -776,7 +755,7 @@ test "looking from another depth leaves the station's screen as it was" {
 }
 
 test "with nothing heard, Enter on DEPTHS still orders a depth" {
-  var player = Player.looking(voyages.ordering(:glass_canyon, [], 0), "v\t{down}{down}")
+  var player = Player.looking(sail(:glass_canyon, 3, [], until: 0m), "v\t{down}{down}")
   expect player.press("\r").contains("Depth 60→100 m")
 }
 
@@ -791,7 +770,7 @@ fn Player.after_replay(trip: Trip) -> Player {
 }
 
 test "in the replay, DEPTHS says where each source was and why it wasn't heard" {
-  var player = Player.after_replay(voyages.dive(15))
+  var player = Player.after_replay(voyages.dive(15m))
   expect player.screen().contains("v depths") and player.screen().contains("q quit")
   humpback = player.press("v{left}")
   expect humpback.contains("▸A humpback") and humpback.contains("0:10 of 0:15")
@@ -824,7 +803,7 @@ fn diamonds(screen: Str) -> List<(Int, Int)> {
 }
 
 test "the cursor changes the replay's picture, and not the ◆ or its line" {
-  var player = Player.after_replay(voyages.run(6, 20))
+  var player = Player.after_replay(voyages.run(6, until: 20m))
   first = player.press("v")
   expect first.contains("2.7 km, 22 m deep, heard") and diamonds(first) == [(1, 52)]
 
@@ -841,7 +820,7 @@ test "the cursor changes the replay's picture, and not the ◆ or its line" {
 }
 
 test "v pauses the replay, and starts afresh on the boat's row and the first source" {
-  var player = Player.looking(voyages.dive(15), "ey")
+  var player = Player.looking(voyages.dive(15m), "ey")
   _ = player.wait(2)
   page = player.press("v")
   expect page.contains("0:02 of 0:15") and readback.depths_with(page, "►") == [180]
@@ -1178,7 +1157,8 @@ test "the replay's ◆ stays green in red water" {
 }
 
 test "the advice warns of a close guess even while the aid says POOR FIT" {
-  var player = Player.looking(voyage(:trade_lane, 2, [(0, 90, 4), (30, 180, 4)], 45), "")
+  orders = [(0m, Helm { course: 90 }), (30m, Helm { course: 180 })]
+  var player = Player.looking(sail(:trade_lane, 2, orders, until: 45m), "")
   close = player.screen()
   expect close.contains("0.2–0.4 km  POOR FIT")
   expect advice_on(close).starts_with("By your guess it's less than a kilometer off.")
@@ -1186,7 +1166,7 @@ test "the advice warns of a close guess even while the aid says POOR FIT" {
 }
 
 test "dropping a poor fit's old bearings opens every distance again" {
-  var player = Player.looking(voyage(:trade_lane, 1, [(0, 150, 4), (30, 240, 2)], 85), "")
+  var player = Player.looking(voyages.after_a_turning_whale(85m), "")
   poor = player.screen()
   expect poor.contains("POOR FIT") and poor.contains("CHART guess is drawing away")
   dropped = player.press("x")

@@ -5,13 +5,10 @@ import ./readback
 import ./red_water { Intruder, expect_red_where_disturbing }
 import ./sites { Site }
 import ./sonar
+import ./voyages { sail }
 
-fn settled(site: Site, seed: Int, helm: Helm) -> Trip {
-  var trip = Trip(site, seed, Kit {})
-  trip.obey(:steer(helm))
-  for _ in 0..40 { trip.advance() }
-  trip
-}
+// The boat has followed any order for its speed and depth by then.
+const settled = 400s
 
 test "the picture is lit just where the sonar would hear a call" (
   site: Site,
@@ -19,7 +16,7 @@ test "the picture is lit just where the sonar would hear a call" (
   knots: boat.Knots,
   depth: boat.Depth,
 ) {
-  trip = settled(site, 1, Helm { knots, depth })
+  trip = sail(site, 1, [(0m, Helm { knots, depth })], until: settled)
   listener = sonar.Listener { tick: 0, position: Point {}, noise: trip.noise(), blur: 1.0 }
   var rng = random.new(1)
   for _ in 0..50 {
@@ -38,8 +35,8 @@ test "the picture is lit just where the sonar would hear a call" (
 }
 
 test "the warm layer is lit from inside it, and dark from below" {
-  inside = Vantage.of(settled(:nursery_bank, 1, Helm {}))
-  below = Vantage.of(settled(:nursery_bank, 1, Helm { depth: 240 }))
+  inside = Vantage.of(sail(:nursery_bank, 1, [(0m, Helm {})], until: settled))
+  below = Vantage.of(sail(:nursery_bank, 1, [(0m, Helm { depth: 240 })], until: settled))
   expect color_at(inside, :humpback, 8000.0, 40.0) is not none
   expect color_at(below, :humpback, 8000.0, 40.0) is none
 }
@@ -49,7 +46,7 @@ fn spot(range: F64, depth: F64) -> Patch {
 }
 
 test "ordering a sprint turns the water red at once" {
-  var trip = settled(:nursery_bank, 1, Helm {})
+  var trip = sail(:nursery_bank, 1, [(0m, Helm {})], until: settled)
   expect not Vantage.of(trip).disturbs(spot(3000.0, 40.0))
   trip.obey(:steer(Helm { knots: 12 }))
   expect Vantage.of(trip).disturbs(spot(3000.0, 40.0))
@@ -57,12 +54,12 @@ test "ordering a sprint turns the water red at once" {
 
 test "the profile is labeled with this ocean's temperatures" {
   var frame = Frame.new((40, 9))
-  draw(edit frame, settled(:nursery_bank, 1, Helm {}), :humpback)
+  draw(edit frame, sail(:nursery_bank, 1, [(0m, Helm {})], until: settled), :humpback)
   expect frame.text().contains("9°   24°") and frame.text().contains(" 60 ")
 }
 
 test "a slow boat crowds only what's near its own depth" {
-  trip = settled(:nursery_bank, 1, Helm {})
+  trip = sail(:nursery_bank, 1, [(0m, Helm {})], until: settled)
   expect Vantage.of(trip).disturbs(spot(100.0, 60.0))
   expect not Vantage.of(trip).disturbs(spot(100.0, 400.0))
 }
@@ -104,7 +101,7 @@ test "each dot of the picture is lit just when a call from its range and depth i
     (:beaked, Helm { knots: 0, depth: 320 }, 64, 12),
     (:blue, Helm { knots: 8, depth: 220 }, 55, 9),
   )
-  trip = settled(each(Site.all), 1, helm)
+  trip = sail(each(Site.all), 1, [(0m, helm)], until: settled)
   frame = drawn(trip, species, (columns, rows + 2))
   (dots, cells) = (readback.dots(frame, 13, 1), readback.cells(frame))
   listener = sonar.Listener { tick: 0, position: Point {}, noise: trip.noise(), blur: 1.0 }
@@ -180,7 +177,7 @@ test "every whale that's scared on a fast run was in the red for all the time th
 test "the depths, the ranges and the boat are marked where they are in the picture" {
   // This makes each character 20 m tall and 500 m wide.
   depth = each<boat.Depth>(20, 250, 420)
-  lines = drawn(settled(:two_waters, 1, Helm { depth }), :humpback, (54, 26))
+  lines = drawn(sail(:two_waters, 1, [(0m, Helm { depth })], until: settled), :humpback, (54, 26))
     .text()
     .lines()
     .map(line => line.char_list())
@@ -225,7 +222,8 @@ test "the picture for another depth is the one that the boat has once it's there
   depth: boat.Depth,
   ordered: boat.Knots,
 ) {
-  var before = settled(site, 1, here), after = settled(site, 1, Helm { ..here, depth })
+  var before = sail(site, 1, [(0m, here)], until: settled)
+  var after = sail(site, 1, [(0m, Helm { ..here, depth })], until: settled)
   before.obey(:steer(Helm { knots: ordered }))
   after.obey(:steer(Helm { knots: ordered }))
   var foreseen = Frame.new((35, 8)), seen = Frame.new((35, 8))
