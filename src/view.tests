@@ -1,5 +1,4 @@
-// A Session runs the view with no terminal.
-
+// What holds across the screens. Those in src/screens each test one subject, with the same Player.
 import json
 import ./advice
 import ./app { Save, restarted }
@@ -8,48 +7,13 @@ import ./geometry { ticks_per_minute }
 import ./kit { Kit }
 import ./pay
 import ./readback { Cell }
-import ./replay { Replay }
-import ./season
 import ./sites { Site }
 import ./sonar { Trace }
 import ./station { Station }
 import ./trip { Trip }
 import ./voyages { sail, sail_on }
-
-const up = "\x1b[A"
-const down = "\x1b[B"
-const left = "\x1b[D"
-const right = "\x1b[C"
-
-type Player { app: App, session: ui.Session }
-
-// Starts on the first expedition.
-fn Player.new(size: (Int, Int) = (80, 24)) -> Player {
-  var player = Player { app: App(1), session: ui.Session.new(size) }
-  player.app.dive()
-  _ = player.screen()
-  player
-}
-
-fn Player.frame(edit self) -> Frame {
-  @session.render((edit provider) => with ui.View = edit provider { show(edit @app) })
-}
-
-fn Player.screen(edit self) -> Text { @frame().text() }
-
-fn Player.press(edit self, keys: Str) -> Text {
-  @session.send_keys(keys)
-  @screen()
-}
-
-fn Player.wait(edit self, beats: Int) -> Text {
-  for _ in 1..beats {
-    @session.advance(station.beat)
-    _ = @screen()
-  }
-
-  @session.advance(station.beat)
-  @screen()
+import ./screens/player {
+  Player, advice_on, dollars_after, down, key_row, left, right, screen_of, shown_grid, up,
 }
 
 test "the helm shows what was ordered until the boat catches up" {
@@ -76,18 +40,6 @@ test "a small terminal is told so, and loses no time" {
   expect player.wait(30).contains("at least 80 by 24")
   player.session.resize((80, 24))
   expect player.screen().contains("Battery 3:00")
-}
-
-// Marks the first voice, and runs across its bearing for a quarter of an hour.
-fn Player.run_first_leg(edit self) -> Text {
-  _ = @press("m4")
-  @wait(30)
-}
-
-// Turns about, and runs back for as long.
-fn Player.run_second_leg(edit self) -> Text {
-  _ = @press(right.repeat(12))
-  @wait(36)
 }
 
 test "nothing is fitted until a voice is marked" {
@@ -174,12 +126,6 @@ test "leaving the replay collects the pay, and opens the next expedition" {
   expect player.app.season.funds() > 0 and player.press("2").contains("can't afford")
 }
 
-// Reads the dollars that follow some words on the screen.
-fn dollars_after(screen: Str, words: Str) -> Int {
-  rest = screen.cut_text(words).1?.cut('$').1 else panic("there's no amount after {words}")
-  rest.words().first()?.replace(",", "").to_int() else panic("it's no number")
-}
-
 test "the port gets the replay's total, which is the sum of its fees" {
   var player = Player()
   _ = player.run_first_leg()
@@ -237,17 +183,6 @@ test "no keys or sizes break a screen" (choices: List<u8>, columns: u8, rows: u8
     player.session.send_event(events[choice % events.size])
     expect not player.wait(1).is_blank()
   }
-}
-
-fn Player.aboard(trip: Trip) -> Player {
-  var player = Player()
-  player.app.scene = :below(Station(trip))
-  player
-}
-
-fn screen_of(trip: Trip) -> Text {
-  var player = Player.aboard(trip)
-  player.screen()
 }
 
 // Reads the aid's range off the screen, in kilometers.
@@ -308,7 +243,7 @@ test "the guess for a whale right beside the boat earns the whole fee" {
   expect screen.contains("149° at 1.7 kn")
 
   _ = player.press("ley")
-  :surfaced(replay) = player.app.scene else panic("it surfaced")
+  replay = player.replay()
   truths = replay.trip.truth() else panic("it's over")
   expect truths.any(truth => pay.mark_for(replay.trip, truth).error is some(error) and error <= 150)
 }
@@ -357,19 +292,13 @@ test "a guess that's moved and logged isn't needlessly fast" {
 
   var player = Player.aboard(open_voyage(number))
   expect shown_knots(player.press("{keys}l"), words) <= most
-  :below(current) = player.app.scene else panic("it's still below")
-  expect current.trip.logbook.contacts[0].logged[0].knots() <= most
+  expect player.trip().logbook.contacts[0].logged[0].knots() <= most
 }
 
 test "a needlessly fast best track rules no distance out" {
   screen = screen_of(open_voyage(each(1..=5)))
   expect screen.contains("0.0–23+ km  UNCERTAIN") and screen.contains("Guess 1.9 km")
   expect screen.lines()[19].char_list()[42..79].all(bar => bar is '▅'..='█')
-}
-
-// Reads the grid's step off the screen, in kilometers.
-fn shown_grid(screen: Str) -> F64 {
-  screen.cut_text("grid ").1?.cut_text(" km").0.to_float() else panic("the grid has no label")
 }
 
 test "while every distance fits, the chart's grid is 50 km at most" {
@@ -472,21 +401,21 @@ test "a whale that's lost under the layer keeps its figures, and its guess swims
 fn is_red(cell: Cell) -> Bool { cell.char != ' ' and cell.color == paint.red }
 
 // Returns the characters of WATER's picture at 80 by 24, each row with the boat's column first.
-fn Player.water(edit self) -> List<List<Cell>> {
-  readback.cells(@frame())[14..21].map(row => copy row[12..39])
+fn water_in(frame: Frame) -> List<List<Cell>> {
+  readback.cells(frame)[14..21].map(row => copy row[12..39])
 }
 
-fn Player.is_red_beside_boat(edit self) -> Bool {
-  @water().any(row => row[0].char == '►' and is_red(row[1]))
+fn is_red_beside_boat(frame: Frame) -> Bool {
+  water_in(frame).any(row => row[0].char == '►' and is_red(row[1]))
 }
 
 test "WATER shows red beside the boat at 4 knots, and none while it drifts" {
   var player = Player.aboard(voyages.run(4, until: 2m))
-  expect player.is_red_beside_boat()
+  expect is_red_beside_boat(player.frame())
   _ = player.press("s")
   expect player.wait(20).contains("Battery 2:57")
-  expect not player.water().any(row => row.any(is_red))
-  expect player.press(" w").contains("PAUSED") and player.is_red_beside_boat()
+  expect not water_in(player.frame()).any(row => row.any(is_red))
+  expect player.press(" w").contains("PAUSED") and is_red_beside_boat(player.frame())
 }
 
 // Returns the red characters on a row of a picture, by their distance from the boat's column.
@@ -495,21 +424,21 @@ fn reds_in(row: [Cell]) -> List<Int> {
 }
 
 // Returns a row of DEPTHS' picture at 80 by 24, with the boat's column first.
-fn Player.depths_row(edit self, depth: Int) -> List<Cell> {
-  copy readback.cells(@frame())[depth / 20][48..79]
+fn depths_row(frame: Frame, depth: Int) -> List<Cell> {
+  copy readback.cells(frame)[depth / 20][48..79]
 }
 
 test "WATER's red reaches as far as the propeller disturbs" {
   helm = Helm { course: 300, knots: 8, depth: 100 }
   var player = Player.aboard(sail(:two_waters, 2, [(0m, helm)], until: 12m))
-  row = player.water()[1]
+  row = water_in(player.frame())[1]
   expect row[0].char == '►' and reds_in(row) == [1, 2, 3, 4, 5, 6, 7]
 }
 
 test "so does DEPTHS' red" {
   helm = Helm { course: 90, knots: 8, depth: 60 }
-  var player = Player.looking(sail(:two_waters, 6, [(0m, helm)], until: 14m), "v")
-  row = player.depths_row(60)
+  var player = Player.aboard(sail(:two_waters, 6, [(0m, helm)], until: 14m), pressing: "v")
+  row = depths_row(player.frame(), 60)
   expect row[0].char == '►' and [1, 2, 4, 5, 6].all(place => is_red(row[place]))
   expect row[7].char != ' ' and not is_red(row[7])
 }
@@ -517,10 +446,10 @@ test "so does DEPTHS' red" {
 test "water that's out of hearing is red where the propeller disturbs a whale" {
   helm = Helm { course: 210, knots: 10, depth: 320 }
   var trip = sail(:ice_edge, 5, [(0m, helm)], until: 7m - 10s)
-  var player = Player.looking(trip, "")
-  expect is_red(player.water()[3][12])
+  var player = Player.aboard(trip)
+  expect is_red(water_in(player.frame())[3][12])
   _ = player.press("v")
-  expect is_red(player.depths_row(240)[14])
+  expect is_red(depths_row(player.frame(), 240)[14])
 
   sail_on(edit trip, until: 7m + 30s)
   trip.obey(:surface)
@@ -532,7 +461,7 @@ test "at 4 knots, WATER is red on each row that has water within 150 m" {
   (knots, rows) = each<(boat.Knots, Int)>((4, 4), (2, 0))
   helm = Helm { course: 270, knots }
   var player = Player.aboard(sail(:nursery_bank, 3, [(0m, helm)], until: 5m))
-  for index, row in player.water() {
+  for index, row in water_in(player.frame()) {
     expect reds_in(row) == if index < rows { [1] } else { [] }
   }
 }
@@ -620,16 +549,13 @@ fn expect_to_follow(before: App, after: App) {
 
 test "no key restarts or drops a trip, or leaves its replay unpaid" {
   // It's the third trip, with funds for any purchase.
-  var player = Player()
-  player.app = App.resume(json.decode_saved<Save>(`{"season":{"seed":1,"grants":[4000,4000]}}`))
-  _ = player.screen()
+  var player = Player.bound_for(:ice_edge, seed: 1, grant: 4000)
   _ = player.press("\rmd4")
   _ = player.wait(10)
   expect player.press("l").contains("Battery 2:55")
   _ = player.press(each("", " ", "?", "v", "e", "ey", "ey?", "eyv"))
   for event in player.session.active_events() {
-    var pressed = Player { app: player.app, session: ui.Session.new((80, 24)) }
-    _ = pressed.screen()
+    var pressed = Player.of(player.app)
     pressed.session.send_event(event)
     _ = pressed.wait(1)
     expect_to_follow(player.app, pressed.app)
@@ -648,7 +574,6 @@ test "it doesn't name the boat's own row" {
   trip.obey(:steer(Helm { course: 270, knots: 6, depth: 80 }))
   for depth in [60, 70, 80] {
     var player = Player.aboard(trip)
-    _ = player.screen()
     expect trip.boat.actual.depth == depth
     expect player.press("\tm").contains(if depth < 80 { choose_another } else { "or try 60 m," })
     trip.advance()
@@ -664,25 +589,11 @@ test "nor a depth for a voice that has no bars left" {
     (105m, Helm { knots: 0, depth: 200 }),
   ]
   var player = Player.aboard(sail(:nursery_bank, 3, orders, until: 107m + 20s))
-  _ = player.screen()
   expect player.press("\tm").contains(choose_another)
 }
 
-fn Player.escape(edit self) -> Text {
-  @session.send_event(:key(:escape, :plain))
-  @screen()
-}
-
-// Starts with the clock running, and presses these keys.
-fn Player.looking(trip: Trip, keys: Str) -> Player {
-  var player = Player.aboard(trip)
-  _ = player.screen()
-  _ = player.press(keys)
-  player
-}
-
 test "DEPTHS stops the clock and takes the keys, and Esc or v leaves the orders alone" {
-  var player = Player.looking(voyages.dive(15m), "v")
+  var player = Player.aboard(voyages.dive(15m), pressing: "v")
   _ = player.wait(30)
   expect readback.depths_with(player.press(down), "►") == [420]
   expect readback.depths_with(player.press(up.repeat(17) + "wme"), "►") == [80]
@@ -692,7 +603,7 @@ test "DEPTHS stops the clock and takes the keys, and Esc or v leaves the orders 
 }
 
 test "Enter on DEPTHS orders the cursor's depth, and the page fills in on the way" {
-  var player = Player.looking(voyages.dive(15m), "v{up.repeat(17)}wme")
+  var player = Player.aboard(voyages.dive(15m), pressing: "v{up.repeat(17)}wme")
   ordered = player.press("\r")
   expect ordered.contains("Depth 420→80 m") and ordered.contains("Speed 2 kn")
 
@@ -710,13 +621,13 @@ test "Enter on DEPTHS orders the cursor's depth, and the page fills in on the wa
 }
 
 test "Enter on DEPTHS keeps the ordered course and speed, and a pause" {
-  var player = Player.looking(voyages.run(4, until: 1m), " {right}wv{down}")
+  var player = Player.aboard(voyages.run(4, until: 1m), pressing: " {right}wv{down}")
   back = player.press("\r")
   expect ["270→285°", "4→6 kn", "60→80 m", "PAUSED"].all(words => back.contains(words))
 }
 
 test "Tab, Shift-Tab and the help work on DEPTHS" {
-  var player = Player.looking(voyages.dive(15m), "v")
+  var player = Player.aboard(voyages.dive(15m), pressing: "v")
   blue = player.press("\t")
   expect blue.contains("▸· blue whale") and blue.contains("moans heard")
   expect player.press("?").contains("v         open the DEPTHS page") and player.escape() == blue
@@ -725,15 +636,14 @@ test "Tab, Shift-Tab and the help work on DEPTHS" {
 }
 
 test "no key on DEPTHS but Enter changes the trip, and the others that it lacks change nothing" {
-  var player = Player.looking(voyages.dive(15m), "v{up}")
+  var player = Player.aboard(voyages.dive(15m), pressing: "v{up}")
   (page, save) = (player.frame().runs(), player.app.save())
   _ = player.press(" 1234adefklmnswxyz[],.{left}{right}")
   _ = player.wait(10)
   expect player.frame().runs() == page and player.app.save() == save
 
   for event in player.session.active_events() {
-    var pressed = Player { app: player.app, session: ui.Session.new((80, 24)) }
-    _ = pressed.screen()
+    var pressed = Player.of(player.app)
     pressed.session.send_event(event)
     _ = pressed.screen()
     expect (pressed.app.save() == save) == (event is not :key(:enter, _))
@@ -741,13 +651,13 @@ test "no key on DEPTHS but Enter changes the trip, and the others that it lacks 
 }
 
 test "DEPTHS doesn't open over the question before surfacing" {
-  var player = Player.looking(voyages.dive(1m), "ev")
+  var player = Player.aboard(voyages.dive(1m), pressing: "ev")
   expect player.screen().contains("end this expedition?")
   expect player.press("n").contains("LISTENING")
 }
 
 test "looking from another depth leaves the station's screen as it was" {
-  var player = Player.looking(voyages.run(4, until: 0m), "")
+  var player = Player.aboard(voyages.run(4, until: 0m))
   before = player.frame().runs()
   _ = player.press("v{down.repeat(12)}v")
   expect player.frame().runs() == before
@@ -755,22 +665,12 @@ test "looking from another depth leaves the station's screen as it was" {
 }
 
 test "with nothing heard, Enter on DEPTHS still orders a depth" {
-  var player = Player.looking(sail(:glass_canyon, 3, [], until: 0m), "v\t{down}{down}")
+  var player = Player.aboard(sail(:glass_canyon, 3, [], until: 0m), pressing: "v\t{down}{down}")
   expect player.press("\r").contains("Depth 60→100 m")
 }
 
-// Surfaces from a trip that's the season's next, and lets the replay play to its end.
-fn Player.after_replay(trip: Trip) -> Player {
-  var player = Player()
-  paid = season.bound_for(trip.site, seed: 3, grant: 0)
-  player.app = App.resume(Save { season: paid, journal: trip.journal() })
-  _ = player.press("ey")
-  _ = player.wait(trip.tick / ticks_per_minute + 1)
-  player
-}
-
 test "in the replay, DEPTHS says where each source was and why it wasn't heard" {
-  var player = Player.after_replay(voyages.dive(15m))
+  var player = Player.after_replay(voyages.dive(15m), seed: 3)
   expect player.screen().contains("v depths") and player.screen().contains("q quit")
   humpback = player.press("v{left}")
   expect humpback.contains("▸A humpback") and humpback.contains("0:10 of 0:15")
@@ -803,12 +703,12 @@ fn diamonds(screen: Str) -> List<(Int, Int)> {
 }
 
 test "the cursor changes the replay's picture, and not the ◆ or its line" {
-  var player = Player.after_replay(voyages.run(6, until: 20m))
+  var player = Player.after_replay(voyages.run(6, until: 20m), seed: 3)
   first = player.press("v")
   expect first.contains("2.7 km, 22 m deep, heard") and diamonds(first) == [(1, 52)]
 
   // That's the character from 2,000 to 2,667 m.
-  :surfaced(replay) = player.app.scene else panic("it surfaced")
+  replay = player.replay()
   expect replay.trip.boat.position.distance_to(replay.truths[0].path[120].position) < 2666.0
 
   second = player.press("\t")
@@ -820,7 +720,7 @@ test "the cursor changes the replay's picture, and not the ◆ or its line" {
 }
 
 test "v pauses the replay, and starts afresh on the boat's row and the first source" {
-  var player = Player.looking(voyages.dive(15m), "ey")
+  var player = Player.aboard(voyages.dive(15m), pressing: "ey")
   _ = player.wait(2)
   page = player.press("v")
   expect page.contains("0:02 of 0:15") and readback.depths_with(page, "►") == [180]
@@ -830,49 +730,13 @@ test "v pauses the replay, and starts afresh on the boat's row and the first sou
   expect player.press("v") == page
 }
 
-// Starts in port with seed 3, where each expedition before this site has paid $3,000.
-fn Player.bound_for(site: Site) -> Player {
-  var player = Player()
-  player.app = App.resume(Save { season: season.bound_for(site, seed: 3, grant: 3000) })
-  _ = player.screen()
-  player
-}
-
-fn key_row(screen: Str) -> Str { screen.lines()[23].trim() }
-
 test "with no last replay the port doesn't offer one, and r does nothing" {
-  var player = Player.bound_for(each(:nursery_bank, :ice_edge))
+  var player = Player.bound_for(each(:nursery_bank, :ice_edge), seed: 3, grant: 3000)
   port = player.screen()
   expect key_row(port) == "Enter dive   1-3 buy   ? how to play   q quit"
   expect player.press("r") == port
   below = player.press("\r")
   expect below.contains("LISTENING") and player.press("r") == below
-}
-
-// At the fastest pace, a minute of a trip takes this many beats.
-const beats_per_minute = 2
-
-// Runs west and then south, logs the guess at 0:20, and surfaces at 0:25.
-fn Player.at_nursery_replay() -> Player {
-  var player = Player.bound_for(:nursery_bank)
-  _ = player.press("\rm4{left.repeat(6)}")
-  for (minutes, keys) in [(10, left.repeat(6)), (10, "l"), (5, "ey")] {
-    _ = player.wait(minutes * beats_per_minute)
-    _ = player.press(keys)
-  }
-
-  player
-}
-
-// Returns all but the row of keys, with its colors, now and after each of these beats.
-fn Player.watch(edit self, beats: Int) -> List<List<List<Cell>>> {
-  var seen = List<List<List<Cell>>>()
-  for beat in 0..=beats {
-    if beat > 0 { @session.advance(station.beat) }
-    seen.push(copy readback.cells(@frame())[..23])
-  }
-
-  seen
 }
 
 test "r plays the last replay again as it was, as often as it's asked, and pays nothing" {
@@ -898,7 +762,7 @@ test "r plays the last replay again as it was, as often as it's asked, and pays 
 test "the next trip replaces the last replay" {
   var player = Player.at_nursery_replay()
   _ = player.press("\r\rm4")
-  _ = player.wait(5 * beats_per_minute)
+  _ = player.until(5m)
   expect player.press("ey").contains("Enter collect and return to port")
   expect player.press("\rr").contains("Glass Canyon") and player.wait(5).contains("0:05 of 0:05")
 }
@@ -923,9 +787,9 @@ test "a replay that's watched again has its usual keys" {
 }
 
 test "a propeller that's bought later doesn't change what was drowned" {
-  var player = Player.bound_for(:two_waters)
+  var player = Player.bound_for(:two_waters, seed: 3, grant: 3000)
   _ = player.press("\rm4s")
-  _ = player.wait(25 * beats_per_minute)
+  _ = player.until(25m)
   _ = player.press("ey")
   _ = player.wait(25)
   first = player.press("v\t\t\t")
@@ -938,9 +802,9 @@ test "a propeller that's bought later doesn't change what was drowned" {
 
 test "a battery that's bought later doesn't lengthen a trip that ran flat" {
   set_time_limit(120s)
-  var player = Player.bound_for(:two_waters)
+  var player = Player.bound_for(:two_waters, seed: 3, grant: 3000)
   _ = player.press("\rm4s")
-  expect player.wait(180 * beats_per_minute).contains("0:00 of 3:00")
+  expect player.until(180m).contains("0:00 of 3:00")
   _ = player.press("\r3r")
   end = player.wait(181)
   expect player.app.season.kit.battery == 1 and end.contains("3:00 of 3:00")
@@ -949,9 +813,9 @@ test "a battery that's bought later doesn't lengthen a trip that ran flat" {
 }
 
 test "the last replay outlasts the season's end, but not the start of the next" {
-  var player = Player.bound_for(:gale_rise)
+  var player = Player.bound_for(:gale_rise, seed: 3, grant: 3000)
   _ = player.press("\rm4s{down.repeat(18)}")
-  _ = player.wait(15 * beats_per_minute)
+  _ = player.until(15m)
   over = player.press("ey\r")
   expect over.contains("THE SEASON IS OVER")
   expect key_row(over) == "n start a new season   r last replay   q quit"
@@ -972,21 +836,14 @@ test "the help mentions r, and still leaves a row for a warning" {
   expect help.lines()[21].contains("save and quit") and help.lines()[22].is_blank()
 }
 
-fn Player.replay(self) -> Replay {
-  (:surfaced(replay) | :rewatching(replay)) = @app.scene else panic("there's no replay")
-  replay
-}
-
 test "after any play, purchases and a restart, r gives the very replay that ended the trip" (
   site: Site,
   seed: u32,
   purchases: [[kit.Gear; 2]; 2],
   moves: [u8; 12],
 ) {
-  var player = Player()
-  player.app = App.resume(Save { season: season.bound_for(site, seed, grant: 20_000) })
+  var player = Player.bound_for(site, seed, grant: 20_000)
   for gear in purchases[0] { player.app.buy(gear) }
-  _ = player.screen()
   _ = player.press("\rm4")
   choices = ["a", "ddd", "w", "s", up, down, "\tm", "x", "l", "]]]l", "[[[l", "v{down}\r"]
   for move in moves {
@@ -1009,67 +866,41 @@ test "after any play, purchases and a restart, r gives the very replay that ende
   expect player.watch(0) == start
 }
 
-fn advice_on(screen: Str) -> Str { screen.lines()[22].trim() }
-
 const log_it = "The distance is firm. Press l to log the track, or [ and ] to adjust it first."
 const follow_aid = "Your guess doesn't fit the bearings. Press f to follow the aid."
 const get_ahead = "Get ahead of it and near its depth, then drift at 2 knots within 0.6 km."
 const all_done = "You're done with this one. Tab picks another voice, and e ends the trip."
 
-// Plays on at the fastest pace until this minute of the trip.
-fn Player.until(edit self, minute: Int) -> Text {
-  :below(current) = @app.scene else panic("it's still below")
-  @wait((minute - current.trip.tick / ticks_per_minute) * beats_per_minute)
-}
-
-// Marks the first voice and runs west, presses these keys at 0:05, and turns south at 0:10.
-fn Player.turning_after(keys: Str) -> Player {
-  var player = Player.bound_for(:nursery_bank)
-  _ = player.press("\rm4{left.repeat(6)}")
-  _ = player.until(5)
-  _ = player.press(keys)
-  _ = player.until(10)
-  _ = player.press(left.repeat(6))
-  player
-}
-
-// Quits and starts again, and sets the fastest pace.
-fn Player.restart(edit self) -> Text {
-  @app = restarted(@app.save())
-  @press("4")
-}
-
 test "a track that was logged while it was uncertain doesn't count for the advice" {
   var player = Player.turning_after("l")
-  expect advice_on(player.until(20)) == log_it
+  expect advice_on(player.until(20m)) == log_it
   _ = player.press(right.repeat(7))
-  _ = player.until(40)
+  _ = player.until(40m)
   _ = player.press("s")
-  recorded = player.until(48)
+  recorded = player.until(48m)
   expect recorded.contains("● rec") and advice_on(recorded) == log_it
   expect advice_on(player.restart()) == log_it
 
   _ = player.press("l")
-  expect advice_on(player.until(52)) == all_done and advice_on(player.restart()) == all_done
+  expect advice_on(player.until(52m)) == all_done and advice_on(player.restart()) == all_done
   _ = player.press("ey\r")
   expect player.app.season.grants == [3000]
 }
 
 test "while the guess is a misfit, the advice is to follow the aid" {
   var player = Player.turning_after("][")
-  stale = player.until(21)
+  stale = player.until(21m)
   expect stale.contains("Yours 1.9 km") and stale.contains("misfit")
   expect advice_on(stale) == follow_aid
 
   _ = player.press("l")
-  :below(current) = player.app.scene else panic("it's still below")
-  expect current.trip.logbook.contacts[0].logged.size == 1
-  later = player.until(25)
+  expect player.trip().logbook.contacts[0].logged.size == 1
+  later = player.until(25m)
   expect later.contains("Yours 1.9 km") and advice_on(later) == follow_aid
   expect advice_on(player.press("f")) == log_it
 
   _ = player.press("l")
-  expect advice_on(player.until(29)) == get_ahead
+  expect advice_on(player.until(29m)) == get_ahead
   expect advice_on(player.press("[".repeat(14))) == follow_aid
   _ = player.press("ey\r")
   expect player.app.season.grants == [1500]
@@ -1081,16 +912,9 @@ test "a number under the bars that the ▲ would cover is left out whole" {
     (46, "Yours 19 km", ".2    .5    1    2     5     10  ▲20"),
     (37, "Yours 12 km", ".2    .5    1    2     5      ▲   20"),
   )
-  var player = Player.looking(open_voyage(1), "")
+  var player = Player.aboard(open_voyage(1))
   screen = player.press("]".repeat(steps))
   expect screen.contains(guess) and screen.lines()[20].ends_with(scale)
-}
-
-// Marks the first voice and runs west, turns south at 0:10, and plays on until 0:20.
-fn Player.after_the_turn() -> Player {
-  var player = Player.turning_after("")
-  _ = player.until(20)
-  player
 }
 
 test "the full stop and the comma move the guess farther and nearer" {
@@ -1113,26 +937,18 @@ test "a misfit that's logged after a firm track undoes it for the advice" {
   (keys, due) = each(("l...lf", log_it), ("l...f", get_ahead))
   var player = Player.after_the_turn()
   _ = player.press(keys)
-  expect advice_on(player.until(24)) == due
+  expect advice_on(player.until(24m)) == due
 }
 
 test "a voice has its age shown for two minutes before the advice says that it has faded" {
   var player = Player.after_the_turn()
-  _ = player.until(30)
+  _ = player.until(30m)
   _ = player.press(down.repeat(12))
-  aged = player.until(43)
+  aged = player.until(43m)
   expect aged.contains("4min ago 4.1–4.8 km") and advice_on(aged) == log_it
-  faded = player.until(44)
+  faded = player.until(44m)
   expect faded.contains("5min ago")
   expect advice_on(faded) == "It has faded. Slow down, or try 60 m, where you heard it best."
-}
-
-// Logs the guess after the turn, and charges at the whale until 0:25.
-fn Player.after_a_charge() -> Player {
-  var player = Player.after_the_turn()
-  _ = player.press("l{right.repeat(8)}www")
-  _ = player.until(25)
-  player
 }
 
 test "a charge is deafening, scares the whale and halves its track's pay" {
@@ -1151,14 +967,14 @@ test "the replay's ◆ stays green in red water" {
   _ = player.press("ey")
   _ = player.wait(25)
   _ = player.press("v")
-  expect player.depths_row(20)[6] == Cell { char: '◆', color: paint.green }
+  expect depths_row(player.frame(), 20)[6] == Cell { char: '◆', color: paint.green }
   _ = player.press("\t")
-  expect player.depths_row(20)[6] == Cell { char: '⢕', color: paint.red }
+  expect depths_row(player.frame(), 20)[6] == Cell { char: '⢕', color: paint.red }
 }
 
 test "the advice warns of a close guess even while the aid says POOR FIT" {
   orders = [(0m, Helm { course: 90 }), (30m, Helm { course: 180 })]
-  var player = Player.looking(sail(:trade_lane, 2, orders, until: 45m), "")
+  var player = Player.aboard(sail(:trade_lane, 2, orders, until: 45m))
   close = player.screen()
   expect close.contains("0.2–0.4 km  POOR FIT")
   expect advice_on(close).starts_with("By your guess it's less than a kilometer off.")
@@ -1166,7 +982,7 @@ test "the advice warns of a close guess even while the aid says POOR FIT" {
 }
 
 test "dropping a poor fit's old bearings opens every distance again" {
-  var player = Player.looking(voyages.after_a_turning_whale(85m), "")
+  var player = Player.aboard(voyages.after_a_turning_whale(85m))
   poor = player.screen()
   expect poor.contains("POOR FIT") and poor.contains("CHART guess is drawing away")
   dropped = player.press("x")
@@ -1175,7 +991,7 @@ test "dropping a poor fit's old bearings opens every distance again" {
 }
 
 test "the shop sells two grades of battery, and then has nothing better" {
-  var player = Player.bound_for(:ice_edge)
+  var player = Player.bound_for(:ice_edge, seed: 3, grant: 3000)
   expect player.screen().contains("$6,000 to spend")
   shop = player.press("33")
   expect shop.contains("$0 to spend")
@@ -1194,8 +1010,7 @@ test "a finished season is ranked by what it earned, to the dollar" {
     (41_999, "Chief scientist"),
     (42_000, "Whale whisperer"),
   )
-  var player = Player()
   saved = `{"season":{"seed":1,"grants":[0,0,0,0,0,` + "{earned}]}}"
-  player.app = App.resume(json.decode_saved<Save>(saved))
+  var player = Player.of(App.resume(json.decode_saved<Save>(saved)))
   expect player.screen().contains("you: {rank}.")
 }
