@@ -71,3 +71,12 @@ pub fn sprint_away(until: Duration) -> Trip {
 pub fn after_a_turning_whale(until: Duration) -> Trip {
   sail(:trade_lane, 1, [(0m, Helm { course: 150 }), (30m, Helm { course: 240, knots: 2 })], until)
 }
+
+// Each leaves every distance open, and its best tracks are far faster than they need to be.
+pub table too_short_to_tell(number: Int) -> Trip {
+  1    => sail(:ice_edge, 14, [(0m, Helm { course: 45 })], until: 10m)
+  2    => sail(:gale_rise, 23, [(0m, Helm { course: 135 })], until: 3m)
+  3    => sail(:nursery_bank, 0, [(0m, Helm { course: 180 })], until: 5m)
+  4    => sail(:nursery_bank, 48, [(0m, Helm { course: 255 })], until: 5m)
+  else => sail(:trade_lane, 117, [(0m, Helm { course: 105 }), (10m, Helm { course: 195 })], until: 15m)
+}

@@ -182,6 +182,12 @@ pub fn advice_on(screen: Str) -> Str { screen.lines()[22].trim() }
 
 pub fn key_row(screen: Str) -> Str { screen.lines()[23].trim() }
 
+// Reads the guess's speed off the screen, after the words that give its distance.
+pub fn shown_knots(screen: Str, words: Str) -> F64 {
+  rest = screen.cut_text("{words}, ").1?.cut_text(" at ").1 else panic("it doesn't say {words}")
+  rest.cut(' ').0.to_float() else panic("it's no number")
+}
+
 // Reads the grid's step off the screen, in kilometers.
 pub fn shown_grid(screen: Str) -> F64 {
   screen.cut_text("grid ").1?.cut_text(" km").0.to_float() else panic("the grid has no label")
