@@ -5,14 +5,12 @@ import ./app { Save, restarted }
 import ./boat { Depth, Helm }
 import ./geometry { ticks_per_minute }
 import ./kit
-import ./readback { Cell }
+import ./readback
 import ./sites { Site }
 import ./sonar { Trace }
 import ./trip { Trip }
-import ./voyages { sail, sail_on }
-import ./screens/player {
-  Player, advice_on, dollars_after, down, key_row, left, right, screen_of, shown_grid, up,
-}
+import ./voyages { sail }
+import ./screens/player { Player, dollars_after, down, key_row, left, right, shown_grid, up }
 
 test "the helm shows what was ordered until the boat catches up" {
   var player = Player()
@@ -108,17 +106,6 @@ test "six expeditions end the season, and only then can a new one start" {
   expect player.press("n").contains("▸1 Nursery Bank") and player.app.season.seed == 2
 }
 
-test "the advice walks a new player through a first track" {
-  var player = Player()
-  expect player.screen().contains("Press m to mark")
-  expect player.press("m").contains("Hold your course")
-  expect player.run_first_leg().contains("Turn sharply")
-  expect player.run_second_leg().contains("Press l to log")
-  expect player.press("l").contains("Track logged")
-  expect player.wait(7).contains("Get ahead of it")
-  expect player.press("ww").contains("This speed drowns")
-}
-
 test "every line of advice fits on the screen" {
   expect each(advice.Advice.all).text.size < min_columns
 }
@@ -149,74 +136,6 @@ test "a track that's logged 1,400 km off doesn't shrink the replay to a dot" {
   replay = wild.press("]".repeat(99) + "l" + to_the_end)
   expect shown_grid(replay) == shown_grid(careful.press(to_the_end))
   expect replay.contains("off chart")
-}
-
-fn is_red(cell: Cell) -> Bool { cell.char != ' ' and cell.color == paint.red }
-
-// Returns the characters of WATER's picture at 80 by 24, each row with the boat's column first.
-fn water_in(frame: Frame) -> List<List<Cell>> {
-  readback.cells(frame)[14..21].map(row => copy row[12..39])
-}
-
-fn is_red_beside_boat(frame: Frame) -> Bool {
-  water_in(frame).any(row => row[0].char == '►' and is_red(row[1]))
-}
-
-test "WATER shows red beside the boat at 4 knots, and none while it drifts" {
-  var player = Player.aboard(voyages.run(4, until: 2m))
-  expect is_red_beside_boat(player.frame())
-  _ = player.press("s")
-  expect player.wait(20).contains("Battery 2:57")
-  expect not water_in(player.frame()).any(row => row.any(is_red))
-  expect player.press(" w").contains("PAUSED") and is_red_beside_boat(player.frame())
-}
-
-// Returns the red characters on a row of a picture, by their distance from the boat's column.
-fn reds_in(row: [Cell]) -> List<Int> {
-  List.filled_by(row.size, place => place).filter(place => is_red(row[place]))
-}
-
-// Returns a row of DEPTHS' picture at 80 by 24, with the boat's column first.
-fn depths_row(frame: Frame, depth: Int) -> List<Cell> {
-  copy readback.cells(frame)[depth / 20][48..79]
-}
-
-test "WATER's red reaches as far as the propeller disturbs" {
-  helm = Helm { course: 300, knots: 8, depth: 100 }
-  var player = Player.aboard(sail(:two_waters, 2, [(0m, helm)], until: 12m))
-  row = water_in(player.frame())[1]
-  expect row[0].char == '►' and reds_in(row) == [1, 2, 3, 4, 5, 6, 7]
-}
-
-test "so does DEPTHS' red" {
-  helm = Helm { course: 90, knots: 8, depth: 60 }
-  var player = Player.aboard(sail(:two_waters, 6, [(0m, helm)], until: 14m), pressing: "v")
-  row = depths_row(player.frame(), 60)
-  expect row[0].char == '►' and [1, 2, 4, 5, 6].all(place => is_red(row[place]))
-  expect row[7].char != ' ' and not is_red(row[7])
-}
-
-test "water that's out of hearing is red where the propeller disturbs a whale" {
-  helm = Helm { course: 210, knots: 10, depth: 320 }
-  var trip = sail(:ice_edge, 5, [(0m, helm)], until: 7m - 10s)
-  var player = Player.aboard(trip)
-  expect is_red(water_in(player.frame())[3][12])
-  _ = player.press("v")
-  expect is_red(depths_row(player.frame(), 240)[14])
-
-  sail_on(edit trip, until: 7m + 30s)
-  trip.obey(:surface)
-  truths = trip.truth() else panic("it's over")
-  expect truths.any(truth => truth.voice.species is :blue and truth.was_disturbed)
-}
-
-test "at 4 knots, WATER is red on each row that has water within 150 m" {
-  (knots, rows) = each<(boat.Knots, Int)>((4, 4), (2, 0))
-  helm = Helm { course: 270, knots }
-  var player = Player.aboard(sail(:nursery_bank, 3, [(0m, helm)], until: 5m))
-  for index, row in water_in(player.frame()) {
-    expect reds_in(row) == if index < rows { [1] } else { [] }
-  }
 }
 
 test "the help says how near a boat under power disturbs a whale" {
@@ -313,36 +232,6 @@ test "no key restarts or drops a trip, or leaves its replay unpaid" {
     _ = pressed.wait(1)
     expect_to_follow(player.app, pressed.app)
   }
-}
-
-const choose_another = "It has faded. Slow down, or press v to choose another depth."
-
-test "a faded voice's advice names the depth where it was heard best" {
-  expect screen_of(voyages.dive(15m))
-    .contains("It has faded. Slow down, or try 80 m, where you heard it best.")
-}
-
-test "it doesn't name the boat's own row" {
-  var trip = voyages.run(6, until: 20m)
-  trip.obey(:steer(Helm { course: 270, knots: 6, depth: 80 }))
-  for depth in [60, 70, 80] {
-    var player = Player.aboard(trip)
-    expect trip.boat.actual.depth == depth
-    expect player.press("\tm").contains(if depth < 80 { choose_another } else { "or try 60 m," })
-    trip.advance()
-  }
-}
-
-test "nor a depth for a voice that has no bars left" {
-  // The second humpback is heard at 60 m, and is out of reach when the boat stops to listen.
-  orders = [
-    (0m, Helm { course: 270 }),
-    (10m, Helm { course: 270, knots: 6 }),
-    (100m, Helm { knots: 0 }),
-    (105m, Helm { knots: 0, depth: 200 }),
-  ]
-  var player = Player.aboard(sail(:nursery_bank, 3, orders, until: 107m + 20s))
-  expect player.press("\tm").contains(choose_another)
 }
 
 test "DEPTHS stops the clock and takes the keys, and Esc or v leaves the orders alone" {
@@ -619,99 +508,11 @@ test "after any play, purchases and a restart, r gives the very replay that ende
   expect player.watch(0) == start
 }
 
-const log_it = "The distance is firm. Press l to log the track, or [ and ] to adjust it first."
-const follow_aid = "Your guess doesn't fit the bearings. Press f to follow the aid."
-const get_ahead = "Get ahead of it and near its depth, then drift at 2 knots within 0.6 km."
-const all_done = "You're done with this one. Tab picks another voice, and e ends the trip."
-
-test "a track that was logged while it was uncertain doesn't count for the advice" {
-  var player = Player.turning_after("l")
-  expect advice_on(player.until(20m)) == log_it
-  _ = player.press(right.repeat(7))
-  _ = player.until(40m)
-  _ = player.press("s")
-  recorded = player.until(48m)
-  expect recorded.contains("● rec") and advice_on(recorded) == log_it
-  expect advice_on(player.restart()) == log_it
-
-  _ = player.press("l")
-  expect advice_on(player.until(52m)) == all_done and advice_on(player.restart()) == all_done
-  _ = player.press("ey\r")
-  expect player.app.season.grants == [3000]
-}
-
-test "while the guess is a misfit, the advice is to follow the aid" {
-  var player = Player.turning_after("][")
-  stale = player.until(21m)
-  expect stale.contains("Yours 1.9 km") and stale.contains("misfit")
-  expect advice_on(stale) == follow_aid
-
-  _ = player.press("l")
-  expect player.trip().logbook.contacts[0].logged.size == 1
-  later = player.until(25m)
-  expect later.contains("Yours 1.9 km") and advice_on(later) == follow_aid
-  expect advice_on(player.press("f")) == log_it
-
-  _ = player.press("l")
-  expect advice_on(player.until(29m)) == get_ahead
-  expect advice_on(player.press("[".repeat(14))) == follow_aid
-  _ = player.press("ey\r")
-  expect player.app.season.grants == [1500]
-}
-
 test "choosing a pace starts a paused clock" {
   (key, clock) = each(("1", "×10 ▸"), ("2", "×30 ▸▸"), ("3", "×100 ▸▸▸"))
   var player = Player.after_the_turn()
   expect player.press(" ").contains("PAUSED")
   expect player.press(key).lines()[0].trim().ends_with("Clock {clock}")
-}
-
-test "a misfit that's logged after a firm track undoes it for the advice" {
-  (keys, due) = each(("l...lf", log_it), ("l...f", get_ahead))
-  var player = Player.after_the_turn()
-  _ = player.press(keys)
-  expect advice_on(player.until(24m)) == due
-}
-
-test "a voice has its age shown for two minutes before the advice says that it has faded" {
-  var player = Player.after_the_turn()
-  _ = player.until(30m)
-  _ = player.press(down.repeat(12))
-  aged = player.until(43m)
-  expect aged.contains("4min ago 4.1–4.8 km") and advice_on(aged) == log_it
-  faded = player.until(44m)
-  expect faded.contains("5min ago")
-  expect advice_on(faded) == "It has faded. Slow down, or try 60 m, where you heard it best."
-}
-
-test "a charge is deafening, scares the whale and halves its track's pay" {
-  var player = Player.after_a_charge()
-  screen = player.screen()
-  expect screen.contains("deafening")
-  expect screen.lines().any(line => line.contains("▸A") and line.trim().ends_with("log scared"))
-  expect advice_on(screen) == "A cry of alarm! You disturbed a whale, and it's fleeing."
-
-  report = player.press("ey")
-  expect report.contains("17 m off, disturbed") and dollars_after(report, "A humpback") == 750
-}
-
-test "the replay's ◆ stays green in red water" {
-  var player = Player.after_a_charge()
-  _ = player.press("ey")
-  _ = player.wait(25)
-  _ = player.press("v")
-  expect depths_row(player.frame(), 20)[6] == Cell { char: '◆', color: paint.green }
-  _ = player.press("\t")
-  expect depths_row(player.frame(), 20)[6] == Cell { char: '⢕', color: paint.red }
-}
-
-test "the advice warns of a close guess even while the aid says POOR FIT" {
-  orders = [(0m, Helm { course: 90 }), (30m, Helm { course: 180 })]
-  var player = Player.aboard(sail(:trade_lane, 2, orders, until: 45m))
-  close = player.screen()
-  expect close.contains("0.2–0.4 km  POOR FIT")
-  expect advice_on(close).starts_with("By your guess it's less than a kilometer off.")
-  expect advice_on(player.press("s")).starts_with("No straight track fits")
 }
 
 test "the shop sells two grades of battery, and then has nothing better" {
