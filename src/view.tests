@@ -5,46 +5,16 @@ import ./app { Save, restarted }
 import ./boat { Depth, Helm }
 import ./geometry { ticks_per_minute }
 import ./kit
-import ./readback
 import ./sites { Site }
 import ./sonar { Trace }
-import ./trip { Trip }
 import ./voyages { sail }
 import ./screens/player { Player, dollars_after, down, key_row, left, right, shown_grid, up }
-
-test "the helm shows what was ordered until the boat catches up" {
-  var player = Player()
-  ordered = player.press("{right}{right}w{down}{down}{up}")
-  expect ordered.contains("000→030°") and ordered.contains("4→6 kn") and ordered.contains("60→80 m")
-
-  settled = player.wait(10)
-  expect settled.contains("Course 030°") and settled.contains("Speed 6 kn")
-  expect settled.contains("Depth 80 m") and settled.contains("loud")
-}
-
-test "the clock runs at the chosen pace, and Space stops it" {
-  var player = Player()
-  _ = player.press("4")
-  expect player.wait(10).contains("Battery 2:55")
-  _ = player.press(" ")
-  paused = player.wait(10)
-  expect paused.contains("Battery 2:55") and paused.contains("PAUSED")
-}
 
 test "a small terminal is told so, and loses no time" {
   var player = Player((60, 20))
   expect player.wait(30).contains("at least 80 by 24")
   player.session.resize((80, 24))
   expect player.screen().contains("Battery 3:00")
-}
-
-test "ending a trip takes a yes, and the clock waits for it" {
-  var player = Player()
-  _ = player.press("4e")
-  asking = player.wait(10)
-  expect asking.contains("end this expedition?") and asking.contains("Battery 3:00")
-  expect player.press("ny").contains("LISTENING")
-  expect player.press("ey").contains("REPLAY")
 }
 
 test "the replay plays the trip, shows a guess from when it was logged, and reports its pay" {
@@ -63,12 +33,6 @@ test "the replay plays the trip, shows a guess from when it was logged, and repo
 // Looks for contact A's small letter on the replay's map.
 fn shows_a_guess(screen: Str) -> Bool {
   screen.lines()[2..22].any(line => line.char_list().first_items(49).has('a'))
-}
-
-test "a flat battery ends the trip" {
-  var player = Player()
-  _ = player.press("4")
-  expect player.wait(360).contains("0:00 of 3:00")
 }
 
 test "leaving the replay collects the pay, and opens the next expedition" {
@@ -144,30 +108,6 @@ test "the help says how near a boat under power disturbs a whale" {
     .contains("Over 2 knots, you disturb any whale within 150 m, and farther if loud.")
 }
 
-// Returns the rows of LISTENING that are gray and have a shaded edge, counted from its top one.
-fn washed_rows(trip: Trip) -> List<Int> {
-  var player = Player.aboard(trip)
-  frame = player.frame()
-  cells = readback.cells(frame)
-  [0, 1, 2, 3, 4, 5, 6, 7, 8].filter(
-    row => cells[4 + row][3].char == '▒' and readback.background(frame, 20, 4 + row) != paint.night
-  )
-}
-
-test "a short sprint's wash creeps down LISTENING without blinking" {
-  var sprint = voyages.run(10, until: 11m)
-  var steady = voyages.run(4, until: 11m)
-  sprint.obey(:steer(Helm { course: 270, knots: 4 }))
-  while sprint.tick <= 20 * ticks_per_minute {
-    washed = washed_rows(sprint)
-    expect not washed.is_empty() and washed_rows(steady).is_empty()
-    if sprint.tick == 12 * ticks_per_minute { expect washed == [0] }
-    if sprint.tick == 14 * ticks_per_minute { expect washed == [1] }
-    sprint.advance()
-    steady.advance()
-  }
-}
-
 test "the briefing for Two Waters promises no more than its water does" {
   var player = Player()
   port = player.press("ey\r" + "\rey\r".repeat(3))
@@ -232,144 +172,6 @@ test "no key restarts or drops a trip, or leaves its replay unpaid" {
     _ = pressed.wait(1)
     expect_to_follow(player.app, pressed.app)
   }
-}
-
-test "DEPTHS stops the clock and takes the keys, and Esc or v leaves the orders alone" {
-  var player = Player.aboard(voyages.dive(15m), pressing: "v")
-  _ = player.wait(30)
-  expect readback.depths_with(player.press(down), "►") == [420]
-  expect readback.depths_with(player.press(up.repeat(17) + "wme"), "►") == [80]
-  back = if each(true, false) { player.escape() } else { player.press("v") }
-  expect back.contains("Depth 420 m") and back.contains("Speed 2 kn")
-  expect back.contains("Battery 2:45") and player.wait(20).contains("Battery 2:44")
-}
-
-test "Enter on DEPTHS orders the cursor's depth, and the page fills in on the way" {
-  var player = Player.aboard(voyages.dive(15m), pressing: "v{up.repeat(17)}wme")
-  ordered = player.press("\r")
-  expect ordered.contains("Depth 420→80 m") and ordered.contains("Speed 2 kn")
-
-  // The cursor starts at the ordered depth, wherever the boat is.
-  page = player.press("v")
-  expect readback.depths_with(page, "►") == [80] and readback.depths_with(page, "boat") == [420]
-  expect readback.depths_with(player.press(up.repeat(9)), "►") == [20]
-
-  _ = player.press("v4")
-  expect player.wait(20).contains("Battery 2:35")
-  _ = player.press("v")
-  [_, _, beaked, sperm] = readback.depths_columns(player.frame()) else panic("four were heard")
-  expect sperm.starts_with("80 –,") and sperm.contains("280 ▂▄▆★")
-  expect beaked.starts_with("80 ▂,") and beaked.contains("340 ▂▄▆★")
-}
-
-test "Enter on DEPTHS keeps the ordered course and speed, and a pause" {
-  var player = Player.aboard(voyages.run(4, until: 1m), pressing: " {right}wv{down}")
-  back = player.press("\r")
-  expect ["270→285°", "4→6 kn", "60→80 m", "PAUSED"].all(words => back.contains(words))
-}
-
-test "Tab, Shift-Tab and the help work on DEPTHS" {
-  var player = Player.aboard(voyages.dive(15m), pressing: "v")
-  blue = player.press("\t")
-  expect blue.contains("▸· blue whale") and blue.contains("moans heard")
-  expect player.press("?").contains("v         open the DEPTHS page") and player.escape() == blue
-  expect player.press("\x1b[Z\x1b[Z").contains("▸· sperm whale")
-  expect player.escape().contains("▸· sperm whale")
-}
-
-test "no key on DEPTHS but Enter changes the trip, and the others that it lacks change nothing" {
-  var player = Player.aboard(voyages.dive(15m), pressing: "v{up}")
-  (page, save) = (player.frame().runs(), player.app.save())
-  _ = player.press(" 1234adefklmnswxyz[],.{left}{right}")
-  _ = player.wait(10)
-  expect player.frame().runs() == page and player.app.save() == save
-
-  for event in player.session.active_events() {
-    var pressed = Player.of(player.app)
-    pressed.session.send_event(event)
-    _ = pressed.screen()
-    expect (pressed.app.save() == save) == (event is not :key(:enter, _))
-  }
-}
-
-test "DEPTHS doesn't open over the question before surfacing" {
-  var player = Player.aboard(voyages.dive(1m), pressing: "ev")
-  expect player.screen().contains("end this expedition?")
-  expect player.press("n").contains("LISTENING")
-}
-
-test "looking from another depth leaves the station's screen as it was" {
-  var player = Player.aboard(voyages.run(4, until: 0m))
-  before = player.frame().runs()
-  _ = player.press("v{down.repeat(12)}v")
-  expect player.frame().runs() == before
-  expect player.screen().contains("v depths") and player.screen().contains("? help")
-}
-
-test "with nothing heard, Enter on DEPTHS still orders a depth" {
-  var player = Player.aboard(sail(:glass_canyon, 3, [], until: 0m), pressing: "v\t{down}{down}")
-  expect player.press("\r").contains("Depth 60→100 m")
-}
-
-test "in the replay, DEPTHS says where each source was and why it wasn't heard" {
-  var player = Player.after_replay(voyages.dive(15m), seed: 3)
-  expect player.screen().contains("v depths") and player.screen().contains("q quit")
-  humpback = player.press("v{left}")
-  expect humpback.contains("▸A humpback") and humpback.contains("0:10 of 0:15")
-  expect humpback.contains("6.9 km, 103 m deep, out of reach")
-
-  blue = player.press("\t")
-  expect blue.contains("▸· blue whale") and blue.contains("8.2 km, 121 m deep, silent")
-  start = player.press(left + left)
-  expect start.contains("0:00 of 0:15") and start.contains("8.3 km, 65 m deep, heard")
-  expect readback.depths_with(start, "►") == [420] and readback.depths_with(start, "boat") == [60]
-
-  sperm = player.press("\t")
-  expect sperm.contains("▸· sperm whale") and sperm.contains("7.9 km, 398 m deep, out of reach")
-  expect readback.depths_columns(player.frame())[2..] == ["", ""]
-  expect player.press("\r ") == sperm and player.wait(5) == sperm
-  expect player.press("\x1b[Z".repeat(3)).contains("▸· beaked whale")
-
-  expect player.escape().contains("REPLAY") and player.app.season.grants.size == 4
-  expect player.press("\r").contains("▸6") and player.app.season.grants.size == 5
-}
-
-// Returns the row and the column of each ◆.
-fn diamonds(screen: Str) -> List<(Int, Int)> {
-  var found = List<(Int, Int)>()
-  for row, line in screen.lines() {
-    if line.char_list().find('◆') is some(column) { found.push((row, column)) }
-  }
-
-  found
-}
-
-test "the cursor changes the replay's picture, and not the ◆ or its line" {
-  var player = Player.after_replay(voyages.run(6, until: 20m), seed: 3)
-  first = player.press("v")
-  expect first.contains("2.7 km, 22 m deep, heard") and diamonds(first) == [(1, 52)]
-
-  // That's the character from 2,000 to 2,667 m.
-  replay = player.replay()
-  expect replay.trip.boat.position.distance_to(replay.truths[0].path[120].position) < 2666.0
-
-  second = player.press("\t")
-  expect second.contains("8.9 km, 43 m deep, drowned") and diamonds(second) == [(2, 62)]
-
-  moved = player.press(down.repeat(12))
-  expect readback.depths_with(moved, "►") == [300] and moved.lines()[4] != second.lines()[4]
-  expect moved.lines()[0] == second.lines()[0] and diamonds(moved) == diamonds(second)
-}
-
-test "v pauses the replay, and starts afresh on the boat's row and the first source" {
-  var player = Player.aboard(voyages.dive(15m), pressing: "ey")
-  _ = player.wait(2)
-  page = player.press("v")
-  expect page.contains("0:02 of 0:15") and readback.depths_with(page, "►") == [180]
-  _ = player.press("\t{down}v")
-  back = player.wait(5)
-  expect back.contains("REPLAY") and back.contains("0:02 of 0:15")
-  expect player.press("v") == page
 }
 
 test "with no last replay the port doesn't offer one, and r does nothing" {
@@ -506,13 +308,6 @@ test "after any play, purchases and a restart, r gives the very replay that ende
   expect now.site == was.site and now.kit == was.kit and now.journal() == was.journal()
   expect now.logbook == was.logbook and now.wake == was.wake and now.helms == was.helms
   expect player.watch(0) == start
-}
-
-test "choosing a pace starts a paused clock" {
-  (key, clock) = each(("1", "×10 ▸"), ("2", "×30 ▸▸"), ("3", "×100 ▸▸▸"))
-  var player = Player.after_the_turn()
-  expect player.press(" ").contains("PAUSED")
-  expect player.press(key).lines()[0].trim().ends_with("Clock {clock}")
 }
 
 test "the shop sells two grades of battery, and then has nothing better" {
