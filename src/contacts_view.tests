@@ -149,7 +149,7 @@ test "any distance that's over three minutes old is shown with its age" (
   expect_dated_as_it_fades(seed, course, rungs)
 }
 
-test "so is one for a voice that's first heard after the dive" {
+test "an old distance is shown with its age for a voice that's first heard after the dive" {
   expect_dated_as_it_fades(224, 0, 0)
 }
 

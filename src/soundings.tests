@@ -141,7 +141,7 @@ test "a column is the one that a clerk would have kept" (
   )
 }
 
-test "so is one where a whale cries out beside a boat that then drifts" {
+test "a column is the clerk's where a whale cries out beside a boat that then drifts" {
   var scared = voyages.run(10, until: 10m)
   while not scared.logbook.has_cried_out(scared.logbook.voices[0]) { scared.advance() }
   legs = [(Helm { course: 270 }, 60), (Helm { course: 270, knots: 10 }, scared.tick - 60)]

@@ -278,7 +278,7 @@ test "the screen during a trip is the same wherever the sources really are" {
   }
 }
 
-test "nor does the screen give away a whale that's logged, recorded and then scared" {
+test "the screen doesn't give away a whale that's logged, recorded and then scared" {
   var trip = beside(:humpback, 300.0, 60.0, Helm { knots: 2 })
   trip.advance()
   trip.obey(:mark(trip.companion()))

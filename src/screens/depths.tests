@@ -1,5 +1,4 @@
 // The DEPTHS page's keys, during a trip and in a replay.
-import ../boat { Depth }
 import ../readback
 import ../voyages { sail }
 import ./player { Player, down, left, right, up }

@@ -1,5 +1,5 @@
 // The helm, the clock and the propeller's wash during a trip, and the ways that one ends.
-import ../boat { Depth, Helm }
+import ../boat { Helm }
 import ../geometry { ticks_per_minute }
 import ../paint
 import ../readback
