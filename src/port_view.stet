@@ -36,6 +36,8 @@ fn keys_for(season: Season) -> List<(Str, Str)> {
 pub fn handle_keys(edit app: App) {
   proved require app.scene is :in_port(_)
 
+  claim app.follows(old app)
+
   if ui.is_pressed(:char('r')) { return app.rewatch() }
   if app.season.next_site() is none {
     if ui.is_pressed(:char('n')) { app.start_next_season() }
